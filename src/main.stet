@@ -1,0 +1,48 @@
+// A sampling collector. README.md describes its protocol and its options.
+import cli
+import net
+import system
+import tasks
+import server/listener
+import server/rules
+import server/saved_state
+import ./state { database }
+import ./talk
+
+// Holds each request's records until it ends, and keeps the interesting requests.
+data Options is cli.Cli {
+  listen: net.Address,  // where services and readers connect
+  data: cli.File?,      // the folder for the kept requests (data by default)
+}
+
+fn main() {
+  system.private_file_modes()  // so that this machine's other users can't read what it saves
+  options = cli.read<Options>("collector")
+  data: Path = options.data?.path() else "data"
+  with saved_state.Store = database.open_in(data) {
+    database.upkeep().run(() => {
+      write_off_lost_records()
+      serve(options.listen)
+    })
+  }
+}
+
+// The counts are saved and the waiting records aren't, so after a crash they have to be squared.
+fn write_off_lost_records() {
+  database.change(rules.no_caller(), (state, tx) => {
+    tx.allow_when_full()
+    state.counts.lose_waiting()
+  })
+}
+
+fn serve(address: net.Address) {
+  has_listened = listener.serve(
+    address.host,
+    address.port,
+    talk.options,
+    port => Console.line("listening on {address.line_with_port(port)}"),
+    connection => talk.handle_connection(edit connection),
+    talk.send_goodbye,
+  )
+  if not has_listened { tasks.quit(1) }
+}

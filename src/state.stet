@@ -1,0 +1,19 @@
+// All of the server's data, and the rules that every change to it has to follow.
+import server/saved_state
+import server/store
+import ./counts { Counts }
+import ./waiting { WaitingRoom }
+
+pub type State { pub counts: Counts = Counts(), pub waiting: WaitingRoom = WaitingRoom() }
+
+pub State is store.Tables
+
+pub const database = saved_state.Database<State>.new()
+
+pub State is saved_state.Stored {
+  // This runs after every change, and nothing is saved if a rule is broken.
+  fn rules(_before: State, after: State, edit tx: saved_state.Tx) {
+    waiting_matches = after.counts.waiting == after.waiting.record_count()
+    tx.guard_rule("the records counted as waiting are those in memory", waiting_matches)
+  }
+}
