@@ -21,6 +21,11 @@ pub fn Counts.receive(edit self) {
   @waiting += 1
 }
 
+pub fn Counts.keep(edit self, records: Size) {
+  @waiting -= records
+  @kept += records
+}
+
 pub fn Counts.lose_waiting(edit self) {
   @lost += @waiting
   @dropped += @waiting

@@ -6,6 +6,7 @@ import tasks
 import server/listener
 import server/rules
 import server/saved_state
+import server/saved_state_disk
 import ./state { database }
 import ./talk
 
@@ -19,7 +20,7 @@ fn main() {
   system.private_file_modes()  // so that this machine's other users can't read what it saves
   options = cli.read<Options>("collector")
   data: Path = options.data?.path() else "data"
-  with saved_state.Store = database.open_in(data) {
+  with saved_state.Store = saved_state_disk.open_in(database, data) {
     database.upkeep().run(() => {
       write_off_lost_records()
       serve(options.listen)

@@ -13,6 +13,13 @@ fn send(connection: Str, lines: Str) -> Text {
   write_bytes(connection, "{lines}\n", 10s).bytes().utf8_lossy().trim_end()
 }
 
+// Returns the lines of a listing, without the times.
+fn listing(query: Str) -> List<Text> {
+  lines = send("reader", query).lines().map(line => Text(line.cut_text(" at=").0))
+  expect lines[0] == "OK {lines.size - 1}"
+  copy lines[1..]
+}
+
 fn counts() -> Text { send("counter", "STATS").words().list()[1..6].join(" ") }
 
 test "records wait, and those that a crash loses are counted as dropped" {
@@ -32,5 +39,35 @@ test "an invalid line is refused, and one that isn't a command closes the connec
     expect reply.bytes() == "ERR invalid\nOK waiting\nERR unknown\n"
     expect reply.is_closed()
     expect counts() == "received=1 kept=0 dropped=0 waiting=1 lost=0"
+  })
+}
+
+test "a failed request is kept whole, and survives a power failure" {
+  with_server("", () => {
+    expect send("a", "LOG r1 debug opening cart\nLOG r2 info other") == "OK waiting\nOK waiting"
+    expect send("b", "LOG r1 warn no stock\nEND r1 /cart error 12") == "OK waiting\nOK kept 1"
+    expect counts() == "received=4 kept=3 dropped=0 waiting=1 lost=0"
+
+    power_loss()
+    start([])
+    request = "1 id=r1 records=3 failed=true endpoint=/cart ms=12"
+    expect listing("GET 1")
+      == [request, "1 LOG debug opening cart", "2 LOG warn no stock", "3 END /cart error 12"]
+    expect listing("LIST") == [request] and listing("FIND r1") == [request]
+    expect listing("FIND r2") == []
+    expect send("reader", "GET 2") == "ERR missing"
+  })
+}
+
+test "requests and records come in pages of 100" {
+  with_server("", () => {
+    _ = send("a", List.filled_by(101, i => "LOG r0 info {i}").join("\n"))
+    _ = send("a", List.filled_by(101, i => "END r{i} /a error 1").join("\n"))
+
+    expect listing("LIST").size == 100
+    expect listing("LIST 100").map(line => line.first_bytes(11)) == ["101 id=r100"]
+    expect listing("LIST 101") == [] and listing("FIND r0 1") == []
+    expect listing("GET 1").last() == "100 LOG info 99"
+    expect listing("GET 1 100")[1..] == ["101 LOG info 100", "102 END /a error 1"]
   })
 }

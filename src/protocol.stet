@@ -1,11 +1,16 @@
 // Reads the lines that clients send. README.md describes them.
 must not panic
 
-import ./records { Level, Record, RequestId }
+import ./records { Endpoint, Level, Outcome, Record, RequestId, Status }
 
 pub const max_line_size = 16_384
 
-pub type Query = stats
+// A listing comes in pages, and `after` is the first word of the previous page's last line.
+pub type Query =
+  | stats
+  | list(after: Size)
+  | find(RequestId, after: Size)
+  | get(number: Size, after: Size)
 
 pub type Line =
   | record(RequestId, Record)
@@ -14,19 +19,42 @@ pub type Line =
   | unknown  // not a command at all
 
 pub fn parse(line: [u8]) -> Line {
-  (verb, rest) = line.cut(' ')
-  arguments = (rest else []).utf8()
-  parsed = match verb.utf8() else "" {
-    "LOG" => parse_log(arguments else return :invalid)
-    "STATS" => if arguments == "" { Line.query(:stats) } else { none }
-    else => return :unknown
+  if line.cut(' ').0.utf8() is not some("LOG" | "END" | "STATS" | "LIST" | "FIND" | "GET") {
+    return :unknown
   }
 
-  parsed else :invalid
+  parse_command(line.utf8() else return :invalid) else :invalid
 }
 
+fn parse_command(line: Str) -> Line? {
+  if line.strip_prefix("LOG ") is some(arguments) { return parse_log(arguments) }
+
+  match line.split(' ').list() {
+    ["END", id, endpoint, status, ms] => {
+      outcome = Outcome {
+        endpoint: try Endpoint.of(endpoint),
+        status: try Status.from_name(status),
+        ms: try parse_size(ms),
+      }
+
+      :record(try RequestId.of(id), :end(outcome))
+    }
+    ["STATS"] => :query(:stats)
+    ["LIST"] => :query(:list(0))
+    ["LIST", after] => :query(:list(try parse_size(after)))
+    ["FIND", id] => :query(:find(try RequestId.of(id), 0))
+    ["FIND", id, after] => :query(:find(try RequestId.of(id), try parse_size(after)))
+    ["GET", number] => :query(:get(try parse_size(number), 0))
+    ["GET", number, after] => :query(:get(try parse_size(number), try parse_size(after)))
+    else => none
+  }
+}
+
+// The message is the rest of the line, with its spaces.
 fn parse_log(arguments: Str) -> Line? {
   (id, rest) = arguments.cut(' ')
   (level, message) = (try rest).cut(' ')
   :record(try RequestId.of(id), :log(try Level.from_name(level), message else ""))
 }
+
+fn parse_size(word: Str) -> Size? { Size.of(try word.parse_digits(10)) }

@@ -1,10 +1,25 @@
 // Writes the replies to readers' queries.
+import ./archive { Kept }
 import ./protocol { Query }
+import ./records { Record }
 import ./state { State }
+
+const page_size = 100
 
 pub fn answer(state: State, query: Query) -> Text {
   match query {
     :stats => stats(state)
+    :list(after) => request_listing(state.archive.list(after, page_size))
+    :find(id, after) => request_listing(state.archive.find(id, after, page_size))
+    :get(number, after) => {
+      kept = state.archive.get(number) else return "ERR missing\n"
+      var lines: List<Text> = [request_line(number, kept)]
+      for (position, record) in state.archive.records_of(number, after, page_size) {
+        lines.push(record_line(position, record))
+      }
+
+      listing(lines)
+    }
   }
 }
 
@@ -12,4 +27,29 @@ fn stats(state: State) -> Text {
   counts = state.counts
   "OK received={counts.received} kept={counts.kept} dropped={counts.dropped}"
     + " waiting={counts.waiting} lost={counts.lost}\n"
+}
+
+fn listing(lines: [Text]) -> Text {
+  var reply = "OK {lines.size}\n"
+  for line in lines { reply.add("{line}\n") }
+  reply
+}
+
+fn request_listing(requests: [(Int, Kept)]) -> Text {
+  listing(requests.map(((number, kept)) => request_line(number, kept)))
+}
+
+fn request_line(number: Int, kept: Kept) -> Text {
+  summary = kept.summary
+  var line = "{number} id={kept.id}"
+  line.add(" records={summary.records} failed={summary.has_failed}")
+  if summary.outcome is some(outcome) { line.add(" endpoint={outcome.endpoint} ms={outcome.ms}") }
+  line + " at={kept.decided_at}"
+}
+
+fn record_line(position: Int, record: Record) -> Text {
+  match record {
+    :log(level, message) => "{position} LOG {level.name} {message}"
+    :end(outcome) => "{position} END {outcome.endpoint} {outcome.status.name} {outcome.ms}"
+  }
 }

@@ -1,10 +1,15 @@
 // All of the server's data, and the rules that every change to it has to follow.
 import server/saved_state
 import server/store
+import ./archive { Archive }
 import ./counts { Counts }
 import ./waiting { WaitingRoom }
 
-pub type State { pub counts: Counts = Counts(), pub waiting: WaitingRoom = WaitingRoom() }
+pub type State {
+  pub counts: Counts = Counts(),
+  pub waiting: WaitingRoom = WaitingRoom(),
+  pub archive: Archive = Archive(),
+}
 
 pub State is store.Tables
 
@@ -15,5 +20,8 @@ pub State is saved_state.Stored {
   fn rules(_before: State, after: State, edit tx: saved_state.Tx) {
     waiting_matches = after.counts.waiting == after.waiting.record_count()
     tx.guard_rule("the records counted as waiting are those in memory", waiting_matches)
+
+    kept_matches = after.counts.kept == after.archive.record_count()
+    tx.guard_rule("the records counted as kept are those in the archive", kept_matches)
   }
 }

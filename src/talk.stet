@@ -2,9 +2,11 @@
 import net
 import server/listener
 import server/rules
+import server/store
 import ./collector
-import ./protocol
+import ./protocol { Query }
 import ./queries
+import ./records { Record, RequestId }
 import ./state { database }
 
 pub const options: listener.Options = listener.Options {
@@ -18,23 +20,35 @@ pub fn handle_connection(edit connection: listener.Connection) {
   loop {
     connection.mark_idle()  // A shutdown doesn't wait for a connection that is between requests.
     match protocol.parse(connection.read_line(protocol.max_line_size)) {
-      :record(id, record) => {
-        database.change(
-          rules.no_caller(),
-          (state, _) => collector.receive(edit state, id, record),
-        ) catch e {
-          Log.line("can't save records: {e}")
-          return connection.send(if e.had_no_effect() { "ERR down\n" } else { "ERR unsure\n" })
-        }
-
-        connection.send("OK waiting\n")
-      }
-      :query(query) => connection.send(queries.answer(database.state(), query))
+      :record(id, record) => connection.send(save(id, record))
+      :query(query) => connection.send(answer(query))
       :invalid => connection.send("ERR invalid\n")
 
       // The client may be speaking another protocol, so its later lines mustn't run as commands.
       :unknown => return connection.send("ERR unknown\n")
     }
+  }
+}
+
+// Returns the reply, once whatever it promises is on disk.
+fn save(id: RequestId, record: Record) -> Text {
+  fate = database.change(rules.no_caller(), (state, tx) => {
+    collector.receive(edit state, id, record, tx.now)
+  }) catch e {
+    Log.line("can't save records: {e}")
+    return if e.had_no_effect() { "ERR down\n" } else { "ERR unsure\n" }
+  }
+
+  match fate {
+    none => "OK waiting\n"
+    some(:kept(number)) => "OK kept {number}\n"
+  }
+}
+
+fn answer(query: Query) -> Text {
+  store.read_state(database.state(), state => queries.answer(state, query)) catch e {
+    Log.line("can't read the archive: {e}")
+    "ERR down\n"
   }
 }
 

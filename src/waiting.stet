@@ -1,9 +1,14 @@
 // The requests that haven't been decided yet. Their records are only in memory, since most will be
 // dropped, and not writing those is the point of the server.
 import server/store
-import ./records { Record, RequestId }
+import ./records { Record, RequestId, Summary }
+
+data Waiting { summary: Summary = Summary {} }
 
 pub type WaitingRoom {
+  requests: store.Table<RequestId, Waiting, store.Unsaved> = store.Table(),
+
+  // Each record is a row, so that adding one doesn't copy its request's earlier ones.
   records: store.Table<(RequestId, Int), Record, store.Unsaved> = store.Table(),
 }
 
@@ -14,5 +19,16 @@ pub fn WaitingRoom.new() -> WaitingRoom { WaitingRoom {} }
 pub fn WaitingRoom.record_count(self) -> Size { @records.size() }
 
 pub fn WaitingRoom.hold(edit self, id: RequestId, take record: Record) {
-  @records.insert((id, @records.count_under(id) + 1), record)
+  var request = @requests.get(id) else Waiting {}
+  request.summary.add(record)
+  @records.insert((id, request.summary.records), record)
+  @requests.put(id, request)
+}
+
+// Removes a request, and returns its records in the order that they arrived.
+pub fn WaitingRoom.release(edit self, id: RequestId) -> (Summary, List<Record>) {
+  request = @requests.get(id) else panic("only a waiting request is released")
+  @requests.remove(id)
+  records: List<Record> = @records.remove_range(:under(id)).map(((_, record)) => record)
+  (request.summary, records)
 }

@@ -1,0 +1,54 @@
+// The kept requests and their records, on disk.
+import server/store
+import ./records { Record, RequestId, Summary }
+
+// Kept requests are numbered from 1 as they're decided, since a service may use an id again.
+pub data Kept { id: RequestId, decided_at: Moment, summary: Summary }
+
+data KeptIndexes { id: store.Index<Text> }
+
+KeptIndexes is store.Indexes<Int, Kept> {
+  fn add_keys(edit self, _number: Int, kept: Kept) { @id.add(kept.id) }
+}
+
+pub type Archive {
+  requests: store.Table<Int, Kept, store.OnDisk, KeptIndexes> = store.Table(),
+
+  // The key is a request's number, and then the record's position in that request, from 1.
+  records: store.Table<(Int, Int), Record, store.OnDisk> = store.Table(),
+  last_number: Int = 0,
+}
+
+pub Archive is store.Tables { may edit }
+
+pub fn Archive.new() -> Archive { Archive {} }
+
+// Returns the request's number.
+pub fn Archive.keep(edit self, take kept: Kept, take records: List<Record>) -> Int {
+  require kept.summary.records == records.size
+
+  @last_number += 1
+  @requests.insert(@last_number, kept)
+  for index, record in take records { @records.insert((@last_number, index + 1), record) }
+  @last_number
+}
+
+// ## Reading
+
+pub fn Archive.record_count(self) -> Size { @records.size() }
+
+pub fn Archive.get(self, number: Int) -> Kept? { @requests.get(number) }
+
+pub fn Archive.list(self, after: Int, limit: Int) -> List<(Int, Kept)> {
+  @requests.all().after(after).limit(limit).to_list()
+}
+
+pub fn Archive.find(self, id: RequestId, after: Int, limit: Int) -> List<(Int, Kept)> {
+  @requests.all_with_key(it => it.id, id).after(after).limit(limit).to_list()
+}
+
+// Returns each record with its position.
+pub fn Archive.records_of(self, number: Int, after: Int, limit: Int) -> List<(Int, Record)> {
+  page = @records.all().under(number).after((number, after)).limit(limit)
+  page.map(row => (row.key().1, row.value()))
+}
