@@ -1,9 +1,10 @@
 // The kept requests and their records, on disk.
 import server/store
 import ./records { Record, RequestId, Summary }
+import ./sampler { Sample }
 
 // Kept requests are numbered from 1 as they're decided, since a service may use an id again.
-pub data Kept { id: RequestId, decided_at: Moment, summary: Summary }
+pub data Kept { id: RequestId, decided_at: Moment, sample: Sample, summary: Summary }
 
 data KeptIndexes { id: store.Index<Text> }
 

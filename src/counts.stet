@@ -26,6 +26,11 @@ pub fn Counts.keep(edit self, records: Size) {
   @kept += records
 }
 
+pub fn Counts.drop(edit self, records: Size) {
+  @waiting -= records
+  @dropped += records
+}
+
 pub fn Counts.lose_waiting(edit self) {
   @lost += @waiting
   @dropped += @waiting

@@ -9,11 +9,13 @@ import server/saved_state
 import server/saved_state_disk
 import ./state { database }
 import ./talk
+import ./tuning { Tuning }
 
 // Holds each request's records until it ends, and keeps the interesting requests.
 data Options is cli.Cli {
   listen: net.Address,  // where services and readers connect
   data: cli.File?,      // the folder for the kept requests (data by default)
+  tuning: Tuning,
 }
 
 fn main() {
@@ -23,7 +25,7 @@ fn main() {
   with saved_state.Store = saved_state_disk.open_in(database, data) {
     database.upkeep().run(() => {
       write_off_lost_records()
-      serve(options.listen)
+      serve(options.listen, options.tuning)
     })
   }
 }
@@ -36,13 +38,13 @@ fn write_off_lost_records() {
   })
 }
 
-fn serve(address: net.Address) {
+fn serve(address: net.Address, tuning: Tuning) {
   has_listened = listener.serve(
     address.host,
     address.port,
     talk.options,
     port => Console.line("listening on {address.line_with_port(port)}"),
-    connection => talk.handle_connection(edit connection),
+    connection => talk.handle_connection(edit connection, tuning),
     talk.send_goodbye,
   )
   if not has_listened { tasks.quit(1) }

@@ -20,6 +20,12 @@ fn listing(query: Str) -> List<Text> {
   copy lines[1..]
 }
 
+// Ends 200 ordinary requests, named from the prefix and 0 to 199, and returns the replies.
+fn flood(prefix: Str) -> List<Text> {
+  lines = List.filled_by(200, i => "END {prefix}{i} /busy ok 5")
+  send("flood", lines.join("\n")).lines().map(line => Text(line))
+}
+
 fn counts() -> Text { send("counter", "STATS").words().list()[1..6].join(" ") }
 
 test "records wait, and those that a crash loses are counted as dropped" {
@@ -50,7 +56,7 @@ test "a failed request is kept whole, and survives a power failure" {
 
     power_loss()
     start([])
-    request = "1 id=r1 records=3 failed=true endpoint=/cart ms=12"
+    request = "1 id=r1 reason=error rate=1/1 records=3 failed=true endpoint=/cart ms=12"
     expect listing("GET 1")
       == [request, "1 LOG debug opening cart", "2 LOG warn no stock", "3 END /cart error 12"]
     expect listing("LIST") == [request] and listing("FIND r1") == [request]
@@ -69,5 +75,24 @@ test "requests and records come in pages of 100" {
     expect listing("LIST 101") == [] and listing("FIND r0 1") == []
     expect listing("GET 1").last() == "100 LOG info 99"
     expect listing("GET 1 100")[1..] == ["101 LOG info 100", "102 END /a error 1"]
+  })
+}
+
+test "over the budget, ordinary requests are sampled, and each says its rate" {
+  with_server("--budget 1 --slow 200ms", () => {
+    kept = flood("r").count(reply => reply != "OK dropped")
+    expect 10 <= kept < 100
+    expect counts() == "received=200 kept={kept} dropped={200 - kept} waiting=0 lost=0"
+
+    // The budget is 10 records for this period, so each further 10 raise the rate by 1.
+    for line in listing("LIST 10") {
+      index = line.words().list()[1].trim_prefix("id=r").to_int() else panic("no id")
+      expect line.contains(" reason=ordinary rate=1/{index / 10 + 1} ")
+    }
+
+    expect send("a", "END s /busy ok 200") == "OK kept {kept + 1}"
+    expect listing("FIND s")[0].contains(" reason=slow rate=1/1 ")
+    expect send("a", "LOG e error oops\nEND e /busy ok 1") == "OK waiting\nOK kept {kept + 2}"
+    expect listing("FIND e")[0].contains(" reason=error rate=1/1 ")
   })
 }

@@ -41,7 +41,7 @@ fn request_listing(requests: [(Int, Kept)]) -> Text {
 
 fn request_line(number: Int, kept: Kept) -> Text {
   summary = kept.summary
-  var line = "{number} id={kept.id}"
+  var line = "{number} id={kept.id} reason={kept.sample.reason.name} rate=1/{kept.sample.rate}"
   line.add(" records={summary.records} failed={summary.has_failed}")
   if summary.outcome is some(outcome) { line.add(" endpoint={outcome.endpoint} ms={outcome.ms}") }
   line + " at={kept.decided_at}"

@@ -3,11 +3,13 @@ import server/saved_state
 import server/store
 import ./archive { Archive }
 import ./counts { Counts }
+import ./sampler { Sampler }
 import ./waiting { WaitingRoom }
 
 pub type State {
   pub counts: Counts = Counts(),
   pub waiting: WaitingRoom = WaitingRoom(),
+  pub sampler: Sampler = Sampler(),
   pub archive: Archive = Archive(),
 }
 

@@ -8,6 +8,7 @@ import ./protocol { Query }
 import ./queries
 import ./records { Record, RequestId }
 import ./state { database }
+import ./tuning { Tuning }
 
 pub const options: listener.Options = listener.Options {
   idle_timeout: 10m,
@@ -16,11 +17,11 @@ pub const options: listener.Options = listener.Options {
   files_per_connection: 0,
 }
 
-pub fn handle_connection(edit connection: listener.Connection) {
+pub fn handle_connection(edit connection: listener.Connection, tuning: Tuning) {
   loop {
     connection.mark_idle()  // A shutdown doesn't wait for a connection that is between requests.
     match protocol.parse(connection.read_line(protocol.max_line_size)) {
-      :record(id, record) => connection.send(save(id, record))
+      :record(id, record) => connection.send(save(tuning, id, record))
       :query(query) => connection.send(answer(query))
       :invalid => connection.send("ERR invalid\n")
 
@@ -31,9 +32,9 @@ pub fn handle_connection(edit connection: listener.Connection) {
 }
 
 // Returns the reply, once whatever it promises is on disk.
-fn save(id: RequestId, record: Record) -> Text {
+fn save(tuning: Tuning, id: RequestId, record: Record) -> Text {
   fate = database.change(rules.no_caller(), (state, tx) => {
-    collector.receive(edit state, id, record, tx.now)
+    collector.receive(edit state, tuning, id, record, tx.now)
   }) catch e {
     Log.line("can't save records: {e}")
     return if e.had_no_effect() { "ERR down\n" } else { "ERR unsure\n" }
@@ -42,6 +43,7 @@ fn save(id: RequestId, record: Record) -> Text {
   match fate {
     none => "OK waiting\n"
     some(:kept(number)) => "OK kept {number}\n"
+    some(:dropped) => "OK dropped\n"
   }
 }
 

@@ -1,0 +1,12 @@
+// The settings that the operator chooses.
+import cli
+
+pub type Budget = Int where 1 <= it <= 1_000_000_000
+pub type Span = Duration where it > 0s, "must be more than 0"
+
+pub data Tuning {
+  budget: Budget = 1_000,  // how many records to keep each second
+  slow: Span = 1s,         // a request that takes this long is slow
+}
+
+pub Tuning is cli.Cli
