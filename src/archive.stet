@@ -34,6 +34,14 @@ pub fn Archive.keep(edit self, take kept: Kept, take records: List<Record>) -> I
   @last_number
 }
 
+// A late record can complete a request's summary, but its reason and rate stay as they were.
+pub fn Archive.append(edit self, number: Int, take record: Record) {
+  var kept = @requests.get(number) else panic("a request is kept throughout its grace period")
+  kept.summary.add(record)
+  @records.insert((number, kept.summary.records), record)
+  @requests.put(number, kept)
+}
+
 // ## Reading
 
 pub fn Archive.record_count(self) -> Size { @records.size() }

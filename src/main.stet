@@ -4,9 +4,9 @@ import net
 import system
 import tasks
 import server/listener
-import server/rules
 import server/saved_state
 import server/saved_state_disk
+import ./housekeeping
 import ./state { database }
 import ./talk
 import ./tuning { Tuning }
@@ -24,18 +24,10 @@ fn main() {
   data: Path = options.data?.path() else "data"
   with saved_state.Store = saved_state_disk.open_in(database, data) {
     database.upkeep().run(() => {
-      write_off_lost_records()
+      housekeeping.write_off_lost_records()
       serve(options.listen, options.tuning)
     })
   }
-}
-
-// The counts are saved and the waiting records aren't, so after a crash they have to be squared.
-fn write_off_lost_records() {
-  database.change(rules.no_caller(), (state, tx) => {
-    tx.allow_when_full()
-    state.counts.lose_waiting()
-  })
 }
 
 fn serve(address: net.Address, tuning: Tuning) {
@@ -46,6 +38,7 @@ fn serve(address: net.Address, tuning: Tuning) {
     port => Console.line("listening on {address.line_with_port(port)}"),
     connection => talk.handle_connection(edit connection, tuning),
     talk.send_goodbye,
+    background: housekeeping.run,
   )
   if not has_listened { tasks.quit(1) }
 }

@@ -1,5 +1,6 @@
 // These tests run the real main on a simulated network, disk and clock.
-import server/scenarios { power_loss, start, write_bytes }
+import tasks
+import server/scenarios { power_loss, start, wait, write_bytes }
 
 with scenarios
 
@@ -94,5 +95,33 @@ test "over the budget, ordinary requests are sampled, and each says its rate" {
     expect listing("FIND s")[0].contains(" reason=slow rate=1/1 ")
     expect send("a", "LOG e error oops\nEND e /busy ok 1") == "OK waiting\nOK kept {kept + 2}"
     expect listing("FIND e")[0].contains(" reason=error rate=1/1 ")
+  })
+}
+
+test "a late record follows its request's decision, even after a restart" {
+  with_server("--budget 1 --grace 1m", () => {
+    dropped = flood("r").find("OK dropped") else panic("nothing was dropped")
+    power_loss()
+    start([])
+
+    expect send("a", "LOG r0 info late\nEND r0 /other error 9") == "OK kept 1\nOK kept 1"
+    expect send("a", "LOG r{dropped} error late") == "OK dropped"
+    request = listing("GET 1")
+    expect request[0].ends_with(" rate=1/1 records=3 failed=true endpoint=/busy ms=5")
+    expect request[1..] == ["1 END /busy ok 5", "2 LOG info late", "3 END /other error 9"]
+
+    wait(1m)
+    expect send("a", "LOG r0 info again\nLOG r{dropped} info again") == "OK waiting\nOK waiting"
+  })
+}
+
+test "when services log to a request as it ends, it's decided once and has all their records" {
+  with_server("", () => {
+    lines = ["LOG r info a", "END r /a error 1", "LOG r info b", "END r /a error 2"]
+    replies = simulate(only: [], () => tasks.map_index(4, i => send("service-{i}", lines[i])))
+
+    expect replies[1] == "OK kept 1" and replies[3] == "OK kept 1"
+    expect listing("LIST").size == 1 and listing("GET 1").size == 5
+    expect counts() == "received=4 kept=4 dropped=0 waiting=0 lost=0"
   })
 }

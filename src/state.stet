@@ -3,6 +3,7 @@ import server/saved_state
 import server/store
 import ./archive { Archive }
 import ./counts { Counts }
+import ./decisions { Decisions }
 import ./sampler { Sampler }
 import ./waiting { WaitingRoom }
 
@@ -10,6 +11,7 @@ pub type State {
   pub counts: Counts = Counts(),
   pub waiting: WaitingRoom = WaitingRoom(),
   pub sampler: Sampler = Sampler(),
+  pub decisions: Decisions = Decisions(),
   pub archive: Archive = Archive(),
 }
 
