@@ -29,6 +29,7 @@ pub fn receive(
 
 // Does some of what's due by now, and returns whether there may be more.
 pub fn expire(edit state: State, now: Moment) -> Bool {
+  state.rarity.forget_quiet_endpoints(now)
   state.decisions.forget_expired(now, batch_size)
 }
 
@@ -44,7 +45,10 @@ fn follow(edit state: State, fate: Fate, take record: Record) {
 
 fn decide(edit state: State, tuning: Tuning, id: RequestId, now: Moment) -> Fate {
   (summary, records) = state.waiting.release(id)
-  fate: Fate = if state.sampler.decide(tuning, summary, now) is some(sample) {
+  is_rare =
+    summary.outcome is some(outcome) and state.rarity.observe(outcome.endpoint, tuning.rare, now)
+
+  fate: Fate = if state.sampler.decide(tuning, summary, is_rare, now) is some(sample) {
     state.counts.keep(records.size)
     :kept(state.archive.keep(Kept { id, decided_at: now, sample, summary }, records))
   } else {

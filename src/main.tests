@@ -80,7 +80,7 @@ test "requests and records come in pages of 100" {
 }
 
 test "over the budget, ordinary requests are sampled, and each says its rate" {
-  with_server("--budget 1 --slow 200ms", () => {
+  with_server("--budget 1 --rare 0 --slow 200ms", () => {
     kept = flood("r").count(reply => reply != "OK dropped")
     expect 10 <= kept < 100
     expect counts() == "received=200 kept={kept} dropped={200 - kept} waiting=0 lost=0"
@@ -123,5 +123,18 @@ test "when services log to a request as it ends, it's decided once and has all t
     expect replies[1] == "OK kept 1" and replies[3] == "OK kept 1"
     expect listing("LIST").size == 1 and listing("GET 1").size == 5
     expect counts() == "received=4 kept=4 dropped=0 waiting=0 lost=0"
+  })
+}
+
+test "a rare endpoint is kept however busy the others are" {
+  with_server("--budget 1 --rare 2", () => {
+    _ = flood("r")
+    for id in ["x", "y"] {
+      expect send("a", "END {id} /refund ok 5").starts_with("OK kept")
+      expect listing("FIND {id}")[0].contains(" reason=rare rate=1/1 ")
+    }
+
+    _ = send("a", "END z /refund ok 5")
+    expect listing("FIND z").all(line => line.contains(" reason=ordinary "))
   })
 }

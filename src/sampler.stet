@@ -11,6 +11,7 @@ type Priority = always | favored | ordinary
 
 pub table Reason | priority: Priority {
   error          | :always
+  rare           | :always
   slow           | :favored
   ordinary       | :ordinary
 }
@@ -28,17 +29,25 @@ pub Sampler is store.Tables { may edit }
 pub fn Sampler.new() -> Sampler { Sampler {} }
 
 // Returns none if the request is to be dropped.
-pub fn Sampler.decide(edit self, tuning: Tuning, summary: Summary, now: Moment) -> Sample? {
-  // **Failures.** A request that has failed is always kept.
+pub fn Sampler.decide(
+  edit self,
+  tuning: Tuning,
+  summary: Summary,
+  is_rare: Bool,
+  now: Moment,
+) -> Sample? {
+  // **Failures and rarities.** These are always kept.
   claim if summary.has_failed { result == Sample { reason: :error, rate: 1 } }
+  claim if is_rare and not summary.has_failed { result == Sample { reason: :rare, rate: 1 } }
 
-  reason = reason_for(tuning, summary)
+  reason = reason_for(tuning, summary, is_rare)
   @load.add(reason.priority, summary.records, now)
   draw(Sample { reason, rate: @load.rate_for(reason.priority, tuning) })
 }
 
-fn reason_for(tuning: Tuning, summary: Summary) -> Reason {
+fn reason_for(tuning: Tuning, summary: Summary, is_rare: Bool) -> Reason {
   if summary.has_failed { return :error }
+  if is_rare { return :rare }
   outcome = summary.outcome else panic("only a request that has ended is decided")
   if Duration.from_ms(outcome.ms) >= tuning.slow { :slow } else { :ordinary }
 }

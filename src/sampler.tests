@@ -13,17 +13,18 @@ fn Sampler.run(edit self, from: Int, to: Int, count: Int, summary: Summary) -> L
   var kept = List<Sample>()
   for second in from..to {
     for _ in 0..count {
-      if @decide(small_budget, summary, at(second)) is some(sample) { kept.push(sample) }
+      if @decide(small_budget, summary, false, at(second)) is some(sample) { kept.push(sample) }
     }
   }
 
   kept
 }
 
-test "a request is slow from the threshold on, and a failure comes first" {
-  expect reason_for(Tuning {}, ended("/a", 999)) == :ordinary
-  expect reason_for(Tuning {}, ended("/a", 1_000)) == :slow
-  expect reason_for(Tuning {}, ended("/a", 1_000, has_failed: true)) == :error
+test "a request is slow from the threshold on, and failures and rarities come first" {
+  expect reason_for(Tuning {}, ended("/a", 999), false) == :ordinary
+  expect reason_for(Tuning {}, ended("/a", 1_000), false) == :slow
+  expect reason_for(Tuning {}, ended("/a", 1_000), true) == :rare
+  expect reason_for(Tuning {}, ended("/a", 1_000, has_failed: true), true) == :error
 }
 
 // The margins here are over five standard deviations.

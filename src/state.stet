@@ -4,12 +4,14 @@ import server/store
 import ./archive { Archive }
 import ./counts { Counts }
 import ./decisions { Decisions }
+import ./rarity { Rarity }
 import ./sampler { Sampler }
 import ./waiting { WaitingRoom }
 
 pub type State {
   pub counts: Counts = Counts(),
   pub waiting: WaitingRoom = WaitingRoom(),
+  pub rarity: Rarity = Rarity(),
   pub sampler: Sampler = Sampler(),
   pub decisions: Decisions = Decisions(),
   pub archive: Archive = Archive(),

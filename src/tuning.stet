@@ -7,6 +7,7 @@ pub type Span = Duration where it > 0s, "must be more than 0"
 pub data Tuning {
   budget: Budget = 1_000,  // how many records to keep each second
   slow: Span = 1s,         // a request that takes this long is slow
+  rare: Size = 5,          // an endpoint is rare up to this many requests in two minutes
   grace: Span = 30s,       // how long after a decision late records follow it
 }
 

@@ -1,0 +1,41 @@
+// Counts each endpoint's recent requests, to tell which endpoints are rare.
+import server/store
+import ./recent { Recent }
+import ./records { Endpoint }
+
+const period_length = 1m
+
+// A service that puts ids in its endpoints would otherwise have every request kept as a rarity.
+const max_endpoints = 10_000
+
+data CountIndexes { period: store.Index<Int> }
+
+CountIndexes is store.Indexes<Text, Recent> {
+  fn add_keys(edit self, _endpoint: Text, count: Recent) { @period.add(count.period) }
+}
+
+pub type Rarity { counts: store.Table<Text, Recent, store.InMemory, CountIndexes> = store.Table() }
+
+pub Rarity is store.Tables { may edit }
+
+pub fn Rarity.new() -> Rarity { Rarity {} }
+
+// Counts a request, and returns whether it's among the first `rare` that its endpoint has had in
+// this minute and the last one together.
+pub fn Rarity.observe(edit self, endpoint: Endpoint, rare: Size, now: Moment) -> Bool {
+  if @counts.size() >= max_endpoints and not @counts.has(endpoint) { return false }
+
+  var count = @counts.get(endpoint) else Recent {}
+  count.advance(recent.period_at(now, period_length))
+  count.current += 1
+  @counts.put(endpoint, count)
+  count.previous + count.current <= rare
+}
+
+pub fn Rarity.forget_quiet_endpoints(edit self, now: Moment) {
+  period = recent.period_at(now, period_length)
+  _ = @counts.remove_range_by(it => it.period, :before(period - 1))
+
+  // These were counted before the clock was set back.
+  _ = @counts.remove_range_by(it => it.period, :between(period + 1, Int.max_value()))
+}
