@@ -2,6 +2,7 @@
 import ./archive { Kept }
 import ./decisions { Decision, Fate }
 import ./records { Record, RequestId }
+import ./sampler { Trigger }
 import ./state { State }
 import ./tuning { Tuning }
 
@@ -22,15 +23,34 @@ pub fn receive(
     return fate
   }
 
-  is_end = record is :end(_)
-  state.waiting.hold(id, record)
-  if is_end { decide(edit state, tuning, id, now) } else { none }
+  state.waiting.hold(id, record, now)
+  :end(outcome) = record else return none
+  decide(edit state, tuning, id, :ended(outcome.ms), now)
 }
 
 // Does some of what's due by now, and returns whether there may be more.
-pub fn expire(edit state: State, now: Moment) -> Bool {
+pub fn expire(edit state: State, tuning: Tuning, now: Moment) -> Bool {
   state.rarity.forget_quiet_endpoints(now)
-  state.decisions.forget_expired(now, batch_size)
+  has_more_decisions = state.decisions.forget_expired(now, batch_size)
+  has_more_requests = decide_oldest(edit state, tuning, :timed_out, now)
+  has_more_decisions or has_more_requests
+}
+
+// Decides some of the waiting requests, which a restart would lose, and returns whether there may
+// be more.
+pub fn wind_down(edit state: State, tuning: Tuning, now: Moment) -> Bool {
+  decide_oldest(edit state, tuning, :shutdown, now)
+}
+
+fn decide_oldest(edit state: State, tuning: Tuning, trigger: Trigger, now: Moment) -> Bool {
+  waiting_at_start = state.counts.waiting
+  while waiting_at_start - state.counts.waiting < batch_size {
+    (id, since) = state.waiting.oldest() else return false
+    if trigger is :timed_out and now - since < tuning.hold { return false }
+    _ = decide(edit state, tuning, id, trigger, now)
+  }
+
+  true
 }
 
 fn follow(edit state: State, fate: Fate, take record: Record) {
@@ -43,12 +63,13 @@ fn follow(edit state: State, fate: Fate, take record: Record) {
   }
 }
 
-fn decide(edit state: State, tuning: Tuning, id: RequestId, now: Moment) -> Fate {
+fn decide(edit state: State, tuning: Tuning, id: RequestId, trigger: Trigger, now: Moment) -> Fate {
   (summary, records) = state.waiting.release(id)
   is_rare =
     summary.outcome is some(outcome) and state.rarity.observe(outcome.endpoint, tuning.rare, now)
 
-  fate: Fate = if state.sampler.decide(tuning, summary, is_rare, now) is some(sample) {
+  reason = sampler.reason_for(tuning, trigger, summary.has_failed, is_rare)
+  fate: Fate = if state.sampler.decide(tuning, reason, records.size, now) is some(sample) {
     state.counts.keep(records.size)
     :kept(state.archive.keep(Kept { id, decided_at: now, sample, summary }, records))
   } else {

@@ -11,11 +11,11 @@ test "the grace period runs from the decision, and includes its last moment" {
   tuning = Tuning { grace: 30s }
   expect receive(edit state, tuning, "r", end(:error), at(0s)) == :kept(1)
   expect receive(edit state, tuning, "r", note, at(20s)) == :kept(1)
-  _ = expire(edit state, at(30s))
+  _ = expire(edit state, tuning, at(30s))
   expect receive(edit state, tuning, "r", note, at(30s)) == :kept(1)
 
   // The id now starts a new request, whether or not the old decision has been cleared away.
-  if each(true, false) { _ = expire(edit state, at(30s + 1us)) }
+  if each(true, false) { _ = expire(edit state, tuning, at(30s + 1us)) }
   expect receive(edit state, tuning, "r", note, at(30s + 1us)) is none
   expect receive(edit state, tuning, "r", end(:error), at(31s)) == :kept(2)
   expect state.archive.find("r", 0, 9).map(((_, kept)) => kept.summary.records) == [3, 2]
@@ -24,7 +24,20 @@ test "the grace period runs from the decision, and includes its last moment" {
 test "decisions are forgotten in batches" {
   var state = State {}
   for i in 0..=batch_size { _ = receive(edit state, Tuning {}, "r{i}", end(:ok), at(0s)) }
-  expect expire(edit state, at(1h))
-  expect not expire(edit state, at(1h))
+  expect expire(edit state, Tuning {}, at(1h))
+  expect not expire(edit state, Tuning {}, at(1h))
   expect state.decisions.by_id.size() == 0
+}
+
+test "the hold runs from a request's first record" {
+  var state = State {}
+  tuning = Tuning { hold: 10s }
+  _ = receive(edit state, tuning, "z", note, at(0s))
+  _ = receive(edit state, tuning, "a", note, at(1s))
+  _ = receive(edit state, tuning, "z", note, at(9s))
+
+  _ = expire(edit state, tuning, at(10s - 1us))
+  expect state.counts.waiting == 3
+  _ = expire(edit state, tuning, at(10s))
+  expect state.counts.waiting == 1 and state.archive.get(1)?.id == "z"
 }

@@ -26,6 +26,7 @@ fn main() {
     database.upkeep().run(() => {
       housekeeping.write_off_lost_records()
       serve(options.listen, options.tuning)
+      housekeeping.wind_down(options.tuning)
     })
   }
 }
@@ -38,7 +39,7 @@ fn serve(address: net.Address, tuning: Tuning) {
     port => Console.line("listening on {address.line_with_port(port)}"),
     connection => talk.handle_connection(edit connection, tuning),
     talk.send_goodbye,
-    background: housekeeping.run,
+    background: () => housekeeping.run(tuning),
   )
   if not has_listened { tasks.quit(1) }
 }

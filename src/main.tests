@@ -1,6 +1,6 @@
 // These tests run the real main on a simulated network, disk and clock.
 import tasks
-import server/scenarios { power_loss, start, wait, write_bytes }
+import server/scenarios { power_loss, send_sigterm, start, wait, write_bytes }
 
 with scenarios
 
@@ -136,5 +136,38 @@ test "a rare endpoint is kept however busy the others are" {
 
     _ = send("a", "END z /refund ok 5")
     expect listing("FIND z").all(line => line.contains(" reason=ordinary "))
+  })
+}
+
+test "a request that never ends is decided after the hold, and a late end completes it" {
+  with_server("--hold 5s", () => {
+    _ = send("a", "LOG hung info started\nLOG crashed error oops")
+    wait(4s)
+    expect listing("LIST") == []
+    wait(2s)
+    expect listing("LIST") == [
+      "1 id=hung reason=timed_out rate=1/1 records=1 failed=false",
+      "2 id=crashed reason=error rate=1/1 records=1 failed=true",
+    ]
+
+    expect send("a", "END hung /a error 6000") == "OK kept 1"
+    expect listing("FIND hung")
+      == ["1 id=hung reason=timed_out rate=1/1 records=2 failed=true endpoint=/a ms=6000"]
+  })
+}
+
+test "a shutdown decides the waiting requests, so none is lost" {
+  with_server("", () => {
+    _ = send("a", "LOG r1 error oops")
+    _ = send("a", "LOG r2 info started")
+    since = scenarios.checkpoint()
+    send_sigterm()
+    expect since.exit_codes() == [0]
+
+    start([])
+    expect counts() == "received=2 kept=2 dropped=0 waiting=0 lost=0"
+    expect listing("FIND r1")[0].contains(" reason=error ")
+    expect listing("FIND r2")[0].contains(" reason=shutdown ")
+    expect send("b", "END r2 /a ok 5") == "OK kept 2"
   })
 }

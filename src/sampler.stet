@@ -2,7 +2,6 @@
 import server/store
 import ./rates { Demand, Rate }
 import ./recent { Recent }
-import ./records { Summary }
 import ./tuning { Tuning }
 
 const budget_period = 10s
@@ -13,8 +12,13 @@ pub table Reason | priority: Priority {
   error          | :always
   rare           | :always
   slow           | :favored
+  timed_out      | :favored
+  shutdown       | :favored
   ordinary       | :ordinary
 }
+
+// Why a request is being decided now.
+pub type Trigger = ended(ms: Size) | timed_out | shutdown
 
 // Why a request was kept, and the chance that it had.
 pub data Sample { reason: Reason, rate: Rate }
@@ -28,28 +32,29 @@ pub Sampler is store.Tables { may edit }
 
 pub fn Sampler.new() -> Sampler { Sampler {} }
 
+pub fn reason_for(tuning: Tuning, trigger: Trigger, has_failed: Bool, is_rare: Bool) -> Reason {
+  if has_failed { return :error }
+  if is_rare { return :rare }
+  match trigger {
+    :ended(ms) => if Duration.from_ms(ms) >= tuning.slow { :slow } else { :ordinary }
+    :timed_out => :timed_out
+    :shutdown => :shutdown
+  }
+}
+
 // Returns none if the request is to be dropped.
 pub fn Sampler.decide(
   edit self,
   tuning: Tuning,
-  summary: Summary,
-  is_rare: Bool,
+  reason: Reason,
+  records: Size,
   now: Moment,
 ) -> Sample? {
   // **Failures and rarities.** These are always kept.
-  claim if summary.has_failed { result == Sample { reason: :error, rate: 1 } }
-  claim if is_rare and not summary.has_failed { result == Sample { reason: :rare, rate: 1 } }
+  claim if reason is :error | :rare { result == Sample { reason, rate: 1 } }
 
-  reason = reason_for(tuning, summary, is_rare)
-  @load.add(reason.priority, summary.records, now)
+  @load.add(reason.priority, records, now)
   draw(Sample { reason, rate: @load.rate_for(reason.priority, tuning) })
-}
-
-fn reason_for(tuning: Tuning, summary: Summary, is_rare: Bool) -> Reason {
-  if summary.has_failed { return :error }
-  if is_rare { return :rare }
-  outcome = summary.outcome else panic("only a request that has ended is decided")
-  if Duration.from_ms(outcome.ms) >= tuning.slow { :slow } else { :ordinary }
 }
 
 // The rate is fixed before the draw, which makes the estimates unbiased however the rates move. The

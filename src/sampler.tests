@@ -1,19 +1,14 @@
-import ./records { Endpoint, Outcome }
-
 const small_budget = Tuning { budget: 100 }
-
-fn ended(endpoint: Endpoint, ms: Size, has_failed: Bool = false) -> Summary {
-  Summary { records: 2, has_failed, outcome: Outcome { endpoint, status: :ok, ms } }
-}
 
 fn at(second: Int) -> Moment { Moment.from_seconds(1_800_000_000 + second) }
 
-// Decides `count` like requests in each of those seconds, and returns the ones that were kept.
-fn Sampler.run(edit self, from: Int, to: Int, count: Int, summary: Summary) -> List<Sample> {
+// Decides `count` requests of two records in each of those seconds, and returns the ones that were
+// kept.
+fn Sampler.run(edit self, from: Int, to: Int, count: Int, reason: Reason) -> List<Sample> {
   var kept = List<Sample>()
   for second in from..to {
     for _ in 0..count {
-      if @decide(small_budget, summary, false, at(second)) is some(sample) { kept.push(sample) }
+      if @decide(small_budget, reason, 2, at(second)) is some(sample) { kept.push(sample) }
     }
   }
 
@@ -21,32 +16,31 @@ fn Sampler.run(edit self, from: Int, to: Int, count: Int, summary: Summary) -> L
 }
 
 test "a request is slow from the threshold on, and failures and rarities come first" {
-  expect reason_for(Tuning {}, ended("/a", 999), false) == :ordinary
-  expect reason_for(Tuning {}, ended("/a", 1_000), false) == :slow
-  expect reason_for(Tuning {}, ended("/a", 1_000), true) == :rare
-  expect reason_for(Tuning {}, ended("/a", 1_000, has_failed: true), true) == :error
+  expect reason_for(Tuning {}, :ended(999), false, false) == :ordinary
+  expect reason_for(Tuning {}, :ended(1_000), false, false) == :slow
+  expect reason_for(Tuning {}, :ended(1_000), false, true) == :rare
+  expect reason_for(Tuning {}, each(:ended(1_000), :timed_out), true, true) == :error
 }
 
 // The margins here are over five standard deviations.
 test "the rate follows the traffic up and down, and the weights add up to it" {
   var sampler = Sampler()
-  surge = sampler.run(0, 10, 1_000, ended("/a", 5))
+  surge = sampler.run(0, 10, 1_000, :ordinary)
   expect 2 * surge.size < 5 * 1_000  // The first period of a surge overshoots, but not by much.
 
-  steady = sampler.run(10, 60, 1_000, ended("/a", 5))
+  steady = sampler.run(10, 60, 1_000, :ordinary)
   expect steady.all(sample => sample == Sample { reason: :ordinary, rate: 20 })
   expect 4_500 < 2 * steady.size < 5_500
   expect 54_000 < (surge + steady).sum(sample => sample.rate) < 66_000
 
-  _ = sampler.run(60, 70, 50, ended("/a", 5))
-  expect sampler.run(70, 80, 50, ended("/a", 5)).size == 500
+  _ = sampler.run(60, 70, 50, :ordinary)
+  expect sampler.run(70, 80, 50, :ordinary).size == 500
 }
 
 test "failures and a few slow requests are all kept in heavy traffic" {
   var sampler = Sampler()
-  _ = sampler.run(0, 10, 1_000, ended("/a", 5))
-  expect sampler.run(10, 11, 250, ended("/a", 2_000))
-    == List.filled(250, Sample { reason: :slow, rate: 1 })
-  expect sampler.run(11, 12, 5_000, ended("/a", 5, has_failed: true))
+  _ = sampler.run(0, 10, 1_000, :ordinary)
+  expect sampler.run(10, 11, 250, :slow) == List.filled(250, Sample { reason: :slow, rate: 1 })
+  expect sampler.run(11, 12, 5_000, :error)
     == List.filled(5_000, Sample { reason: :error, rate: 1 })
 }

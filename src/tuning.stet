@@ -8,6 +8,7 @@ pub data Tuning {
   budget: Budget = 1_000,  // how many records to keep each second
   slow: Span = 1s,         // a request that takes this long is slow
   rare: Size = 5,          // an endpoint is rare up to this many requests in two minutes
+  hold: Span = 1m,         // how long to wait for a request to end
   grace: Span = 30s,       // how long after a decision late records follow it
 }
 

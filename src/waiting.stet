@@ -3,10 +3,16 @@
 import server/store
 import ./records { Record, RequestId, Summary }
 
-data Waiting { summary: Summary = Summary {} }
+data Waiting { since: Moment, summary: Summary = Summary {} }
+
+data WaitingIndexes { since: store.Index<Moment> }
+
+WaitingIndexes is store.Indexes<Text, Waiting> {
+  fn add_keys(edit self, _id: Text, request: Waiting) { @since.add(request.since) }
+}
 
 pub type WaitingRoom {
-  requests: store.Table<RequestId, Waiting, store.Unsaved> = store.Table(),
+  requests: store.Table<Text, Waiting, store.Unsaved, WaitingIndexes> = store.Table(),
 
   // Each record is a row, so that adding one doesn't copy its request's earlier ones.
   records: store.Table<(RequestId, Int), Record, store.Unsaved> = store.Table(),
@@ -18,8 +24,15 @@ pub fn WaitingRoom.new() -> WaitingRoom { WaitingRoom {} }
 
 pub fn WaitingRoom.record_count(self) -> Size { @records.size() }
 
-pub fn WaitingRoom.hold(edit self, id: RequestId, take record: Record) {
-  var request = @requests.get(id) else Waiting {}
+// Returns the request that has waited longest, and when its first record arrived.
+pub fn WaitingRoom.oldest(self) -> (RequestId, Moment)? {
+  var by_age = @requests.all_by(it => it.since)
+  row = try by_age.next()
+  (row.key(), row.value().since)
+}
+
+pub fn WaitingRoom.hold(edit self, id: RequestId, take record: Record, now: Moment) {
+  var request = @requests.get(id) else Waiting { since: now }
   request.summary.add(record)
   @records.insert((id, request.summary.records), record)
   @requests.put(id, request)
