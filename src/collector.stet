@@ -9,23 +9,40 @@ import ./tuning { Tuning }
 // Other changes wait for `expire`, so it handles about this many rows of each kind at a time.
 const batch_size = 2_000
 
-// Returns the record's fate, or none if it's waiting.
+// `busy` means that the record wasn't accepted, and isn't counted.
+pub type Receipt = waiting | decided(Fate) | busy
+
 pub fn receive(
   edit state: State,
   tuning: Tuning,
   id: RequestId,
   take record: Record,
   now: Moment,
-) -> Fate? {
-  state.counts.receive()
+) -> Receipt {
   if state.decisions.standing(id, now) is some(fate) {
+    state.counts.receive()
     follow(edit state, fate, record)
-    return fate
+    return :decided(fate)
   }
 
+  // Forgetting a decision to make room would cut its grace period short.
+  if state.tracked_requests() >= tuning.max_requests and not state.waiting.has(id) { return :busy }
+
+  state.counts.receive()
   state.waiting.hold(id, record, now)
-  :end(outcome) = record else return none
-  decide(edit state, tuning, id, :ended(outcome.ms), now)
+  if record is :end(outcome) { decide(edit state, tuning, id, :ended(outcome.ms), now) }
+  while state.waiting.bytes > tuning.memory_kb * 1_024 {
+    (oldest, _) = state.waiting.oldest() else panic("only waiting requests take memory")
+    decide(edit state, tuning, oldest, :evicted, now)
+  }
+
+  if state.decisions.standing(id, now) is some(fate) { :decided(fate) } else { :waiting }
+}
+
+// The counts are saved and the waiting records aren't, so after a crash they have to be squared.
+pub fn write_off_waiting(edit state: State) {
+  state.counts.lose_waiting()
+  state.waiting.clear()
 }
 
 // Does some of what's due by now, and returns whether there may be more.
@@ -47,7 +64,7 @@ fn decide_oldest(edit state: State, tuning: Tuning, trigger: Trigger, now: Momen
   while waiting_at_start - state.counts.waiting < batch_size {
     (id, since) = state.waiting.oldest() else return false
     if trigger is :timed_out and now - since < tuning.hold { return false }
-    _ = decide(edit state, tuning, id, trigger, now)
+    decide(edit state, tuning, id, trigger, now)
   }
 
   true
@@ -63,7 +80,7 @@ fn follow(edit state: State, fate: Fate, take record: Record) {
   }
 }
 
-fn decide(edit state: State, tuning: Tuning, id: RequestId, trigger: Trigger, now: Moment) -> Fate {
+fn decide(edit state: State, tuning: Tuning, id: RequestId, trigger: Trigger, now: Moment) {
   (summary, records) = state.waiting.release(id)
   is_rare =
     summary.outcome is some(outcome) and state.rarity.observe(outcome.endpoint, tuning.rare, now)
@@ -78,5 +95,4 @@ fn decide(edit state: State, tuning: Tuning, id: RequestId, trigger: Trigger, no
   }
 
   state.decisions.remember(id, Decision { fate, grace_ends: now + tuning.grace })
-  fate
 }

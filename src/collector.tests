@@ -9,15 +9,15 @@ fn at(since_start: Duration) -> Moment { Moment.from_seconds(1_800_000_000) + si
 test "the grace period runs from the decision, and includes its last moment" {
   var state = State {}
   tuning = Tuning { grace: 30s }
-  expect receive(edit state, tuning, "r", end(:error), at(0s)) == :kept(1)
-  expect receive(edit state, tuning, "r", note, at(20s)) == :kept(1)
+  expect receive(edit state, tuning, "r", end(:error), at(0s)) == :decided(:kept(1))
+  expect receive(edit state, tuning, "r", note, at(20s)) == :decided(:kept(1))
   _ = expire(edit state, tuning, at(30s))
-  expect receive(edit state, tuning, "r", note, at(30s)) == :kept(1)
+  expect receive(edit state, tuning, "r", note, at(30s)) == :decided(:kept(1))
 
   // The id now starts a new request, whether or not the old decision has been cleared away.
   if each(true, false) { _ = expire(edit state, tuning, at(30s + 1us)) }
-  expect receive(edit state, tuning, "r", note, at(30s + 1us)) is none
-  expect receive(edit state, tuning, "r", end(:error), at(31s)) == :kept(2)
+  expect receive(edit state, tuning, "r", note, at(30s + 1us)) == :waiting
+  expect receive(edit state, tuning, "r", end(:error), at(31s)) == :decided(:kept(2))
   expect state.archive.find("r", 0, 9).map(((_, kept)) => kept.summary.records) == [3, 2]
 }
 

@@ -7,11 +7,10 @@ import ./tuning { Tuning }
 
 const interval = 250ms
 
-// The counts are saved and the waiting records aren't, so after a crash they have to be squared.
 pub fn write_off_lost_records() {
   database.change(rules.no_caller(), (state, tx) => {
     tx.allow_when_full()
-    state.counts.lose_waiting()
+    collector.write_off_waiting(edit state)
   })
 }
 

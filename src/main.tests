@@ -171,3 +171,38 @@ test "a shutdown decides the waiting requests, so none is lost" {
     expect send("b", "END r2 /a ok 5") == "OK kept 2"
   })
 }
+
+test "when memory is full, the oldest request is decided early, and is still whole" {
+  with_server("--memory-kb 10", () => {
+    text = "x".repeat(3_000)
+    expect send("a", "LOG old error {text}") == "OK waiting"
+    expect send("a", "LOG new info {text}") == "OK waiting"
+    expect send("a", "LOG new info {text}") == "OK waiting"
+    expect listing("LIST") == ["1 id=old reason=error rate=1/1 records=1 failed=true"]
+
+    expect send("a", "LOG new info {text}\nEND new /a ok 5") == "OK kept 2\nOK kept 2"
+    expect listing("FIND new")
+      == ["2 id=new reason=evicted rate=1/1 records=4 failed=false endpoint=/a ms=5"]
+  })
+}
+
+test "what a crash lost no longer takes up memory" {
+  with_server("--memory-kb 10", () => {
+    expect send("a", "LOG r1 info {"x".repeat(9_000)}") == "OK waiting"
+    power_loss()
+    start([])
+    expect send("b", "LOG r2 info {"x".repeat(9_000)}") == "OK waiting"
+  })
+}
+
+test "with too many requests, new ones are refused and no grace period is cut short" {
+  with_server("--max-requests 2 --grace 5s", () => {
+    expect send("a", "END r1 /a ok 1\nLOG r2 info x") == "OK kept 1\nOK waiting"
+    expect send("a", "END r3 /a error 1") == "ERR busy"
+    expect send("a", "LOG r1 info x\nEND r2 /a ok 1") == "OK kept 1\nOK kept 2"
+    expect counts() == "received=4 kept=4 dropped=0 waiting=0 lost=0"
+
+    wait(6s)
+    expect send("a", "END r3 /a error 1") == "OK kept 3"
+  })
+}

@@ -14,11 +14,12 @@ pub table Reason | priority: Priority {
   slow           | :favored
   timed_out      | :favored
   shutdown       | :favored
+  evicted        | :ordinary
   ordinary       | :ordinary
 }
 
 // Why a request is being decided now.
-pub type Trigger = ended(ms: Size) | timed_out | shutdown
+pub type Trigger = ended(ms: Size) | timed_out | evicted | shutdown
 
 // Why a request was kept, and the chance that it had.
 pub data Sample { reason: Reason, rate: Rate }
@@ -38,6 +39,7 @@ pub fn reason_for(tuning: Tuning, trigger: Trigger, has_failed: Bool, is_rare: B
   match trigger {
     :ended(ms) => if Duration.from_ms(ms) >= tuning.slow { :slow } else { :ordinary }
     :timed_out => :timed_out
+    :evicted => :evicted
     :shutdown => :shutdown
   }
 }

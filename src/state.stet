@@ -21,6 +21,9 @@ pub State is store.Tables
 
 pub const database = saved_state.Database<State>.new()
 
+// The requests that take up memory, because they're waiting or their decision is remembered.
+pub fn State.tracked_requests(self) -> Int { @waiting.request_count() + @decisions.by_id.size() }
+
 pub State is saved_state.Stored {
   // This runs after every change, and nothing is saved if a rule is broken.
   fn rules(_before: State, after: State, edit tx: saved_state.Tx) {

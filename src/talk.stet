@@ -33,17 +33,18 @@ pub fn handle_connection(edit connection: listener.Connection, tuning: Tuning) {
 
 // Returns the reply, once whatever it promises is on disk.
 fn save(tuning: Tuning, id: RequestId, record: Record) -> Text {
-  fate = database.change(rules.no_caller(), (state, tx) => {
+  receipt = database.change(rules.no_caller(), (state, tx) => {
     collector.receive(edit state, tuning, id, record, tx.now)
   }) catch e {
     Log.line("can't save records: {e}")
     return if e.had_no_effect() { "ERR down\n" } else { "ERR unsure\n" }
   }
 
-  match fate {
-    none => "OK waiting\n"
-    some(:kept(number)) => "OK kept {number}\n"
-    some(:dropped) => "OK dropped\n"
+  match receipt {
+    :waiting => "OK waiting\n"
+    :decided(:kept(number)) => "OK kept {number}\n"
+    :decided(:dropped) => "OK dropped\n"
+    :busy => "ERR busy\n"
   }
 }
 

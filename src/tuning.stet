@@ -2,14 +2,18 @@
 import cli
 
 pub type Budget = Int where 1 <= it <= 1_000_000_000
+pub type Kilobytes = Int where 1 <= it <= 262_144
+pub type Capacity = Int where it >= 1
 pub type Span = Duration where it > 0s, "must be more than 0"
 
 pub data Tuning {
   budget: Budget = 1_000,  // how many records to keep each second
-  slow: Span = 1s,         // a request that takes this long is slow
-  rare: Size = 5,          // an endpoint is rare up to this many requests in two minutes
-  hold: Span = 1m,         // how long to wait for a request to end
-  grace: Span = 30s,       // how long after a decision late records follow it
+  slow: Span = 1s,  // a request that takes this long is slow
+  rare: Size = 5,  // an endpoint is rare up to this many requests in two minutes
+  hold: Span = 1m,  // how long to wait for a request to end
+  grace: Span = 30s,  // how long after a decision late records follow it
+  memory_kb: Kilobytes = 65_536,  // how much memory the waiting records may take
+  max_requests: Capacity = 1_000_000,  // how many may be waiting or in their grace period
 }
 
 pub Tuning is cli.Cli

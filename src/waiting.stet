@@ -3,7 +3,11 @@
 import server/store
 import ./records { Record, RequestId, Summary }
 
-data Waiting { since: Moment, summary: Summary = Summary {} }
+// Generous estimates of the bytes that a row takes, apart from its text.
+const record_overhead = 256
+const request_overhead = 512
+
+data Waiting { since: Moment, bytes: Size = 0, summary: Summary = Summary {} }
 
 data WaitingIndexes { since: store.Index<Moment> }
 
@@ -16,11 +20,16 @@ pub type WaitingRoom {
 
   // Each record is a row, so that adding one doesn't copy its request's earlier ones.
   records: store.Table<(RequestId, Int), Record, store.Unsaved> = store.Table(),
+  pub readonly bytes: Size = 0,
 }
 
 pub WaitingRoom is store.Tables { may edit }
 
 pub fn WaitingRoom.new() -> WaitingRoom { WaitingRoom {} }
+
+pub fn WaitingRoom.has(self, id: RequestId) -> Bool { @requests.has(id) }
+
+pub fn WaitingRoom.request_count(self) -> Size { @requests.size() }
 
 pub fn WaitingRoom.record_count(self) -> Size { @records.size() }
 
@@ -33,6 +42,10 @@ pub fn WaitingRoom.oldest(self) -> (RequestId, Moment)? {
 
 pub fn WaitingRoom.hold(edit self, id: RequestId, take record: Record, now: Moment) {
   var request = @requests.get(id) else Waiting { since: now }
+  var bytes = record_overhead + id.size + text_size(record)
+  if request.summary.records == 0 { bytes += request_overhead + 2 * id.size }
+  request.bytes += bytes
+  @bytes += bytes
   request.summary.add(record)
   @records.insert((id, request.summary.records), record)
   @requests.put(id, request)
@@ -42,6 +55,21 @@ pub fn WaitingRoom.hold(edit self, id: RequestId, take record: Record, now: Mome
 pub fn WaitingRoom.release(edit self, id: RequestId) -> (Summary, List<Record>) {
   request = @requests.get(id) else panic("only a waiting request is released")
   @requests.remove(id)
+  @bytes -= request.bytes
   records: List<Record> = @records.remove_range(:under(id)).map(((_, record)) => record)
   (request.summary, records)
+}
+
+// A restart empties the tables, but `bytes` is saved.
+pub fn WaitingRoom.clear(edit self) {
+  @requests.clear()
+  @records.clear()
+  @bytes = 0
+}
+
+fn text_size(record: Record) -> Size {
+  match record {
+    :log(_, message) => message.size
+    :end(outcome) => outcome.endpoint.size
+  }
 }
