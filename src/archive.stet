@@ -1,10 +1,16 @@
-// The kept requests and their records, on disk.
+// The kept requests and their records, on disk, and the traffic that they stand for.
 import server/store
+import ./estimates { Estimate }
 import ./records { Record, RequestId, Summary }
 import ./sampler { Sample }
 
 // Kept requests are numbered from 1 as they're decided, since a service may use an id again.
 pub data Kept { id: RequestId, decided_at: Moment, sample: Sample, summary: Summary }
+
+fn Kept.estimate(self) -> Estimate { estimates.of_request(@summary, @sample.rate) }
+
+// Requests that haven't ended are totaled under "-".
+fn Kept.endpoint(self) -> Text { @summary.outcome?.endpoint else "-" }
 
 data KeptIndexes { id: store.Index<Text> }
 
@@ -18,6 +24,9 @@ pub type Archive {
   // The key is a request's number, and then the record's position in that request, from 1.
   records: store.Table<(Int, Int), Record, store.OnDisk> = store.Table(),
   last_number: Int = 0,
+
+  by_endpoint: store.Table<Text, Estimate, store.OnDisk> = store.Table(),
+  pub readonly total: Estimate = Estimate {},
 }
 
 pub Archive is store.Tables { may edit }
@@ -29,6 +38,7 @@ pub fn Archive.keep(edit self, take kept: Kept, take records: List<Record>) -> I
   require kept.summary.records == records.size
 
   @last_number += 1
+  @add_to_totals(kept.endpoint(), kept.estimate())
   @requests.insert(@last_number, kept)
   for index, record in take records { @records.insert((@last_number, index + 1), record) }
   @last_number
@@ -37,12 +47,24 @@ pub fn Archive.keep(edit self, take kept: Kept, take records: List<Record>) -> I
 // A late record can complete a request's summary, but its reason and rate stay as they were.
 pub fn Archive.append(edit self, number: Int, take record: Record) {
   var kept = @requests.get(number) else panic("a request is kept throughout its grace period")
+  @add_to_totals(kept.endpoint(), kept.estimate().negated())
   kept.summary.add(record)
+  @add_to_totals(kept.endpoint(), kept.estimate())
   @records.insert((number, kept.summary.records), record)
   @requests.put(number, kept)
 }
 
+fn Archive.add_to_totals(edit self, endpoint: Str, change: Estimate) {
+  @total = @total.plus(change)
+  sum = (@by_endpoint.get(endpoint) else Estimate {}).plus(change)
+  if sum == Estimate {} { @by_endpoint.remove(endpoint) } else { @by_endpoint.put(endpoint, sum) }
+}
+
 // ## Reading
+
+pub fn Archive.endpoints(self, after: Str, limit: Int) -> List<(Text, Estimate)> {
+  @by_endpoint.all().after(after).limit(limit).to_list()
+}
 
 pub fn Archive.record_count(self) -> Size { @records.size() }
 

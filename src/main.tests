@@ -206,3 +206,23 @@ test "with too many requests, new ones are refused and no grace period is cut sh
     expect send("a", "END r3 /a error 1") == "OK kept 3"
   })
 }
+
+test "the totals are the kept requests, weighted by the rates that they show" {
+  with_server("--budget 1", () => {
+    _ = flood("r")
+    _ = send("a", "LOG e info x\nEND e /cart error 1")
+
+    busy = listing("LIST").filter(line => line.contains("/busy"))
+    weight = busy.sum(line => {
+      line.words().list()[3].trim_prefix("rate=1/").to_int() else panic("no rate")
+    })
+
+    expect weight > busy.size
+    cart = "/cart requests=1 failures=1 records=2 samples=1"
+    expect listing("ENDPOINTS")
+      == ["/busy requests={weight} failures=0 records={weight} samples={busy.size}", cart]
+    expect listing("ENDPOINTS /busy") == [cart]
+    expect send("reader", "TOTALS")
+      == "OK requests={weight + 1} failures=1 records={weight + 2} samples={busy.size + 1}"
+  })
+}

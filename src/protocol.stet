@@ -5,9 +5,13 @@ import ./records { Endpoint, Level, Outcome, Record, RequestId, Status }
 
 pub const max_line_size = 16_384
 
+const commands: List<Text> = ["LOG", "END", "STATS", "TOTALS", "ENDPOINTS", "LIST", "FIND", "GET"]
+
 // A listing comes in pages, and `after` is the first word of the previous page's last line.
 pub type Query =
   | stats
+  | totals
+  | endpoints(after: Text)
   | list(after: Size)
   | find(RequestId, after: Size)
   | get(number: Size, after: Size)
@@ -19,10 +23,8 @@ pub type Line =
   | unknown  // not a command at all
 
 pub fn parse(line: [u8]) -> Line {
-  if line.cut(' ').0.utf8() is not some("LOG" | "END" | "STATS" | "LIST" | "FIND" | "GET") {
-    return :unknown
-  }
-
+  (first_word, _) = line.cut(' ')
+  if not commands.any(command => command.bytes == first_word) { return :unknown }
   parse_command(line.utf8() else return :invalid) else :invalid
 }
 
@@ -40,6 +42,9 @@ fn parse_command(line: Str) -> Line? {
       :record(try RequestId.of(id), :end(outcome))
     }
     ["STATS"] => :query(:stats)
+    ["TOTALS"] => :query(:totals)
+    ["ENDPOINTS"] => :query(:endpoints(""))
+    ["ENDPOINTS", after] => :query(:endpoints(try Endpoint.of(after)))
     ["LIST"] => :query(:list(0))
     ["LIST", after] => :query(:list(try parse_size(after)))
     ["FIND", id] => :query(:find(try RequestId.of(id), 0))

@@ -1,5 +1,6 @@
 // Writes the replies to readers' queries.
 import ./archive { Kept }
+import ./estimates { Estimate }
 import ./protocol { Query }
 import ./records { Record }
 import ./state { State }
@@ -9,6 +10,11 @@ const page_size = 100
 pub fn answer(state: State, query: Query) -> Text {
   match query {
     :stats => stats(state)
+    :totals => "OK {estimate_fields(state.archive.total)}\n"
+    :endpoints(after) => {
+      page = state.archive.endpoints(after, page_size)
+      listing(page.map(((endpoint, estimate)) => "{endpoint} {estimate_fields(estimate)}"))
+    }
     :list(after) => request_listing(state.archive.list(after, page_size))
     :find(id, after) => request_listing(state.archive.find(id, after, page_size))
     :get(number, after) => {
@@ -27,6 +33,11 @@ fn stats(state: State) -> Text {
   counts = state.counts
   "OK received={counts.received} kept={counts.kept} dropped={counts.dropped}"
     + " waiting={counts.waiting} lost={counts.lost}\n"
+}
+
+fn estimate_fields(estimate: Estimate) -> Text {
+  "requests={estimate.requests} failures={estimate.failures} records={estimate.records}"
+    + " samples={estimate.samples}"
 }
 
 fn listing(lines: [Text]) -> Text {
