@@ -23,7 +23,10 @@ pub type Archive {
 
   // The key is a request's number, and then the record's position in that request, from 1.
   records: store.Table<(Int, Int), Record, store.OnDisk> = store.Table(),
+  pub readonly first_number: Int = 1,
   last_number: Int = 0,
+  swept_before: Int = 1,  // No records are left of the requests before this one.
+  pub readonly expired_records: Int = 0,
 
   by_endpoint: store.Table<Text, Estimate, store.OnDisk> = store.Table(),
   pub readonly total: Estimate = Estimate {},
@@ -58,6 +61,31 @@ fn Archive.add_to_totals(edit self, endpoint: Str, change: Estimate) {
   @total = @total.plus(change)
   sum = (@by_endpoint.get(endpoint) else Estimate {}).plus(change)
   if sum == Estimate {} { @by_endpoint.remove(endpoint) } else { @by_endpoint.put(endpoint, sum) }
+}
+
+// ## Expiry
+
+pub fn Archive.oldest(self) -> Kept? {
+  if @first_number > @last_number { none } else { @requests.get(@first_number) }
+}
+
+// Readers stop seeing the request at once. It may have too many records for one change to remove,
+// so those are left for `sweep`.
+pub fn Archive.remove_oldest(edit self) {
+  kept = @oldest() else panic("the archive isn't empty")
+  @add_to_totals(kept.endpoint(), kept.estimate().negated())
+  @requests.remove(@first_number)
+  @first_number += 1
+}
+
+// Removes up to `limit` records of removed requests, and returns whether there may be more.
+pub fn Archive.sweep(edit self, limit: Size) -> Bool {
+  if @swept_before == @first_number { return false }
+
+  removed = @records.remove_range(:between(@swept_before, @first_number), limit).size
+  @expired_records += removed
+  if removed < limit { @swept_before = @first_number }
+  removed == limit
 }
 
 // ## Reading

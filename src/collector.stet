@@ -50,7 +50,25 @@ pub fn expire(edit state: State, tuning: Tuning, now: Moment) -> Bool {
   state.rarity.forget_quiet_endpoints(now)
   has_more_decisions = state.decisions.forget_expired(now, batch_size)
   has_more_requests = decide_oldest(edit state, tuning, :timed_out, now)
-  has_more_decisions or has_more_requests
+  has_more_kept = expire_kept(edit state, tuning, now)
+  has_more_records = state.archive.sweep(batch_size)
+  has_more_decisions or has_more_requests or has_more_kept or has_more_records
+}
+
+fn expire_kept(edit state: State, tuning: Tuning, now: Moment) -> Bool {
+  for _ in 0..batch_size {
+    kept = state.archive.oldest() else return false
+    if now - kept.decided_at < tuning.retention { return false }
+
+    // While its decision is remembered, a late record could still be added to it.
+    if state.decisions.by_id.get(kept.id)?.fate == :kept(state.archive.first_number) {
+      return false
+    }
+
+    state.archive.remove_oldest()
+  }
+
+  true
 }
 
 // Decides some of the waiting requests, which a restart would lose, and returns whether there may

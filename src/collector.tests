@@ -41,3 +41,26 @@ test "the hold runs from a request's first record" {
   _ = expire(edit state, tuning, at(10s))
   expect state.counts.waiting == 1 and state.archive.get(1)?.id == "z"
 }
+
+test "a request outlasts a retention that's shorter than its grace period" {
+  var state = State {}
+  tuning = Tuning { retention: 1s, grace: 30s }
+  _ = receive(edit state, tuning, "r", end(:error), at(0s))
+  _ = expire(edit state, tuning, at(30s))
+  expect receive(edit state, tuning, "r", note, at(30s)) == :decided(:kept(1))
+  _ = expire(edit state, tuning, at(31s))
+  expect state.archive.get(1) is none and state.archive.record_count() == 0
+}
+
+test "a long request expires at once, and its records go in batches" {
+  var state = State {}
+  tuning = Tuning { retention: 1h }
+  for _ in 0..batch_size { _ = receive(edit state, tuning, "long", note, at(0s)) }
+  _ = receive(edit state, tuning, "long", end(:error), at(0s))
+  _ = receive(edit state, tuning, "next", end(:error), at(1s))
+
+  expect expire(edit state, tuning, at(1h))
+  expect state.archive.get(1) is none and state.archive.record_count() == 2
+  expect not expire(edit state, tuning, at(1h))
+  expect state.archive.records_of(2, 0, 9).size == 1 and state.archive.record_count() == 1
+}

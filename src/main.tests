@@ -226,3 +226,17 @@ test "the totals are the kept requests, weighted by the rates that they show" {
       == "OK requests={weight + 1} failures=1 records={weight + 2} samples={busy.size + 1}"
   })
 }
+
+test "after the retention, a request leaves the listings and the totals, but not the counts" {
+  with_server("--retention 10s --grace 1s", () => {
+    _ = send("a", "END r1 /old error 1")
+    wait(6s)
+    _ = send("a", "END r2 /new error 1")
+    wait(6s)
+
+    expect send("reader", "GET 1") == "ERR missing" and listing("FIND r1") == []
+    expect listing("ENDPOINTS") == ["/new requests=1 failures=1 records=1 samples=1"]
+    expect send("reader", "TOTALS") == "OK requests=1 failures=1 records=1 samples=1"
+    expect counts() == "received=2 kept=2 dropped=0 waiting=0 lost=0"
+  })
+}

@@ -30,7 +30,10 @@ pub State is saved_state.Stored {
     waiting_matches = after.counts.waiting == after.waiting.record_count()
     tx.guard_rule("the records counted as waiting are those in memory", waiting_matches)
 
-    kept_matches = after.counts.kept == after.archive.record_count()
-    tx.guard_rule("the records counted as kept are those in the archive", kept_matches)
+    kept_matches = after.counts.kept == after.archive.record_count() + after.archive.expired_records
+    tx.guard_rule(
+      "the records counted as kept are in the archive, or have expired from it",
+      kept_matches,
+    )
   }
 }
