@@ -22,7 +22,10 @@ fn main() {
   system.private_file_modes()  // so that this machine's other users can't read what it saves
   options = cli.read<Options>("collector")
   data: Path = options.data?.path() else "data"
-  with saved_state.Store = saved_state_disk.open_in(database, data) {
+
+  // One change has to be able to keep all that's waiting, which --memory-kb already limits.
+  store_options = saved_state.Options { max_change_bytes: system.no_limit }
+  with saved_state.Store = saved_state_disk.open_in(database, data, store_options) {
     database.upkeep().run(() => {
       housekeeping.write_off_lost_records()
       serve(options.listen, options.tuning)

@@ -1,6 +1,6 @@
 // These tests run the real main on a simulated network, disk and clock.
 import tasks
-import server/scenarios { power_loss, send_sigterm, start, wait, write_bytes }
+import server/scenarios { power_loss, send_sigterm, set_disk_fault, start, wait, write_bytes }
 
 with scenarios
 
@@ -238,5 +238,72 @@ test "after the retention, a request leaves the listings and the totals, but not
     expect listing("ENDPOINTS") == ["/new requests=1 failures=1 records=1 samples=1"]
     expect send("reader", "TOTALS") == "OK requests=1 failures=1 records=1 samples=1"
     expect counts() == "received=2 kept=2 dropped=0 waiting=0 lost=0"
+  })
+}
+
+test "replies come in order, and a query sees the records before it" {
+  with_server("", () => {
+    expect send("a", "LOG r info x\r\nEND r /a ok 1\nTOTALS\nLOG r loud x\nLOG s info x").lines()
+      == [
+        "OK waiting",
+        "OK kept 1",
+        "OK requests=1 failures=0 records=2 samples=1",
+        "ERR invalid",
+        "OK waiting",
+      ]
+  })
+}
+
+test "a record is answered without waiting for the rest of the next line" {
+  with_server("", () => {
+    expect write_bytes("a", "LOG r info one\nLOG r in", 1s).bytes() == "OK waiting\n"
+    scenarios.close("a")
+    expect counts() == "received=1 kept=0 dropped=0 waiting=1 lost=0"
+  })
+}
+
+test "a command that's too long is skipped, and any other such line closes the connection" {
+  with_server("", () => {
+    longest = "LOG r info ".pad_end(16_384, 'x')
+    expect send("a", "{longest}\n{longest}x\nEND r /a ok 1")
+      == "OK waiting\nERR too_long\nOK kept 1"
+
+    expect write_bytes("b", "{"x".repeat(20_000)}\nLOG s info x\n", 1s).is_closed()
+    expect counts() == "received=2 kept=2 dropped=0 waiting=0 lost=0"
+  })
+}
+
+test "records that can't be saved are refused, and leave their request as it was" {
+  with_server("", () => {
+    expect send("a", "LOG r info one") == "OK waiting"
+    set_disk_fault(:full)
+    expect send("a", "LOG r info two\nEND r /a error 1") == "ERR down\nERR down"
+    expect counts() == "received=1 kept=0 dropped=0 waiting=1 lost=0"
+
+    set_disk_fault(:ok)
+    wait(10s)
+    expect send("a", "END r /a error 1") == "OK kept 1"
+    expect listing("GET 1")[1..] == ["1 LOG info one", "2 END /a error 1"]
+  })
+}
+
+// This runs many times, with a crash, a power loss, a full disk or a failed sync at each step.
+test "whatever fails, the counts add up, and a request that was said to be kept is there" {
+  // Recovering from a fault takes the simulation a minute, and nothing should expire in that time.
+  with_server("--hold 1h --grace 1h", () => {
+    expect send("a", "LOG other info x") == "OK waiting"
+    replies = simulate(() => send("a", "LOG r info one\nEND r /a error 1"))
+
+    was_saved = not listing("FIND r").is_empty()
+    expect was_saved or not replies.contains("kept")
+    if was_saved {
+      expect listing("GET 1")[1..] == ["1 LOG info one", "2 END /a error 1"]
+      expect send("b", "LOG r info late") == "OK kept 1"
+    }
+
+    start_of_counts = if was_saved { "received=4 kept=3" } else { "received=1 kept=0" }
+    expect ["dropped=0 waiting=1 lost=0", "dropped=1 waiting=0 lost=1"]
+      .map(rest => "{start_of_counts} {rest}")
+      .has(counts())
   })
 }

@@ -19,12 +19,17 @@ pub type Query =
 pub type Line =
   | record(RequestId, Record)
   | query(Query)
-  | invalid  // a command with the wrong arguments
-  | unknown  // not a command at all
+  | invalid   // a command with the wrong arguments
+  | too_long  // a command of over `max_line_size` bytes
+  | unknown   // not a command at all
+
+pub fn begins_with_command(line: [u8]) -> Bool {
+  (first_word, _) = line.cut(' ')
+  commands.any(command => command.bytes == first_word)
+}
 
 pub fn parse(line: [u8]) -> Line {
-  (first_word, _) = line.cut(' ')
-  if not commands.any(command => command.bytes == first_word) { return :unknown }
+  if not begins_with_command(line) { return :unknown }
   parse_command(line.utf8() else return :invalid) else :invalid
 }
 

@@ -7,6 +7,11 @@ import ./state { State }
 
 const page_size = 100
 
+// A page of records can be large. It's held as rows, as lines and as the reply.
+pub fn memory_to_answer(query: Query) -> Int {
+  if query is :get(_, _) { 3 * page_size * protocol.max_line_size } else { 0 }
+}
+
 pub fn answer(state: State, query: Query) -> Text {
   match query {
     :stats => stats(state)

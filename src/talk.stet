@@ -3,27 +3,49 @@ import net
 import server/listener
 import server/rules
 import server/store
-import ./collector
+import ./collector { Receipt }
 import ./protocol { Query }
 import ./queries
 import ./records { Record, RequestId }
 import ./state { database }
 import ./tuning { Tuning }
 
+const max_batch_size = 1_000
+
 pub const options: listener.Options = listener.Options {
   idle_timeout: 10m,
   request_read_timeout: 30s,
   shutdown_timeout: 4s,
   files_per_connection: 0,
+  memory_per_connection: 256 << 10,
 }
 
+// Records that have arrived together are saved as one change, so they share one sync of the disk.
 pub fn handle_connection(edit connection: listener.Connection, tuning: Tuning) {
+  var batch = List<(RequestId, Record)>()
   loop {
-    connection.mark_idle()  // A shutdown doesn't wait for a connection that is between requests.
-    match protocol.parse(connection.read_line(protocol.max_line_size)) {
-      :record(id, record) => connection.send(save(tuning, id, record))
-      :query(query) => connection.send(answer(query))
+    // A shutdown doesn't wait for a connection that is between requests.
+    if batch.is_empty() { connection.mark_idle() }
+
+    line = read_line(edit connection)
+    if line is :record(id, record) {
+      batch.push((id, record))
+      if batch.size < max_batch_size and connection.buffered().has('\n') { continue }
+    }
+
+    if not batch.is_empty() {
+      connection.send(save(tuning, replace(edit batch, [])))
+      connection.flush()
+    }
+
+    match line {
+      :record(_, _) => {}
+      :query(query) => {
+        connection.reserve_memory(queries.memory_to_answer(query))
+        connection.send(answer(query))
+      }
       :invalid => connection.send("ERR invalid\n")
+      :too_long => connection.send("ERR too_long\n")
 
       // The client may be speaking another protocol, so its later lines mustn't run as commands.
       :unknown => return connection.send("ERR unknown\n")
@@ -31,15 +53,34 @@ pub fn handle_connection(edit connection: listener.Connection, tuning: Tuning) {
   }
 }
 
-// Returns the reply, once whatever it promises is on disk.
-fn save(tuning: Tuning, id: RequestId, record: Record) -> Text {
-  receipt = database.change(rules.no_caller(), (state, tx) => {
-    collector.receive(edit state, tuning, id, record, tx.now)
-  }) catch e {
-    Log.line("can't save records: {e}")
-    return if e.had_no_effect() { "ERR down\n" } else { "ERR unsure\n" }
+fn read_line(edit connection: listener.Connection) -> protocol.Line {
+  line = connection.read_line(protocol.max_line_size) catch :too_long {
+    if not protocol.begins_with_command(connection.buffered()) { return :unknown }
+    connection.skip_line()
+    return :too_long
   }
 
+  protocol.parse(line)
+}
+
+// Returns a reply for each record, once whatever they promise is on disk.
+fn save(tuning: Tuning, batch: [(RequestId, Record)]) -> Text {
+  receipts = database.change(rules.no_caller(), (state, tx) => {
+    var receipts_so_far = List<Receipt>()
+    for (id, record) in batch {
+      receipts_so_far.push(collector.receive(edit state, tuning, id, record, tx.now))
+    }
+
+    receipts_so_far
+  }) catch e {
+    Log.line("can't save records: {e}")
+    return (if e.had_no_effect() { "ERR down\n" } else { "ERR unsure\n" }).repeat(batch.size)
+  }
+
+  receipts.map(receipt_line).join("")
+}
+
+fn receipt_line(receipt: Receipt) -> Text {
   match receipt {
     :waiting => "OK waiting\n"
     :decided(:kept(number)) => "OK kept {number}\n"

@@ -7,12 +7,13 @@ import ./records { Record, RequestId, Summary }
 const record_overhead = 256
 const request_overhead = 512
 
-data Waiting { since: Moment, bytes: Size = 0, summary: Summary = Summary {} }
+// Requests that arrive in one batch have the same `since`, and `arrival` puts them in order.
+data Waiting { since: Moment, arrival: Int, bytes: Size = 0, summary: Summary = Summary {} }
 
-data WaitingIndexes { since: store.Index<Moment> }
+data WaitingIndexes { age: store.Index<(Moment, Int)> }
 
 WaitingIndexes is store.Indexes<Text, Waiting> {
-  fn add_keys(edit self, _id: Text, request: Waiting) { @since.add(request.since) }
+  fn add_keys(edit self, _id: Text, request: Waiting) { @age.add((request.since, request.arrival)) }
 }
 
 pub type WaitingRoom {
@@ -20,6 +21,7 @@ pub type WaitingRoom {
 
   // Each record is a row, so that adding one doesn't copy its request's earlier ones.
   records: store.Table<(RequestId, Int), Record, store.Unsaved> = store.Table(),
+  arrivals: Int = 0,
   pub readonly bytes: Size = 0,
 }
 
@@ -35,13 +37,14 @@ pub fn WaitingRoom.record_count(self) -> Size { @records.size() }
 
 // Returns the request that has waited longest, and when its first record arrived.
 pub fn WaitingRoom.oldest(self) -> (RequestId, Moment)? {
-  var by_age = @requests.all_by(it => it.since)
+  var by_age = @requests.all_by(it => it.age)
   row = try by_age.next()
   (row.key(), row.value().since)
 }
 
 pub fn WaitingRoom.hold(edit self, id: RequestId, take record: Record, now: Moment) {
-  var request = @requests.get(id) else Waiting { since: now }
+  @arrivals += 1
+  var request = @requests.get(id) else Waiting { since: now, arrival: @arrivals }
   var bytes = record_overhead + id.size + text_size(record)
   if request.summary.records == 0 { bytes += request_overhead + 2 * id.size }
   request.bytes += bytes
