@@ -6,8 +6,8 @@ import ./sampler { Trigger }
 import ./state { State }
 import ./tuning { Tuning }
 
-// Other changes wait for `expire`, so it handles about this many rows of each kind at a time.
-const batch_size = 2_000
+// Other changes wait for housekeeping, so it handles about this many items of each kind at a time.
+const batch_size = 1_000
 
 // `busy` means that the record wasn't accepted, and isn't counted.
 pub type Receipt = waiting | decided(Fate) | busy
@@ -39,55 +39,6 @@ pub fn receive(
   if state.decisions.standing(id, now) is some(fate) { :decided(fate) } else { :waiting }
 }
 
-// The counts are saved and the waiting records aren't, so after a crash they have to be squared.
-pub fn write_off_waiting(edit state: State) {
-  state.counts.lose_waiting()
-  state.waiting.clear()
-}
-
-// Does some of what's due by now, and returns whether there may be more.
-pub fn expire(edit state: State, tuning: Tuning, now: Moment) -> Bool {
-  state.rarity.forget_quiet_endpoints(now)
-  has_more_decisions = state.decisions.forget_expired(now, batch_size)
-  has_more_requests = decide_oldest(edit state, tuning, :timed_out, now)
-  has_more_kept = expire_kept(edit state, tuning, now)
-  has_more_records = state.archive.sweep(batch_size)
-  has_more_decisions or has_more_requests or has_more_kept or has_more_records
-}
-
-fn expire_kept(edit state: State, tuning: Tuning, now: Moment) -> Bool {
-  for _ in 0..batch_size {
-    kept = state.archive.oldest() else return false
-    if now - kept.decided_at < tuning.retention { return false }
-
-    // While its decision is remembered, a late record could still be added to it.
-    if state.decisions.by_id.get(kept.id)?.fate == :kept(state.archive.first_number) {
-      return false
-    }
-
-    state.archive.remove_oldest()
-  }
-
-  true
-}
-
-// Decides some of the waiting requests, which a restart would lose, and returns whether there may
-// be more.
-pub fn wind_down(edit state: State, tuning: Tuning, now: Moment) -> Bool {
-  decide_oldest(edit state, tuning, :shutdown, now)
-}
-
-fn decide_oldest(edit state: State, tuning: Tuning, trigger: Trigger, now: Moment) -> Bool {
-  waiting_at_start = state.counts.waiting
-  while waiting_at_start - state.counts.waiting < batch_size {
-    (id, since) = state.waiting.oldest() else return false
-    if trigger is :timed_out and now - since < tuning.hold { return false }
-    decide(edit state, tuning, id, trigger, now)
-  }
-
-  true
-}
-
 fn follow(edit state: State, fate: Fate, take record: Record) {
   match fate {
     :kept(number) => {
@@ -113,4 +64,58 @@ fn decide(edit state: State, tuning: Tuning, id: RequestId, trigger: Trigger, no
   }
 
   state.decisions.remember(id, Decision { fate, grace_ends: now + tuning.grace })
+}
+
+// The counts are saved and the waiting records aren't, so after a crash they have to be squared.
+pub fn write_off_waiting(edit state: State) {
+  state.counts.lose_waiting()
+  state.waiting.clear()
+}
+
+// ## Housekeeping
+// Each public function here does some of what's due, and returns whether there may be more.
+
+// This only removes data, so it can work when the disk is full.
+pub fn expire(edit state: State, tuning: Tuning, now: Moment) -> Bool {
+  state.rarity.forget_quiet_endpoints(now)
+  has_more_decisions = state.decisions.forget_expired(now, batch_size)
+  has_more_kept = expire_kept(edit state, tuning, now)
+  has_more_records = state.archive.sweep(batch_size)
+  has_more_decisions or has_more_kept or has_more_records
+}
+
+fn expire_kept(edit state: State, tuning: Tuning, now: Moment) -> Bool {
+  for _ in 0..batch_size {
+    kept = state.archive.oldest() else return false
+    if now - kept.decided_at < tuning.retention { return false }
+
+    // While its decision is remembered, a late record could still be added to it.
+    if state.decisions.by_id.get(kept.id)?.fate == :kept(state.archive.first_number) {
+      return false
+    }
+
+    state.archive.remove_oldest()
+  }
+
+  true
+}
+
+pub fn time_out(edit state: State, tuning: Tuning, now: Moment) -> Bool {
+  decide_oldest(edit state, tuning, :timed_out, now)
+}
+
+// Decides the waiting requests, which a restart would lose.
+pub fn wind_down(edit state: State, tuning: Tuning, now: Moment) -> Bool {
+  decide_oldest(edit state, tuning, :shutdown, now)
+}
+
+fn decide_oldest(edit state: State, tuning: Tuning, trigger: Trigger, now: Moment) -> Bool {
+  waiting_at_start = state.counts.waiting
+  while waiting_at_start - state.counts.waiting < batch_size {
+    (id, since) = state.waiting.oldest() else return false
+    if trigger is :timed_out and now - since < tuning.hold { return false }
+    decide(edit state, tuning, id, trigger, now)
+  }
+
+  true
 }

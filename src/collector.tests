@@ -36,9 +36,9 @@ test "the hold runs from a request's first record" {
   _ = receive(edit state, tuning, "a", note, at(1s))
   _ = receive(edit state, tuning, "z", note, at(9s))
 
-  _ = expire(edit state, tuning, at(10s - 1us))
+  _ = time_out(edit state, tuning, at(10s - 1us))
   expect state.counts.waiting == 3
-  _ = expire(edit state, tuning, at(10s))
+  _ = time_out(edit state, tuning, at(10s))
   expect state.counts.waiting == 1 and state.archive.get(1)?.id == "z"
 }
 

@@ -6,6 +6,7 @@ import ./state { database, State }
 import ./tuning { Tuning }
 
 const interval = 250ms
+const pause_after_failure = 5s
 
 pub fn write_off_lost_records() {
   database.change(rules.no_caller(), (state, tx) => {
@@ -14,16 +15,26 @@ pub fn write_off_lost_records() {
   })
 }
 
+// Expiry has changes of its own, so that it frees the disk even if no request can be kept.
 pub fn run(tuning: Tuning) {
-  while tasks.sleep(interval) is :woke {
-    in_batches((state, now) => collector.expire(edit state, tuning, now)) catch e {
-      if not tasks.is_canceled() { Log.line("can't expire old data: {e}") }
-    }
-  }
+  tasks.all(
+    () => repeat("expire old data", (state, now) => collector.expire(edit state, tuning, now)),
+    () => repeat("time out requests", (state, now) => collector.time_out(edit state, tuning, now)),
+  )
 }
 
 pub fn wind_down(tuning: Tuning) {
   in_batches((state, now) => collector.wind_down(edit state, tuning, now))
+}
+
+fn repeat(job: Literal, step: fn(edit State, Moment) -> Bool) {
+  while tasks.sleep(interval) is :woke {
+    in_batches(step) catch e {
+      if tasks.is_canceled() { return }
+      Log.line("can't {job}: {e}")
+      _ = tasks.sleep(pause_after_failure)
+    }
+  }
 }
 
 // Runs `step` until it returns false, each time as a change of its own.

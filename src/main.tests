@@ -307,3 +307,16 @@ test "whatever fails, the counts add up, and a request that was said to be kept 
       .has(counts())
   })
 }
+
+test "housekeeping catches up after the disk has been full" {
+  with_server("--hold 2s", () => {
+    expect send("a", "LOG r error oops") == "OK waiting"
+    set_disk_fault(:full)
+    wait(20s)
+    expect counts() == "received=1 kept=0 dropped=0 waiting=1 lost=0"
+
+    set_disk_fault(:ok)
+    wait(20s)
+    expect counts() == "received=1 kept=1 dropped=0 waiting=0 lost=0"
+  })
+}
