@@ -19,10 +19,11 @@ pub fn receive(
   take record: Record,
   now: Moment,
 ) -> Receipt {
-  if state.decisions.standing(id, now) is some(fate) {
+  if state.decisions.standing(id, now) is some(decision) {
     state.counts.receive()
-    follow(edit state, fate, record)
-    return :decided(fate)
+    state.sampler.count_late_record(decision.priority, now)
+    follow(edit state, decision.fate, record)
+    return :decided(decision.fate)
   }
 
   // Forgetting a decision to make room would cut its grace period short.
@@ -36,7 +37,11 @@ pub fn receive(
     decide(edit state, tuning, oldest, :evicted, now)
   }
 
-  if state.decisions.standing(id, now) is some(fate) { :decided(fate) } else { :waiting }
+  if state.decisions.standing(id, now) is some(decision) {
+    :decided(decision.fate)
+  } else {
+    :waiting
+  }
 }
 
 fn follow(edit state: State, fate: Fate, take record: Record) {
@@ -63,7 +68,11 @@ fn decide(edit state: State, tuning: Tuning, id: RequestId, trigger: Trigger, no
     :dropped
   }
 
-  state.decisions.remember(id, Decision { fate, grace_ends: now + tuning.grace })
+  state.decisions.remember(id, Decision {
+    fate,
+    priority: reason.priority,
+    grace_ends: now + tuning.grace,
+  })
 }
 
 // The counts are saved and the waiting records aren't, so after a crash they have to be squared.

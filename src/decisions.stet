@@ -2,11 +2,12 @@
 // are saved, so a restart doesn't cut a grace period short.
 import server/store
 import ./records { RequestId }
+import ./sampler { Priority }
 
 // A kept request has its number in the archive.
 pub type Fate = kept(number: Int) | dropped
 
-pub data Decision { fate: Fate, grace_ends: Moment }
+pub data Decision { fate: Fate, priority: Priority, grace_ends: Moment }
 
 data DecisionIndexes { grace_ends: store.Index<Moment> }
 
@@ -24,10 +25,10 @@ pub fn Decisions.new() -> Decisions { Decisions {} }
 
 pub fn Decisions.remember(edit self, id: RequestId, decision: Decision) { @by_id.put(id, decision) }
 
-// Returns the fate that a record arriving now has to follow.
-pub fn Decisions.standing(self, id: RequestId, now: Moment) -> Fate? {
+// Returns the decision that a record arriving now has to follow.
+pub fn Decisions.standing(self, id: RequestId, now: Moment) -> Decision? {
   decision = try @by_id.get(id)
-  if now <= decision.grace_ends { decision.fate } else { none }
+  if now <= decision.grace_ends { decision } else { none }
 }
 
 // Returns whether it reached the limit, so that there may be more to forget.

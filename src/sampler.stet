@@ -6,7 +6,7 @@ import ./tuning { Tuning }
 
 const budget_period = 10s
 
-type Priority = always | favored | ordinary
+pub type Priority = always | favored | ordinary
 
 pub table Reason | priority: Priority {
   error          | :always
@@ -57,6 +57,11 @@ pub fn Sampler.decide(
 
   @load.add(reason.priority, records, now)
   draw(Sample { reason, rate: @load.rate_for(reason.priority, tuning) })
+}
+
+// A late record costs as much as any other, so it counts toward the rates of later requests.
+pub fn Sampler.count_late_record(edit self, priority: Priority, now: Moment) {
+  @load.add(priority, 1, now)
 }
 
 // The rate is fixed before the draw, which makes the estimates unbiased however the rates move. The
