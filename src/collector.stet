@@ -30,6 +30,7 @@ pub fn receive(
   if state.tracked_requests() >= tuning.max_requests and not state.waiting.has(id) { return :busy }
 
   state.counts.receive()
+  state.decisions.forget(id)  // Its grace period is over, and the id now names a new request.
   state.waiting.hold(id, record, now)
   if record is :end(outcome) { decide(edit state, tuning, id, :ended(outcome.ms), now) }
   while state.waiting.bytes > tuning.memory_kb * 1_024 {

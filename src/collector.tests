@@ -64,3 +64,10 @@ test "a long request expires at once, and its records go in batches" {
   expect not expire(edit state, tuning, at(1h))
   expect state.archive.records_of(2, 0, 9).size == 1 and state.archive.record_count() == 1
 }
+
+test "setting the clock back doesn't revive a decision whose id is in use again" {
+  var state = State {}
+  _ = receive(edit state, Tuning {}, "r", end(:error), at(0s))
+  expect receive(edit state, Tuning {}, "r", note, at(1m)) == :waiting
+  expect receive(edit state, Tuning {}, "r", end(:error), at(1s)) == :decided(:kept(2))
+}

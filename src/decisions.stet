@@ -25,6 +25,8 @@ pub fn Decisions.new() -> Decisions { Decisions {} }
 
 pub fn Decisions.remember(edit self, id: RequestId, decision: Decision) { @by_id.put(id, decision) }
 
+pub fn Decisions.forget(edit self, id: RequestId) { @by_id.remove(id) }
+
 // Returns the decision that a record arriving now has to follow.
 pub fn Decisions.standing(self, id: RequestId, now: Moment) -> Decision? {
   decision = try @by_id.get(id)
