@@ -1,10 +1,65 @@
-// Tries the built server on a real socket and disk.
+// Tries the built server at its real sizes, on real sockets and a real disk.
 import exec
 import net
 import settings
-import unix
+import tasks
 
 fn main() {
+  with_server(port => many_services(port))
+  with_server(port => largest_request(port))
+  with_server(port => fill_with_failures(port))
+  with_server(port => {
+    stats = talk(port, "STATS\n")[0]
+    check(field(stats, "waiting") == 0 and field(stats, "lost") == 0, "a shutdown lost records")
+    check(talk(port, "FIND open-99999\n")[0] == "OK 1", "a shutdown lost a failure")
+  })
+}
+
+// Twenty services stream 20,000 requests of five records, and one in a hundred fails.
+fn many_services(port: net.Port) {
+  _ = tasks.map_index(20, service => {
+    var lines = ""
+    for i in 0..1_000 {
+      status = if i % 100 == 0 { "error" } else { "ok" }
+      lines.add("LOG s{service}-{i} debug something happened\n".repeat(4))
+      lines.add("END s{service}-{i} /shop {status} 5\n")
+    }
+
+    replies = talk(port, lines)
+    for i in 0..1_000 by 100 {
+      check(replies[5 * i + 4].starts_with("OK kept"), "a failure was dropped")
+    }
+  })
+
+  [stats, totals] = talk(port, "STATS\nTOTALS\n") else panic("no totals")
+  check(field(stats, "received") == 100_000, "the wrong number was received")
+  check(field(stats, "kept") + field(stats, "dropped") == 100_000, "the counts don't add up")
+  check(field(totals, "failures") == 200, "the failures weren't counted exactly")
+
+  // The standard deviation is under 400.
+  check(17_000 < field(totals, "requests") < 23_000, "the estimate is far off")
+}
+
+// One request of the longest lines outgrows all of the memory for waiting records.
+fn largest_request(port: net.Port) {
+  line = "LOG big error ".pad_end(16_384, 'x')
+  replies = talk(port, "{line}\n".repeat(4_500))
+  check(replies[0] == "OK waiting", "the request didn't wait")
+  number = replies[4_499].strip_prefix("OK kept ") else panic("the request wasn't kept")
+
+  page = talk(port, "GET {number} 4400\n", reply_lines: 102)
+  check(field(page[1], "records") == 4_500, "the request isn't whole")
+  check(page[101] == "4500 {line.replace("big ", "")}", "the last record is wrong")
+}
+
+// More requests are opened than memory holds, and the rest are still waiting at the shutdown.
+fn fill_with_failures(port: net.Port) {
+  _ = talk(port, List.filled_by(100_000, i => "LOG open-{i} error oops\n").join(""))
+  check(0 < field(talk(port, "STATS\n")[0], "waiting") < 100_000, "memory isn't bounded")
+}
+
+// Each server starts on the data that the last one left.
+fn with_server<E>(scenario: fn(net.Port) fails E) {
   program = Env.get("PROGRAM") else panic("PROGRAM isn't set")
   port = settings.port("PORT") else panic("PORT isn't set")
   command = exec.any_program(program, ["--listen", "127.0.0.1:{port}"])
@@ -12,13 +67,35 @@ fn main() {
     else panic("the server didn't start")
   if Exec.stream(server, :output)?.next() is none { panic("the server didn't start") }
 
-  client = net.connect("127.0.0.1", port)
-  client.add("LOG r1 info hello\n".bytes)
-  if (client.next() else []).utf8_lossy() != "OK waiting\n" { panic("the record wasn't held") }
+  scenario(port)
+  check(exec.stop(server, :term, 60s) is :exited(0), "the server didn't stop cleanly")
+}
 
-  // On Windows, :term is a kill.
-  stopped = exec.stop(server, :term, 10s)
-  if stopped is not :exited(0) and Process.system() is not :windows {
-    panic("the server didn't stop cleanly")
-  }
+// Sends the lines on a new connection while it reads the replies.
+fn talk(port: net.Port, lines: Str, reply_lines: Int? = none) -> List<Text> {
+  socket = net.connect("127.0.0.1", port)
+  (_, replies) = tasks.all(
+    () => socket.add(lines.bytes),
+    () => {
+      var received = List<u8>(), missing = reply_lines else lines.count("\n")
+      while missing > 0 {
+        part = socket.next() else panic("the server closed the connection")
+        missing -= part.count(byte => byte == '\n')
+        received.extend(part)
+      }
+
+      received.utf8_lossy()
+    },
+  )
+
+  replies.lines().map(line => Text(line))
+}
+
+fn field(reply: Str, name: Str) -> Int {
+  (_, rest) = reply.cut_text(" {name}=")
+  (rest else panic("a field is missing")).cut(' ').0.to_int() else panic("a field isn't a number")
+}
+
+fn check(holds: Bool, problem: Literal) {
+  if not holds { panic(problem) }
 }
