@@ -36,9 +36,28 @@ pub Archive is store.Tables { may edit }
 
 pub fn Archive.new() -> Archive { Archive {} }
 
+// **Totals.** The overall estimates have moved by just as much as the sums over the kept requests,
+// each weighted by its rate.
+spec fn Archive.totals_follow(self, before: Archive) -> Bool {
+  @requests.sum_change(before.requests, kept => kept.sample.rate)
+      == @total.requests - before.total.requests
+    and @requests.sum_change(before.requests, kept => if kept.summary.has_failed {
+      kept.sample.rate
+    } else {
+      0
+    }) == @total.failures - before.total.failures
+    and @requests.sum_change(before.requests, kept => kept.summary.records * kept.sample.rate)
+      == @total.records - before.total.records
+}
+
 // Returns the request's number.
 pub fn Archive.keep(edit self, take kept: Kept, take records: List<Record>) -> Int {
   require kept.summary.records == records.size
+
+  // **Whole.** The request is stored as it was given, with each of its records in order.
+  claim @requests.row(result) == kept
+  claim every index in 0..records.size { @records.row((result, index + 1)) == records[index] }
+  claim @totals_follow(old self)
 
   @last_number += 1
   @add_to_totals(kept.endpoint(), kept.estimate())
@@ -47,8 +66,13 @@ pub fn Archive.keep(edit self, take kept: Kept, take records: List<Record>) -> I
   @last_number
 }
 
-// A late record can complete a request's summary, but its reason and rate stay as they were.
+// A late record goes last. It can complete the summary, but the reason and the rate stay.
 pub fn Archive.append(edit self, number: Int, take record: Record) {
+  claim @requests.row(number) is some(kept)
+    and kept.sample == (old @requests).row(number)?.sample
+    and @records.row((number, kept.summary.records)) == record
+  claim @totals_follow(old self)
+
   var kept = @requests.get(number) else panic("a request is kept throughout its grace period")
   @add_to_totals(kept.endpoint(), kept.estimate().negated())
   kept.summary.add(record)
@@ -72,6 +96,8 @@ pub fn Archive.oldest(self) -> Kept? {
 // Readers stop seeing the request at once. It may have too many records for one change to remove,
 // so those are left for `sweep`.
 pub fn Archive.remove_oldest(edit self) {
+  claim @totals_follow(old self)
+
   kept = @oldest() else panic("the archive isn't empty")
   @add_to_totals(kept.endpoint(), kept.estimate().negated())
   @requests.remove(@first_number)

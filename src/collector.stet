@@ -19,6 +19,24 @@ pub fn receive(
   take record: Record,
   now: Moment,
 ) -> Receipt {
+  // **Grace.** A record that arrives within the grace period follows the decision.
+  claim if (old state).decisions.by_id.row(id) is some(decision) and now <= decision.grace_ends {
+    result == :decided(decision.fate)
+      and identical(state.decisions, old state.decisions)
+      and state.counts.waiting == old state.counts.waiting
+      and state.counts.kept == old state.counts.kept + if decision.fate is :kept(_) { 1 } else { 0 }
+  }
+
+  // A record is counted unless it's refused, and it's only refused when the server is full.
+  claim state.counts.received == old state.counts.received + if result is :busy { 0 } else { 1 }
+  claim if result is :busy {
+    identical(state, old state) and state.tracked_requests() >= tuning.max_requests
+  }
+
+  // **Bounds.** No record takes the server over its limits.
+  claim state.waiting.bytes <= max(old state.waiting.bytes, tuning.memory_kb * 1_024)
+  claim state.tracked_requests() <= max((old state).tracked_requests(), tuning.max_requests)
+
   if state.decisions.standing(id, now) is some(decision) {
     state.counts.receive()
     state.sampler.count_late_record(decision.priority, now)
@@ -56,6 +74,13 @@ fn follow(edit state: State, fate: Fate, take record: Record) {
 }
 
 fn decide(edit state: State, tuning: Tuning, id: RequestId, trigger: Trigger, now: Moment) {
+  // The decision is remembered for the whole grace period, and a failure is never dropped.
+  claim state.decisions.by_id.row(id) is some(decision)
+    and decision.grace_ends == now + tuning.grace
+    and (decision.fate is :kept(_) or not (old state).waiting.has_failed(id))
+  claim state.counts.received == old state.counts.received
+  claim state.tracked_requests() <= (old state).tracked_requests()
+
   (summary, records) = state.waiting.release(id)
   is_rare =
     summary.outcome is some(outcome) and state.rarity.observe(outcome.endpoint, tuning.rare, now)

@@ -1,5 +1,5 @@
 // Reads the lines that clients send. README.md describes them.
-must not panic
+must only panic explicitly
 
 import ./records { Endpoint, Level, Outcome, Record, RequestId, Status }
 

@@ -27,8 +27,27 @@ pub fn for_budget(budget: Size, demand: Demand) -> Rates {
   favored = rate_to_fit(demand.favored, allowance / 2)
   if favored >= common { return Rates { favored: common, ordinary: common } }
 
-  left = allowance - demand.favored.ceil_div(favored)
-  Rates { favored, ordinary: max(rate_to_fit(demand.ordinary, left), favored) }
+  favored_cost = demand.favored.ceil_div(favored)
+  left = allowance - favored_cost
+  ordinary = max(rate_to_fit(demand.ordinary, left), favored)
+  proof costs_add_up(demand, favored, ordinary, favored_cost, left)
+  Rates { favored, ordinary }
+}
+
+proof fn costs_add_up(
+  demand: Demand,
+  favored: Rate,
+  ordinary: Rate,
+  favored_cost: Int,
+  ordinary_cost: Int,
+) {
+  require demand.favored <= favored_cost * favored, demand.ordinary <= ordinary_cost * ordinary
+
+  claim demand.favored * ordinary + demand.ordinary * favored
+    <= (favored_cost + ordinary_cost) * favored * ordinary
+
+  prove demand.favored * ordinary <= favored_cost * favored * ordinary
+  prove demand.ordinary * favored <= ordinary_cost * ordinary * favored
 }
 
 fn rate_to_fit(records: Int, allowance: Int) -> Rate {

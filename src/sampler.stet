@@ -55,6 +55,11 @@ pub fn Sampler.decide(
   // **Failures and rarities.** These are always kept.
   claim if reason is :error | :rare { result == Sample { reason, rate: 1 } }
 
+  // **Rates.** There's one draw, and a request that wins it carries the odds of that draw.
+  claim Random.below.calls.size == 1
+  claim (result is not none) == Random.below returned 0
+  claim if result is some(sample) { sample.reason == reason and Random.below(sample.rate) called }
+
   @load.add(reason.priority, records, now)
   draw(Sample { reason, rate: @load.rate_for(reason.priority, tuning) })
 }

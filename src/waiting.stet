@@ -31,6 +31,10 @@ pub fn WaitingRoom.new() -> WaitingRoom { WaitingRoom {} }
 
 pub fn WaitingRoom.has(self, id: RequestId) -> Bool { @requests.has(id) }
 
+pub spec fn WaitingRoom.has_failed(self, id: RequestId) -> Bool {
+  @requests.row(id) is some(request) and request.summary.has_failed
+}
+
 pub fn WaitingRoom.request_count(self) -> Size { @requests.size() }
 
 pub fn WaitingRoom.record_count(self) -> Size { @records.size() }
