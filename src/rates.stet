@@ -45,9 +45,6 @@ proof fn costs_add_up(
 
   claim demand.favored * ordinary + demand.ordinary * favored
     <= (favored_cost + ordinary_cost) * favored * ordinary
-
-  prove demand.favored * ordinary <= favored_cost * favored * ordinary
-  prove demand.ordinary * favored <= ordinary_cost * ordinary * favored
 }
 
 fn rate_to_fit(records: Int, allowance: Int) -> Rate {
