@@ -1,6 +1,7 @@
 // A sampling collector. README.md describes its protocol and its options.
 import cli
 import net
+import runtime
 import system
 import tasks
 import server/listener
@@ -21,6 +22,7 @@ data Options is cli.Cli {
 fn main() {
   system.private_file_modes()  // so that this machine's other users can't read what it saves
   options = cli.read<Options>("collector")
+  check_memory(options.tuning)
   data: Path = options.data?.path() else "data"
 
   // One change has to be able to keep all that's waiting, which --memory-kb already limits.
@@ -31,6 +33,14 @@ fn main() {
       serve(options.listen, options.tuning)
       housekeeping.wind_down(options.tuning)
     })
+  }
+}
+
+// With too little, a large request could never be saved, and would hold up all that came after it.
+fn check_memory(tuning: Tuning) {
+  if runtime.read(:memory_limit) is some(limit) and limit < tuning.memory_needed() {
+    needed_mb = tuning.memory_needed().ceil_div(1 << 20)
+    fail cli.invalid("collector", "--memory-kb and --max-requests need {needed_mb} MB of memory")
   }
 }
 

@@ -3,7 +3,7 @@ import cli
 
 pub type Budget = Int where 1 <= it <= 1_000_000_000
 pub type Kilobytes = Int where 1 <= it <= 262_144
-pub type Capacity = Int where it >= 1
+pub type Capacity = Int where 1 <= it <= 1_000_000_000
 pub type Span = Duration where it > 0s, "must be more than 0"
 
 pub data Tuning {
@@ -18,3 +18,7 @@ pub data Tuning {
 }
 
 pub Tuning is cli.Cli
+
+// The bytes that the process may need. A request that fills `memory_kb` was measured to take up to
+// seven times that while it's being saved, and a remembered decision about 120 bytes.
+pub fn Tuning.memory_needed(self) -> Int { 10 * 1_024 * @memory_kb + 200 * @max_requests }

@@ -5,6 +5,7 @@ import settings
 import tasks
 
 fn main() {
+  check(exec.run(command(), with_memory("830M"), 10s).code() == 2, "it ran in too little memory")
   with_server(port => many_services(port))
   with_server(port => largest_request(port))
   with_server(port => fill_with_failures(port))
@@ -58,16 +59,28 @@ fn fill_with_failures(port: net.Port) {
   check(0 < field(talk(port, "STATS\n")[0], "waiting") < 100_000, "memory isn't bounded")
 }
 
-// Each server starts on the data that the last one left.
-fn with_server<E>(scenario: fn(net.Port) fails E) {
+fn server_port() -> net.Port { settings.port("PORT") else panic("PORT isn't set") }
+
+fn command() -> exec.Command {
   program = Env.get("PROGRAM") else panic("PROGRAM isn't set")
-  port = settings.port("PORT") else panic("PORT isn't set")
-  command = exec.any_program(program, ["--listen", "127.0.0.1:{port}"])
-  :started(server) = exec.start(command, exec.Start { output: :pipe, error: :inherit })
-    else panic("the server didn't start")
+  exec.any_program(program, ["--listen", "127.0.0.1:{server_port()}"])
+}
+
+fn with_memory(limit: Setting) -> exec.Start {
+  exec.Start {
+    output: :pipe,
+    error: :inherit,
+    settings: [exec.EnvVar { name: "STET_MEMORY", value: limit }],
+  }
+}
+
+// Each server has the least memory that it accepts, and starts on the data that the last one left.
+fn with_server<E>(scenario: fn(net.Port) fails E) {
+  :started(server) =
+    exec.start(command(), with_memory("831M")) else panic("the server didn't start")
   if Exec.stream(server, :output)?.next() is none { panic("the server didn't start") }
 
-  scenario(port)
+  scenario(server_port())
   check(exec.stop(server, :term, 60s) is :exited(0), "the server didn't stop cleanly")
 }
 
