@@ -20,3 +20,26 @@
 6. The server never holds more waiting records, or tracks more requests, than I allowed.
 7. The rates follow the budget, and a slow request is never less likely to be kept than an
    ordinary one.
+
+## Other rules
+- An `END` is a record, and is counted and kept like any other. A refused line isn't counted.
+- A request's first `END` gives its endpoint and duration. Any later error still marks it as failed.
+- A late record updates a kept request and the totals, but never its reason or rate.
+- The grace period runs from the decision, and late records don't extend it. After it, the id starts
+  a new request.
+- A record that's sent twice is counted twice.
+- After a crash, a request that was waiting starts again with its next record. So it can be kept
+  without its earlier ones, which are counted as `lost`.
+- A rate is 1 in a whole number, so traffic just over the budget uses only about half of it.
+- Rates go by the busier of this ten-second period and the last. In the first period of a surge, the
+  server can keep a few times its budget.
+- Sampled requests get a fifth of the budget even when failures and rarities take all of it.
+- Late records count toward the budget.
+- Only a request that ends before it's decided can be rare, or counts toward its endpoint's traffic
+  for that purpose. While 10,000 endpoints have been seen in this minute and the last, a further one
+  isn't rare, so endpoints should be routes and not contain ids.
+- The totals cover the stored requests, so they fall as those expire. `STATS` covers all time.
+- Requests expire in order of their numbers, and never during their grace period.
+- Times are the machine's clock. Setting it forward ends holds, grace periods and retention early,
+  and setting it back prolongs them.
+- A connection is closed after ten minutes of silence, or if a line takes over 30 seconds to arrive.

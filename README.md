@@ -1,3 +1,99 @@
 # Keep the Interesting Requests
 
-A sampling collector, as SPEC.md describes. So far it holds records and counts them.
+A sampling collector. Services stream their debug records to it over TCP, and it holds them in
+memory until it sees how each request ends. It keeps every failure and rarity, favors slow requests,
+and samples the rest to fit a budget. Each kept request says why it was kept and at what rate, so
+the traffic's totals can be estimated.
+
+    stet build
+    tmp/main --listen 127.0.0.1:7411
+
+There's no sign-in, so listen only where every caller may read and write everything.
+
+    $ printf 'LOG r1 debug opening cart\nEND r1 /cart error 12\nGET 1\nTOTALS\nSTATS\n' | nc -N 127.0.0.1 7411
+    OK waiting
+    OK kept 1
+    OK 3
+    1 id=r1 reason=error rate=1/1 records=2 failed=true endpoint=/cart ms=12 at=2027-01-06T07:00:00.000Z
+    1 LOG debug opening cart
+    2 END /cart error 12
+    OK requests=1 failures=1 records=2 samples=1
+    OK received=2 kept=2 dropped=0 waiting=0 lost=0
+
+## What's kept
+The first reason that applies is the one that's shown.
+
+| Reason | The request | Its chance |
+|-|-|-|
+| `error` | logged an error, or ended with one | always kept |
+| `rare` | is among its endpoint's first `--rare` (5) in this minute and the last | always kept |
+| `slow` | took `--slow` (1s) or longer | favored |
+| `timed_out` | hadn't ended `--hold` (1m) after its first record | favored |
+| `shutdown` | was waiting when the server was stopped | favored |
+| `evicted` | was the oldest when the waiting records went over `--memory-kb` (65536) | ordinary |
+| `ordinary` | is any other | ordinary |
+
+`--budget` (1000) is the number of records to keep each second. What's always kept is paid for first.
+Favored requests have first call on half of the rest, and ordinary ones get what's left.
+
+A record that arrives within `--grace` (30s) of the decision follows it. At most `--max-requests`
+(1000000) may be waiting or in their grace period. Kept requests stay in the folder `--data` (data)
+for `--retention` (168h). With these defaults the server needs 831 MB of memory for the worst case,
+and won't start with less. It usually uses far less.
+
+## The protocol
+A command is a line of UTF-8, of up to 16,384 bytes, with one space between words. Each gets one
+reply, in order. Send many without waiting, and read the replies as they come: that reached 170,000
+records a second on one connection. An id (up to 128 bytes) and an endpoint (256) are printable ASCII.
+
+| Command | Meaning |
+|-|-|
+| `LOG id level message` | A record. The level is `debug`, `info`, `warn` or `error`. |
+| `END id endpoint status ms` | The record that ends a request. The status is `ok` or `error`. |
+| `LIST [after]` | The kept requests, by number. |
+| `FIND id [after]` | The kept requests that have this id. |
+| `GET number [after]` | A kept request, and then its records. |
+| `TOTALS` | The estimated traffic that the stored requests stand for, and how many those are. |
+| `ENDPOINTS [after]` | The same for each endpoint. Requests that never ended are under `-`. |
+| `STATS` | Exact counts of records. `lost` is the part of `dropped` that a crash took. |
+
+A record gets `OK waiting`, `OK kept number` or `OK dropped`. What's kept is on disk by then, but
+waiting records are only in memory. A listing is `OK n` and then n lines, with at most 100 items.
+For the next page, pass the first word of the last item as `after`.
+
+| Error | Meaning |
+|-|-|
+| `ERR busy` | There are too many requests to start another. Send the record again later. |
+| `ERR down` | The disk or memory is full or failing, and nothing was saved. |
+| `ERR unsure` | The record may have been saved. The same goes for one that gets no reply. |
+| `ERR missing` | No stored request has that number. |
+| `ERR invalid`, `ERR too_long` | The line was skipped. |
+| `ERR unknown` | The line isn't a command, and the connection is closed. |
+
+## What's proved
+- The count of records received always equals those of kept, dropped and waiting records. Each
+  record adds one to it, unless it's refused as busy, which happens only at `--max-requests`.
+- A record that finds a decision in its grace period follows it, and changes no decision. A decision
+  is made with the full grace period. That it isn't forgotten early is only tested.
+- A waiting request that's marked as failed is kept when it's decided, and an error record or a
+  failed end sets that mark. The sampler keeps an `error` or a `rare` at the rate 1/1.
+- The sampler makes one draw for a request, and gives a survivor the odds of that draw.
+- The archive stores the rate and all the records that it's handed, in order. A late record goes
+  last, and leaves the reason and the rate alone.
+- Keeping, adding to or removing a request moves the overall estimates by just its weighted share.
+- No record takes the server over `--max-requests`, or the bytes charged for waiting records over
+  `--memory-kb`. That the charge covers their real memory was only measured.
+- For a given forecast of traffic, nothing is dropped if it all fits the budget. Otherwise the
+  samples' expected cost fits their share, and the favored rate is never worse than the ordinary one.
+
+**Checked on every change,** which isn't saved if it fails: the waiting count is the number of
+records in memory, and the kept count is the number in the archive plus those that have expired.
+
+**Only tested:** the protocol, which endpoints are rare and which requests slow, the forecasts, the
+totals by endpoint, timeouts, retention, and what survives a crash. So is the whole path of a
+request's records and rate to a reader, against a model in src/model.tests.
+
+## The code
+Start at src/collector.stet, which takes a record through `waiting`, `sampler`, `decisions` and
+`archive`. `talk`, `protocol` and `queries` serve the clients. NOTES.md has the open questions, the
+rules and the finer points.
