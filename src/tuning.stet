@@ -20,5 +20,6 @@ pub data Tuning {
 pub Tuning is cli.Cli
 
 // The bytes that the process may need. A request that fills `memory_kb` was measured to take up to
-// seven times that while it's being saved, and a remembered decision about 120 bytes.
-pub fn Tuning.memory_needed(self) -> Int { 10 * 1_024 * @memory_kb + 200 * @max_requests }
+// seven times that while it's being saved, and a remembered decision 350 bytes with the longest id.
+// The store refuses new data once three quarters of memory is in use.
+pub fn Tuning.memory_needed(self) -> Int { 10 * 1_024 * @memory_kb + 500 * @max_requests }

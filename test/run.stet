@@ -4,16 +4,24 @@ import net
 import settings
 import tasks
 
+// The least memory that the server accepts with its default limits.
+const default_memory: Setting = "1117M"
+
 fn main() {
-  check(exec.run(command(), with_memory("830M"), 10s).code() == 2, "it ran in too little memory")
-  with_server(port => many_services(port))
-  with_server(port => largest_request(port))
-  with_server(port => fill_with_failures(port))
-  with_server(port => {
+  check_refuses("", "1116M")
+  with_server("", default_memory, port => many_services(port))
+  with_server("", default_memory, port => largest_request(port))
+  with_server("", default_memory, port => fill_with_failures(port))
+  with_server("", default_memory, port => {
     stats = talk(port, "STATS\n")[0]
     check(field(stats, "waiting") == 0 and field(stats, "lost") == 0, "a shutdown lost records")
     check(talk(port, "FIND open-99999\n")[0] == "OK 1", "a shutdown lost a failure")
   })
+
+  // With these limits, the decisions can't borrow the room that's meant for a large request.
+  small = "--data small --grace 1h --memory-kb 1024 --max-requests 150000"
+  check_refuses(small, "81M")
+  with_server(small, "82M", port => fill_with_decisions(port, 150_000))
 }
 
 // Twenty services stream 20,000 requests of five records, and one in a hundred fails.
@@ -59,11 +67,20 @@ fn fill_with_failures(port: net.Port) {
   check(0 < field(talk(port, "STATS\n")[0], "waiting") < 100_000, "memory isn't bounded")
 }
 
+// The ids are of the longest size, and differ early, since the store shares what keys begin with.
+fn fill_with_decisions(port: net.Port, count: Size) {
+  padding = "x".repeat(122)
+  lines = List.filled_by(count, i => "END {i.zero_pad(6)}{padding} /a ok 1\n")
+  check(talk(port, lines.join("")).all(reply => reply.starts_with("OK ")), "a request was refused")
+  check(talk(port, "END extra /a ok 1\n")[0] == "ERR busy", "requests aren't bounded")
+}
+
 fn server_port() -> net.Port { settings.port("PORT") else panic("PORT isn't set") }
 
-fn command() -> exec.Command {
+fn command(options: Str) -> exec.Command {
   program = Env.get("PROGRAM") else panic("PROGRAM isn't set")
-  exec.any_program(program, ["--listen", "127.0.0.1:{server_port()}"])
+  arguments = "--listen 127.0.0.1:{server_port()} {options}".words().map(word => Text(word))
+  exec.any_program(program, arguments)
 }
 
 fn with_memory(limit: Setting) -> exec.Start {
@@ -74,10 +91,15 @@ fn with_memory(limit: Setting) -> exec.Start {
   }
 }
 
-// Each server has the least memory that it accepts, and starts on the data that the last one left.
-fn with_server<E>(scenario: fn(net.Port) fails E) {
+fn check_refuses(options: Str, memory: Setting) {
+  refused = exec.run(command(options), with_memory(memory), 10s).code() == 2
+  check(refused, "it ran in too little memory")
+}
+
+// Each server has the least memory that it accepts, and starts on any data that's in its folder.
+fn with_server<E>(options: Str, memory: Setting, scenario: fn(net.Port) fails E) {
   :started(server) =
-    exec.start(command(), with_memory("831M")) else panic("the server didn't start")
+    exec.start(command(options), with_memory(memory)) else panic("the server didn't start")
   if Exec.stream(server, :output)?.next() is none { panic("the server didn't start") }
 
   scenario(server_port())
