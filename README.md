@@ -1,9 +1,9 @@
 # Keep the Interesting Requests
 
 A sampling collector. Services stream their debug records to it over TCP, and it holds them in
-memory until it sees how each request ends. It keeps every failure and rarity, favors slow requests,
-and samples the rest to fit a budget. Each kept request says why it was kept and at what rate, so
-the traffic's totals can be estimated.
+memory until it sees how each request ends. It keeps every request that it knows by then to have
+failed or to be rare, favors slow requests, and samples the rest to fit a budget. Each kept request
+says why it was kept and at what rate, so the traffic's totals can be estimated.
 
     stet build
     tmp/main --listen 127.0.0.1:7411
@@ -21,17 +21,25 @@ There's no sign-in, so listen only where every caller may read and write everyth
     OK received=2 kept=2 dropped=0 waiting=0 lost=0
 
 ## What's kept
-The first reason that applies is the one that's shown.
+A request is decided once, on the records that have arrived by then. The first reason that applies
+is the one that's shown.
 
 | Reason | The request | Its chance |
 |-|-|-|
-| `error` | logged an error, or ended with one | always kept |
+| `error` | had logged an error, or ended with one | always kept |
 | `rare` | is among its endpoint's first `--rare` (5) in this minute and the last | always kept |
 | `slow` | took `--slow` (1s) or longer | favored |
 | `timed_out` | hadn't ended `--hold` (1m) after its first record | favored |
 | `shutdown` | was waiting when the server was stopped | favored |
 | `evicted` | was the oldest when the waiting records went over `--memory-kb` (65536) | ordinary |
 | `ordinary` | is any other | ordinary |
+
+**A failure or a rarity can be dropped if it's decided before it shows itself.** A request that times
+out, is evicted or is waiting at a shutdown is sampled, unless it has already logged an error. If
+it's dropped, so is an error or an end that follows within the grace period, and so is an error
+that follows a dropped request's `END`. In heavy traffic with too little `--memory-kb`, that can be
+nearly every failure. The estimates still count them, by the weights of the few that were kept. If
+`LIST` shows `evicted` or `timed_out`, raise `--memory-kb` or `--hold`.
 
 `--budget` (1000) is the number of records to keep each second. What's always kept is paid for first.
 Favored requests have first call on half of the rest, and ordinary ones get what's left.

@@ -186,6 +186,28 @@ test "when memory is full, the oldest request is decided early, and is still who
   })
 }
 
+test "an evicted request that then fails is only kept if it was sampled, or had logged an error" {
+  with_server("--budget 1 --memory-kb 4", () => {
+    _ = flood("r")
+    starts = List.filled_by(60, i => "LOG e{i} {if i == 30 { "error" } else { "info" }} started")
+    _ = send("a", starts.join("\n"))
+
+    // Memory holds the last five, and the others have been evicted.
+    ends = List.filled_by(60, i => "END e{i} /busy error 5")
+    replies = send("a", ends.join("\n")).lines().map(line => Text(line))
+    expect replies.count(reply => reply == "OK dropped") > 30
+    for i, reply in replies {
+      found = listing("FIND e{i}")
+      expect found.is_empty() == (reply == "OK dropped")
+      if i == 30 or i >= 55 {
+        expect found[0].contains(" reason=error rate=1/1 records=2 failed=true ")
+      } else {
+        expect found.all(line => line.contains(" reason=evicted ") and line.contains("failed=true"))
+      }
+    }
+  })
+}
+
 test "what a crash lost no longer takes up memory" {
   with_server("--memory-kb 10", () => {
     expect send("a", "LOG r1 info {"x".repeat(9_000)}") == "OK waiting"
