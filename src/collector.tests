@@ -71,3 +71,24 @@ test "setting the clock back doesn't revive a decision whose id is in use again"
   expect receive(edit state, Tuning {}, "r", note, at(1m)) == :waiting
   expect receive(edit state, Tuning {}, "r", end(:error), at(1s)) == :decided(:kept(2))
 }
+
+test "a failed request counts toward its endpoint's traffic, so the next one isn't rare" {
+  var state = State {}
+  tuning = Tuning { rare: 2 }
+  _ = receive(edit state, tuning, "logged", :log(:error, "oops"), at(0s))
+  _ = receive(edit state, tuning, "logged", end(:ok), at(0s))
+  _ = receive(edit state, tuning, "ended", end(:error), at(0s))
+  _ = receive(edit state, tuning, "third", end(:ok), at(0s))
+  expect state.archive.list(0, 9).map(((_, kept)) => kept.sample.reason)
+    == [:error, :error, :ordinary]
+}
+
+test "a late record weighs on the budget just as it would have if it had come in time" {
+  tuning = Tuning { rare: 0, slow: each(5ms, 1s) }
+  ending = end(each(Status.all))
+
+  var in_time = State {}, late = State {}
+  for record in [note, note, ending] { _ = receive(edit in_time, tuning, "r", record, at(0s)) }
+  for record in [ending, note, note] { _ = receive(edit late, tuning, "r", record, at(0s)) }
+  expect late.sampler == in_time.sampler
+}

@@ -44,3 +44,19 @@ test "failures and a few slow requests are all kept in heavy traffic" {
   expect sampler.run(11, 12, 5_000, :error)
     == List.filled(5_000, Sample { reason: :error, rate: 1 })
 }
+
+// The period's budget is 1,000 records. Failures take 200, and favored requests get half the rest.
+test "each reason has the chance that the README gives it" {
+  var sampler = Sampler()
+  _ = sampler.run(0, 1, 100, :error)
+  _ = sampler.run(0, 1, 1_000, :slow)
+  _ = sampler.run(0, 1, 4_000, :ordinary)
+
+  reason = each(Reason.all)
+  _ = sampler.run(10, 11, 1, reason)
+  expect Random.below.calls.last()?.args.n == match reason {
+    :error | :rare => 1
+    :slow | :timed_out | :shutdown => 5
+    :evicted | :ordinary => 20
+  }
+}
