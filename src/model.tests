@@ -1,111 +1,207 @@
-// Runs the collector beside a plain model of the rules in NOTES.md. The model can't know how a draw
-// falls, so it reads each new decision, checks that it was allowed, and holds the collector to it.
+// Runs the collector beside a plain model of the rules in README.md and NOTES.md. The model works
+// out every decision for itself, and takes only the luck of each draw from the collector. The one
+// rule that they share is `rates.for_budget`, which has its own proofs and tests.
 import random
-import ./collector
+import ./collector { Receipt }
 import ./decisions { Fate }
 import ./estimates { Estimate }
+import ./rates { Demand }
 import ./records { Outcome, Record, RequestId }
+import ./sampler { Priority, Reason, Sample }
 import ./state { State }
 import ./tuning { Tuning }
 
 // These are small enough that a few hundred steps reach every limit.
 const tight = Tuning {
   budget: 1,
-  rare: 1,
+  rare: 2,
   hold: 4s,
   grace: 3s,
-  retention: 1h,
+  retention: 1m,
   memory_kb: 4,
   max_requests: 9,
 }
 
 data Request { id: RequestId, records: List<Record>, since: Moment }
-data Decided { id: RequestId, fate: Fate, at: Moment }
+data Decided { id: RequestId, fate: Fate, priority: Priority, at: Moment }
+data Stored { id: RequestId, records: List<Record>, sample: Sample, at: Moment }
 
 type Model {
   now: Moment = Moment.from_seconds(1_800_000_000),
   received: Int = 0,
   dropped: Int = 0,
+  lost: Int = 0,
   waiting: List<Request> = [],  // oldest first
   decided: List<Decided> = [],
-  kept: List<List<Record>> = [],
+  kept: List<Stored> = [],
+  expired: Size = 0,  // how many of `kept` are past their retention
+  ends: List<(Text, Moment)> = [],  // the endpoint of each request that ended while it waited
+  charges: List<(Priority, Moment)> = [],  // one for each record that was kept or dropped
+  draws: Size = 0,
 }
 
 fn has_failed(records: [Record]) -> Bool {
   records.any(record => record is :log(:error, _) | :end(Outcome { status: :error, .. }))
 }
 
-fn Model.send(edit self, edit state: State, id: RequestId, record: Record) {
-  was_full = state.tracked_requests() == tight.max_requests
-  receipt = collector.receive(edit state, tight, id, record, @now)
+fn first_outcome(records: [Record]) -> Outcome? {
+  for record in records {
+    if record is :end(outcome) { return outcome }
+  }
 
-  if @decided.last_where(each => each.id == id and @now - each.at <= 3s) is some(decided) {
-    expect receipt == :decided(decided.fate)
+  none
+}
+
+fn Request.bytes(self) -> Int {
+  text = @records.sum(record => match record {
+    :log(_, message) => message.size
+    :end(outcome) => outcome.endpoint.size
+  })
+
+  512 + 2 * @id.size + @records.size * (256 + @id.size) + text
+}
+
+fn Model.bytes(self) -> Int { @waiting.sum(request => request.bytes()) }
+
+fn Model.standing(self, id: RequestId) -> Decided? {
+  @decided.last_where(each => each.id == id and @now - each.at <= 3s)
+}
+
+// Returns the reply that the record should get.
+fn Model.receive(edit self, id: RequestId, record: Record) -> Receipt {
+  if @standing(id) is some(decided) {
     @received += 1
-    if decided.fate is :kept(number) { @kept[number - 1].push(record) } else { @dropped += 1 }
-    return
+    @charges.push((decided.priority, @now))
+    if decided.fate is :kept(number) {
+      @kept[number - 1].records.push(record)
+    } else {
+      @dropped += 1
+    }
+
+    return :decided(decided.fate)
   }
 
   if not @waiting.any(request => request.id == id) {
-    expect (receipt is :busy) == was_full
-    if was_full { return }
+    if @waiting.size + @decided.size == 9 { return :busy }
+    @decided.retain(each => each.id != id)
     @waiting.push(Request { id, records: [], since: @now })
   }
 
   @received += 1
   position = @waiting.find_where(request => request.id == id) else panic("it was just added")
   @waiting[position].records.push(record)
-  if record is :end(_) { @decide(state, position) }
+  if record is :end(outcome) {
+    @ends.push((outcome.endpoint, @now))
+    traffic = @ends.count(((endpoint, at)) => {
+      endpoint == outcome.endpoint and at.seconds() / 60 >= @now.seconds() / 60 - 1
+    })
 
-  // Requests are evicted oldest first.
-  while @waiting.first() is some(oldest) and not state.waiting.has(oldest.id) { @decide(state, 0) }
-  expect (receipt is :waiting) == @waiting.any(request => request.id == id)
+    @decide(
+      position,
+      if traffic <= 2 { :rare } else if outcome.ms >= 1_000 { :slow } else { :ordinary },
+    )
+  }
+
+  while @bytes() > 4_096 { @decide(0, :evicted) }
+  if @standing(id) is some(decided) { :decided(decided.fate) } else { :waiting }
 }
 
-fn Model.decide(edit self, state: State, position: Int) {
-  request = @waiting.remove(position)
-  decision = state.decisions.by_id.get(request.id) else panic("it wasn't decided")
-  @decided.push(Decided { id: request.id, fate: decision.fate, at: @now })
-  match decision.fate {
-    :dropped => {
-      expect not has_failed(request.records)
-      @dropped += request.records.size
-    }
-    :kept(number) => {
-      @kept.push(request.records)
-      expect number == @kept.size
-      kept = state.archive.get(number) else panic("it wasn't kept")
-      expect kept.id == request.id
-      expect (kept.sample.reason is :error) == has_failed(request.records)
-      expect kept.sample.rate == 1 or kept.sample.reason is not :error | :rare
-    }
+fn Model.decide(edit self, position: Int, reason_unless_failed: Reason) {
+  Request { id, records, .. } = @waiting.remove(position)
+  reason = if has_failed(records) { Reason.error } else { reason_unless_failed }
+  priority: Priority = match reason {
+    :error | :rare => :always
+    :slow | :timed_out | :shutdown => :favored
+    :evicted | :ordinary => :ordinary
+  }
+
+  for _ in records { @charges.push((priority, @now)) }
+  rate = @rate(priority)
+  fate: Fate = if @wins_draw(rate) {
+    @kept.push(Stored { id, records, sample: Sample { reason, rate }, at: @now })
+    :kept(@kept.size)
+  } else {
+    expect not has_failed(records) and reason is not :rare
+    @dropped += records.size
+    :dropped
+  }
+
+  @decided.push(Decided { id, fate, priority, at: @now })
+}
+
+fn Model.rate(self, priority: Priority) -> Int {
+  demand = Demand {
+    always: @forecast(:always),
+    favored: @forecast(:favored),
+    ordinary: @forecast(:ordinary),
+  }
+
+  match priority {
+    :always => 1
+    :favored => rates.for_budget(10, demand).favored
+    :ordinary => rates.for_budget(10, demand).ordinary
   }
 }
 
-fn Model.wait(edit self, edit state: State, time: Duration) {
-  @now += time
-  _ = collector.time_out(edit state, tight, @now)
-  while @waiting.first() is some(oldest) and @now - oldest.since >= 4s { @decide(state, 0) }
+fn Model.forecast(self, priority: Priority) -> Size {
+  periods = @charges.filter(charge => charge.0 == priority).map(charge => charge.1.seconds() / 10)
+  current = @now.seconds() / 10
+  max(periods.count(period => period == current), periods.count(period => period == current - 1))
+}
+
+// The collector has just taken the same step, so its next draw has to have had these odds.
+fn Model.wins_draw(edit self, rate: Int) -> Bool {
+  draw = Random.below.calls[@draws]
+  @draws += 1
+  expect draw.args.n == rate
+  draw.result == 0
+}
+
+fn Model.time_out(edit self) {
+  while @waiting.first() is some(oldest) and @now - oldest.since >= 4s { @decide(0, :timed_out) }
+}
+
+fn Model.expire(edit self) {
+  @decided.retain(each => @now - each.at <= 3s)
+  @expired = @kept.count(stored => @now - stored.at >= 1m)
+}
+
+fn Model.crash(edit self) {
+  records = @waiting.sum(request => request.records.size)
+  @dropped += records
+  @lost += records
+  @waiting.clear()
 }
 
 fn Model.check_counts(self, state: State) {
   expect state.counts.received == @received and state.counts.dropped == @dropped
-  expect state.counts.kept == @kept.sum(records => records.size)
+  expect state.counts.lost == @lost
+  expect state.counts.kept == @kept.sum(stored => stored.records.size)
   expect state.counts.waiting == @waiting.sum(request => request.records.size)
   expect state.waiting.request_count() == @waiting.size
-  expect state.waiting.bytes <= 4_096 and (state.waiting.bytes == 0) == @waiting.is_empty()
-  expect state.tracked_requests() <= tight.max_requests
+  expect state.waiting.bytes == @bytes() <= 4_096
+  expect state.tracked_requests() == @waiting.size + @decided.size <= tight.max_requests
+  expect state.archive.total.samples == @kept.size - @expired
+  expect Random.below.calls.size == @draws
 }
 
 fn Model.check_archive(self, state: State) {
   var totals = Map<Text, Estimate>()
-  for index, records in @kept {
-    expect state.archive.records_of(index + 1, 0, 1_000).map(row => row.1) == records
+  for index, stored in @kept {
+    records = state.archive.records_of(index + 1, 0, 1_000).map(row => row.1)
+    if index < @expired {
+      expect state.archive.get(index + 1) is none and records.is_empty()
+      continue
+    }
 
-    rate = state.archive.get(index + 1)?.sample.rate else panic("it wasn't kept")
-    first_end = records.first_where(record => record is :end(_))
-    endpoint: Text = if first_end is some(:end(outcome)) { outcome.endpoint } else { "-" }
-    edit total = totals.get_or_insert(endpoint, Estimate {})
+    kept = state.archive.get(index + 1) else panic("it wasn't kept")
+    expect records == stored.records
+    expect kept.id == stored.id and kept.sample == stored.sample and kept.decided_at == stored.at
+    expect kept.summary.records == records.size and kept.summary.has_failed == has_failed(records)
+    expect kept.summary.outcome == first_outcome(records)
+
+    rate = stored.sample.rate
+    edit total = totals.get_or_insert(first_outcome(records)?.endpoint else "-", Estimate {})
     total.requests += rate
     total.records += rate * records.size
     total.samples += 1
@@ -113,7 +209,12 @@ fn Model.check_archive(self, state: State) {
   }
 
   expect Map.of_pairs(state.archive.endpoints("", 100)) == totals
-  expect state.archive.total.requests == totals.values().sum(total => total.requests)
+  expect state.archive.total == Estimate {
+    requests: totals.values().sum(total => total.requests),
+    failures: totals.values().sum(total => total.failures),
+    records: totals.values().sum(total => total.records),
+    samples: totals.values().sum(total => total.samples),
+  }
 }
 
 fn random_record(edit rng: random.Rng, step: Int) -> Record {
@@ -135,22 +236,32 @@ test "the collector agrees with the model" (seed: u32) {
     match rng.below(100) {
       0 => {
         collector.write_off_waiting(edit state)
-        model.dropped += model.waiting.sum(request => request.records.size)
-        model.waiting.clear()
+        model.crash()
       }
       1 => {
         _ = collector.wind_down(edit state, tight, model.now)
-        while not model.waiting.is_empty() { model.decide(state, 0) }
+        while not model.waiting.is_empty() { model.decide(0, :shutdown) }
       }
-      2..=11 => model.wait(edit state, rng.below(4) * 1s)
-      12..=19 => _ = collector.expire(edit state, tight, model.now)
-      else => model.send(edit state, "r{rng.below(12)}", random_record(edit rng, step))
+      2..=12 => {
+        model.now += if rng.below(10) == 0 { rng.below(90) * 1s } else { rng.below(4) * 1s }
+        _ = collector.time_out(edit state, tight, model.now)
+        model.time_out()
+      }
+      13..=20 => {
+        _ = collector.expire(edit state, tight, model.now)
+        model.expire()
+      }
+      else => {
+        id: RequestId = "r".repeat(1 + 10 * rng.below(12))
+        record = random_record(edit rng, step)
+        receipt = collector.receive(edit state, tight, id, record, model.now)
+        expect receipt == model.receive(id, record)
+      }
     }
 
     model.check_counts(state)
+    if step % 50 == 49 { model.check_archive(state) }
   }
-
-  model.check_archive(state)
 }
 
 // Each request starts 20 steps before it ends, and memory holds about 10, so all are decided before
