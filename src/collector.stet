@@ -27,6 +27,11 @@ pub fn receive(
       and state.counts.kept == old state.counts.kept + if decision.fate is :kept(_) { 1 } else { 0 }
   }
 
+  // It's charged to the budget at its request's priority.
+  claim if (old state).decisions.by_id.row(id) is some(decision) and now <= decision.grace_ends {
+    state.sampler.has_charged(old state.sampler, decision.priority, 1, now)
+  }
+
   // A record is counted unless it's refused, and it's only refused when the server is full.
   claim state.counts.received == old state.counts.received + if result is :busy { 0 } else { 1 }
   claim if result is :busy {

@@ -20,9 +20,35 @@ pub Rarity is store.Tables { may edit }
 
 pub fn Rarity.new() -> Rarity { Rarity {} }
 
+// An endpoint's requests in this minute and the last.
+pub spec fn Rarity.traffic(self, endpoint: Text, now: Moment) -> Int {
+  count = @counts.row(endpoint) else return 0
+  (current, previous) = count.as_of(now.ms().floor_div(60_000))
+  current + previous
+}
+
+pub spec fn Rarity.can_track(self, endpoint: Text) -> Bool {
+  @counts.row(endpoint) is not none or @counts.count_in(:all) < 10_000
+}
+
+// Whether the endpoint's next request would be a rarity.
+pub spec fn Rarity.is_rare(self, endpoint: Text, rare: Int, now: Moment) -> Bool {
+  @can_track(endpoint) and @traffic(endpoint, now) < rare
+}
+
+// Whether one request has been counted since `before`, for this endpoint and no other.
+pub spec fn Rarity.has_counted(self, before: Rarity, endpoint: Text, now: Moment) -> Bool {
+  @counts.differs_only_at(before.counts, endpoint)
+    and @traffic(endpoint, now)
+      == before.traffic(endpoint, now) + if before.can_track(endpoint) { 1 } else { 0 }
+}
+
 // Counts a request, and returns whether it's among the first `rare` that its endpoint has had in
 // this minute and the last one together.
 pub fn Rarity.observe(edit self, endpoint: Endpoint, rare: Size, now: Moment) -> Bool {
+  claim result == (old self).is_rare(endpoint, rare, now)
+  claim @has_counted(old self, endpoint, now)
+
   if @counts.size() >= max_endpoints and not @counts.has(endpoint) { return false }
 
   var count = @counts.get(endpoint) else Recent {}

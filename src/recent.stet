@@ -4,8 +4,16 @@ pub data Recent { period: Int = 0, current: Size = 0, previous: Size = 0 }
 
 pub fn period_at(now: Moment, length: Duration) -> Int { now.ms().floor_div(length.ms()) }
 
+// What has been counted in `period` and in the one before it, as far as that's still remembered.
+pub spec fn Recent.as_of(self, period: Int) -> (Int, Int) {
+  if period == @period { return (@current, @previous) }
+  (0, if period == @period + 1 { @current } else { 0 })
+}
+
 // Moves on to `period`. If the clock was set back, the count starts again.
 pub fn Recent.advance(edit self, period: Int) {
+  claim @period == period and @as_of(period) == (old self).as_of(period)
+
   if period == @period { return }
   @previous = if period - 1 == @period { @current } else { 0 }
   @current = 0

@@ -18,6 +18,12 @@ pub table Reason | priority: Priority {
   ordinary       | :ordinary
 }
 
+// **Chances.** Each reason has the priority that README.md gives it.
+claim every reason: Reason {
+  (reason.priority is :always) == (reason is :error | :rare)
+    and (reason.priority is :favored) == (reason is :slow | :timed_out | :shutdown)
+}
+
 // Why a request is being decided now.
 pub type Trigger = ended(ms: Size) | timed_out | evicted | shutdown
 
@@ -32,6 +38,39 @@ pub type Sampler { load: Load = Load {} }
 pub Sampler is store.Tables { may edit }
 
 pub fn Sampler.new() -> Sampler { Sampler {} }
+
+// The records that have been charged at a priority in this ten-second period, and in the last.
+spec fn Sampler.charges(self, priority: Priority, now: Moment) -> (Int, Int) {
+  count = match priority {
+    :always => @load.always
+    :favored => @load.favored
+    :ordinary => @load.ordinary
+  }
+
+  count.as_of(now.ms().floor_div(10_000))
+}
+
+// Whether just these records have been charged to the budget since `before`.
+pub spec fn Sampler.has_charged(
+  self,
+  before: Sampler,
+  priority: Priority,
+  records: Int,
+  now: Moment,
+) -> Bool {
+  every each: Priority {
+    @charges(each, now).0
+        == before.charges(each, now).0 + (if each == priority { records } else { 0 })
+      and @charges(each, now).1 == before.charges(each, now).1
+  }
+}
+
+// Each priority is expected to be as busy as in the busier of the two periods.
+spec fn Sampler.expects(self, demand: Demand, now: Moment) -> Bool {
+  demand.always == max(@charges(:always, now).0, @charges(:always, now).1)
+    and demand.favored == max(@charges(:favored, now).0, @charges(:favored, now).1)
+    and demand.ordinary == max(@charges(:ordinary, now).0, @charges(:ordinary, now).1)
+}
 
 pub fn reason_for(tuning: Tuning, trigger: Trigger, has_failed: Bool, is_rare: Bool) -> Reason {
   if has_failed { return :error }
@@ -60,12 +99,26 @@ pub fn Sampler.decide(
   claim (result is not none) == Random.below returned 0
   claim if result is some(sample) { sample.reason == reason and Random.below(sample.rate) called }
 
+  // **Budget.** The request is charged, and then gets its priority's rate for ten seconds' budget.
+  claim @has_charged(old self, reason.priority, records, now)
+  claim any rates.for_budget(budget, demand) returned shares {
+    budget == 10 * tuning.budget
+      and @expects(demand, now)
+      and Random.below(match reason.priority {
+        :always => 1
+        :favored => shares.favored
+        :ordinary => shares.ordinary
+      }) called
+  }
+
   @load.add(reason.priority, records, now)
   draw(Sample { reason, rate: @load.rate_for(reason.priority, tuning) })
 }
 
 // A late record costs as much as any other, so it counts toward the rates of later requests.
 pub fn Sampler.count_late_record(edit self, priority: Priority, now: Moment) {
+  claim @has_charged(old self, priority, 1, now)
+
   @load.add(priority, 1, now)
 }
 
