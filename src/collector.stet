@@ -19,6 +19,8 @@ pub fn receive(
   take record: Record,
   now: Moment,
 ) -> Receipt {
+  claim state.may_follow(old state, now)
+
   // **Grace.** A record that arrives within the grace period follows the decision.
   claim if (old state).decisions.by_id.row(id) is some(decision) and now <= decision.grace_ends {
     result == :decided(decision.fate)
@@ -57,6 +59,8 @@ pub fn receive(
   state.waiting.hold(id, record, now)
   if record is :end(outcome) { decide(edit state, tuning, id, :ended(outcome.ms), now) }
   while state.waiting.bytes > tuning.memory_kb * 1_024 {
+    invariant state.may_follow(old state, now)
+
     (oldest, _) = state.waiting.oldest() else panic("only waiting requests take memory")
     decide(edit state, tuning, oldest, :evicted, now)
   }
@@ -83,6 +87,7 @@ fn decide(edit state: State, tuning: Tuning, id: RequestId, trigger: Trigger, no
   claim state.decisions.by_id.row(id) is some(decision)
     and decision.grace_ends == now + tuning.grace
     and (decision.fate is :kept(_) or not (old state).waiting.has_failed(id))
+  claim state.may_follow(old state, now)
   claim state.counts.received == old state.counts.received
   claim state.tracked_requests() <= (old state).tracked_requests()
 
@@ -150,8 +155,12 @@ pub fn wind_down(edit state: State, tuning: Tuning, now: Moment) -> Bool {
 }
 
 fn decide_oldest(edit state: State, tuning: Tuning, trigger: Trigger, now: Moment) -> Bool {
+  claim state.may_follow(old state, now)
+
   waiting_at_start = state.counts.waiting
   while waiting_at_start - state.counts.waiting < batch_size {
+    invariant state.may_follow(old state, now)
+
     (id, since) = state.waiting.oldest() else return false
     if trigger is :timed_out and now - since < tuning.hold { return false }
     decide(edit state, tuning, id, trigger, now)

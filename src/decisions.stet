@@ -23,6 +23,22 @@ pub Decisions is store.Tables { may edit }
 
 pub fn Decisions.new() -> Decisions { Decisions {} }
 
+// Whether each decision that was in its grace period in `before` is still there, just as it was.
+pub spec fn Decisions.uphold(self, before: Decisions, now: Moment) -> Bool {
+  every id: Text {
+    if before.by_id.row(id) is some(decision) and now <= decision.grace_ends {
+      @by_id.row(id) == decision
+    }
+  }
+}
+
+// Whether no decision has been made or altered since `before`.
+pub spec fn Decisions.are_among(self, before: Decisions) -> Bool {
+  every id: Text {
+    @by_id.row(id) is none or @by_id.row(id) == before.by_id.row(id)
+  }
+}
+
 pub fn Decisions.remember(edit self, id: RequestId, decision: Decision) { @by_id.put(id, decision) }
 
 pub fn Decisions.forget(edit self, id: RequestId) { @by_id.remove(id) }
@@ -35,5 +51,10 @@ pub fn Decisions.standing(self, id: RequestId, now: Moment) -> Decision? {
 
 // Returns whether it reached the limit, so that there may be more to forget.
 pub fn Decisions.forget_expired(edit self, now: Moment, limit: Size) -> Bool {
-  @by_id.remove_range_by(it => it.grace_ends, :before(now), limit).size == limit
+  claim @uphold(old self, now) and @are_among(old self)
+
+  // `remove_range_by` would do the same, but a proof doesn't know which rows it removes.
+  expired = @by_id.all_by(it => it.grace_ends).before(now).limit(limit).keys()
+  for id in expired { @by_id.remove(id) }
+  expired.size == limit
 }

@@ -24,9 +24,23 @@ pub const database = saved_state.Database<State>.new()
 // The requests that take up memory, because they're waiting or their decision is remembered.
 pub fn State.tracked_requests(self) -> Int { @waiting.request_count() + @decisions.by_id.size() }
 
+// No request is both waiting and decided, so none can be decided twice.
+pub spec fn State.is_valid(self) -> Bool {
+  every id: Text {
+    @waiting.summary(id) is none or @decisions.by_id.row(id) is none
+  }
+}
+
+pub proof fn new_state_is_valid() { claim State {}.is_valid() }
+
+// What every change has to preserve.
+pub spec fn State.may_follow(self, before: State, now: Moment) -> Bool {
+  if before.is_valid() { @is_valid() and @decisions.uphold(before.decisions, now) }
+}
+
 pub State is saved_state.Stored {
   // This runs after every change, and nothing is saved if a rule is broken.
-  fn rules(_before: State, after: State, edit tx: saved_state.Tx) {
+  fn rules(before: State, after: State, edit tx: saved_state.Tx) {
     waiting_matches = after.counts.waiting == after.waiting.record_count()
     tx.guard_rule("the records counted as waiting are those in memory", waiting_matches)
 
@@ -35,5 +49,10 @@ pub State is saved_state.Stored {
       "the records counted as kept are in the archive, or have expired from it",
       kept_matches,
     )
+
+    // This never runs. It's proved of every change, including any that's added later.
+    if not tx.skips_proof {
+      proved require after.may_follow(before, tx.now)
+    }
   }
 }

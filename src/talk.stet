@@ -66,8 +66,11 @@ fn read_line(edit connection: listener.Connection) -> protocol.Line {
 // Returns a reply for each record, once whatever they promise is on disk.
 fn save(tuning: Tuning, batch: [(RequestId, Record)]) -> Text {
   receipts = database.change(rules.no_caller(), (state, tx) => {
+    spec before = state
     var receipts_so_far = List<Receipt>()
     for (id, record) in batch {
+      invariant state.may_follow(before, tx.now)
+
       receipts_so_far.push(collector.receive(edit state, tuning, id, record, tx.now))
     }
 

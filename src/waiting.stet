@@ -31,6 +31,9 @@ pub fn WaitingRoom.new() -> WaitingRoom { WaitingRoom {} }
 
 pub fn WaitingRoom.has(self, id: RequestId) -> Bool { @requests.has(id) }
 
+// What a request's records say so far, or none if it isn't waiting.
+pub spec fn WaitingRoom.summary(self, id: Text) -> Summary? { @requests.row(id)?.summary }
+
 pub spec fn WaitingRoom.has_failed(self, id: RequestId) -> Bool {
   @requests.row(id) is some(request) and request.summary.has_failed
 }
