@@ -36,6 +36,57 @@ pub Archive is store.Tables { may edit }
 
 pub fn Archive.new() -> Archive { Archive {} }
 
+// ## What's stored, for claims
+
+pub spec fn Archive.request(self, number: Int) -> Kept? { @requests.row(number) }
+
+pub spec fn Archive.record(self, number: Int, position: Int) -> Record? {
+  @records.row((number, position))
+}
+
+// The next request's number isn't one that has already expired.
+pub spec fn Archive.is_valid(self) -> Bool { @first_number <= @last_number + 1 }
+
+// Whether a request with this id is stored under the number, and hasn't expired.
+pub spec fn Archive.holds(self, number: Int, id: Text) -> Bool {
+  number >= @first_number and @request(number) is some(kept) and kept.id == id
+}
+
+// Whether all that was stored in `before` is still there, unless it has expired. A request may have
+// gained records, but it has the same reason and rate, and its earlier records are where they were.
+pub spec fn Archive.preserves(self, before: Archive) -> Bool {
+  @first_number >= before.first_number
+    and every number: Int {
+      if number >= @first_number and before.request(number) is some(was) {
+        @request(number) is some(kept)
+          and (kept.id, kept.decided_at, kept.sample) == (was.id, was.decided_at, was.sample)
+          and kept.summary.records >= was.summary.records
+      }
+    }
+    and every key: (Int, Int) {
+      if key.0 >= @first_number and before.records.row(key) is some(record) {
+        @records.row(key) == record
+      }
+    }
+}
+
+// Whether the requests that have expired since `before` were old enough, and the rest are
+// untouched.
+pub spec fn Archive.has_only_expired(
+  self,
+  before: Archive,
+  retention: Duration,
+  now: Moment,
+) -> Bool {
+  every number: Int {
+    if before.first_number <= number < @first_number {
+      before.request(number) is some(kept) and now - kept.decided_at >= retention
+    } else {
+      @request(number) == before.request(number)
+    }
+  }
+}
+
 // **Totals.** The overall estimates have moved by just as much as the sums over the kept requests,
 // each weighted by its rate.
 spec fn Archive.totals_follow(self, before: Archive) -> Bool {
@@ -50,6 +101,8 @@ spec fn Archive.totals_follow(self, before: Archive) -> Bool {
       == @total.records - before.total.records
 }
 
+// ## Keeping
+
 // Returns the request's number.
 pub fn Archive.keep(edit self, take kept: Kept, take records: List<Record>) -> Int {
   require kept.summary.records == records.size
@@ -57,7 +110,7 @@ pub fn Archive.keep(edit self, take kept: Kept, take records: List<Record>) -> I
   // **Whole.** The request is stored as it was given, with each of its records in order.
   claim @requests.row(result) == kept
   claim every index in 0..records.size { @records.row((result, index + 1)) == records[index] }
-  claim @totals_follow(old self)
+  claim @totals_follow(old self) and @preserves(old self)
 
   @last_number += 1
   @add_to_totals(kept.endpoint(), kept.estimate())
@@ -71,7 +124,7 @@ pub fn Archive.append(edit self, number: Int, take record: Record) {
   claim @requests.row(number) is some(kept)
     and kept.sample == (old @requests).row(number)?.sample
     and @records.row((number, kept.summary.records)) == record
-  claim @totals_follow(old self)
+  claim @totals_follow(old self) and @preserves(old self)
 
   var kept = @requests.get(number) else panic("a request is kept throughout its grace period")
   @add_to_totals(kept.endpoint(), kept.estimate().negated())
@@ -96,7 +149,7 @@ pub fn Archive.oldest(self) -> Kept? {
 // Readers stop seeing the request at once. It may have too many records for one change to remove,
 // so those are left for `sweep`.
 pub fn Archive.remove_oldest(edit self) {
-  claim @totals_follow(old self)
+  claim @totals_follow(old self) and @preserves(old self)
 
   kept = @oldest() else panic("the archive isn't empty")
   @add_to_totals(kept.endpoint(), kept.estimate().negated())
@@ -106,6 +159,8 @@ pub fn Archive.remove_oldest(edit self) {
 
 // Removes up to `limit` records of removed requests, and returns whether there may be more.
 pub fn Archive.sweep(edit self, limit: Size) -> Bool {
+  claim @totals_follow(old self) and @preserves(old self)
+
   if @swept_before == @first_number { return false }
 
   removed = @records.remove_range(:between(@swept_before, @first_number), limit).size
@@ -122,7 +177,11 @@ pub fn Archive.endpoints(self, after: Str, limit: Int) -> List<(Text, Estimate)>
 
 pub fn Archive.record_count(self) -> Size { @records.size() }
 
-pub fn Archive.get(self, number: Int) -> Kept? { @requests.get(number) }
+pub fn Archive.get(self, number: Int) -> Kept? {
+  claim result == @request(number)
+
+  @requests.get(number)
+}
 
 pub fn Archive.list(self, after: Int, limit: Int) -> List<(Int, Kept)> {
   @requests.all().after(after).limit(limit).to_list()

@@ -122,6 +122,8 @@ pub fn write_off_waiting(edit state: State) {
 
 // This only removes data, so it can work when the disk is full.
 pub fn expire(edit state: State, tuning: Tuning, now: Moment) -> Bool {
+  claim state.may_follow(old state, now)
+
   state.rarity.forget_quiet_endpoints(now)
   has_more_decisions = state.decisions.forget_expired(now, batch_size)
   has_more_kept = expire_kept(edit state, tuning, now)
@@ -130,7 +132,15 @@ pub fn expire(edit state: State, tuning: Tuning, now: Moment) -> Bool {
 }
 
 fn expire_kept(edit state: State, tuning: Tuning, now: Moment) -> Bool {
+  claim state.may_follow(old state, now)
+
+  // **Retention.** No request expires early.
+  claim state.archive.has_only_expired(old state.archive, tuning.retention, now)
+
   for _ in 0..batch_size {
+    invariant state.may_follow(old state, now)
+    invariant state.archive.has_only_expired(old state.archive, tuning.retention, now)
+
     kept = state.archive.oldest() else return false
     if now - kept.decided_at < tuning.retention { return false }
 

@@ -7,6 +7,8 @@ import tasks
 import server/listener
 import server/saved_state
 import server/saved_state_disk
+import ./archive
+import ./collector
 import ./housekeeping
 import ./state { database }
 import ./talk
@@ -18,6 +20,10 @@ data Options is cli.Cli {
   data: cli.File?,      // the folder for the kept requests (data by default)
   tuning: Tuning,
 }
+
+// Only the functions that are proved to follow the rules can add a request or remove one.
+claim never uses archive.Archive.keep except [collector.decide]
+claim never uses archive.Archive.remove_oldest except [collector.expire_kept]
 
 fn main() {
   system.private_file_modes()  // so that this machine's other users can't read what it saves

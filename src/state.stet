@@ -24,10 +24,14 @@ pub const database = saved_state.Database<State>.new()
 // The requests that take up memory, because they're waiting or their decision is remembered.
 pub fn State.tracked_requests(self) -> Int { @waiting.request_count() + @decisions.by_id.size() }
 
-// No request is both waiting and decided, so none can be decided twice.
+// No request is both waiting and decided, so none can be decided twice. And while a decision to
+// keep one is remembered, it's in the archive, so its late records have somewhere to go.
 pub spec fn State.is_valid(self) -> Bool {
-  every id: Text {
-    @waiting.summary(id) is none or @decisions.by_id.row(id) is none
+  @archive.is_valid() and every id: Text {
+    if @decisions.by_id.row(id) is some(decision) {
+      @waiting.summary(id) is none
+        and if decision.fate is :kept(number) { @archive.holds(number, id) }
+    }
   }
 }
 
@@ -35,7 +39,9 @@ pub proof fn new_state_is_valid() { claim State {}.is_valid() }
 
 // What every change has to preserve.
 pub spec fn State.may_follow(self, before: State, now: Moment) -> Bool {
-  if before.is_valid() { @is_valid() and @decisions.uphold(before.decisions, now) }
+  if before.is_valid() {
+    @is_valid() and @decisions.uphold(before.decisions, now) and @archive.preserves(before.archive)
+  }
 }
 
 pub State is saved_state.Stored {
