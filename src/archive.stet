@@ -87,18 +87,28 @@ pub spec fn Archive.has_only_expired(
   }
 }
 
-// **Totals.** The overall estimates have moved by just as much as the sums over the kept requests,
+// **Totals.** The estimates, overall and for each endpoint, are the sums over the stored requests,
 // each weighted by its rate.
-spec fn Archive.totals_follow(self, before: Archive) -> Bool {
-  @requests.sum_change(before.requests, kept => kept.sample.rate)
-      == @total.requests - before.total.requests
-    and @requests.sum_change(before.requests, kept => if kept.summary.has_failed {
-      kept.sample.rate
-    } else {
-      0
-    }) == @total.failures - before.total.failures
-    and @requests.sum_change(before.requests, kept => kept.summary.records * kept.sample.rate)
-      == @total.records - before.total.records
+pub spec fn Archive.totals_add_up(self) -> Bool {
+  opaque
+  @adds_up_to(@total, none) and every endpoint: Text {
+    @adds_up_to(@by_endpoint.row(endpoint) else Estimate {}, endpoint)
+  }
+}
+
+spec fn Archive.adds_up_to(self, total: Estimate, endpoint: Text?) -> Bool {
+  total.requests == @requests.sum(kept => kept.share(endpoint, kept.sample.rate))
+    and total.failures == @requests.sum(
+      kept => kept.share(endpoint, if kept.summary.has_failed { kept.sample.rate } else { 0 })
+    )
+    and total.records
+      == @requests.sum(kept => kept.share(endpoint, kept.summary.records * kept.sample.rate))
+    and total.samples == @requests.sum(kept => kept.share(endpoint, 1))
+}
+
+// What a request adds to an endpoint's total, or with none, to the overall one.
+spec fn Kept.share(self, endpoint: Text?, amount: Int) -> Int {
+  if endpoint is some(name) and name != (@summary.outcome?.endpoint else "-") { 0 } else { amount }
 }
 
 // ## Keeping
@@ -110,7 +120,8 @@ pub fn Archive.keep(edit self, take kept: Kept, take records: List<Record>) -> I
   // **Whole.** The request is stored as it was given, with each of its records in order.
   claim @requests.row(result) == kept
   claim every index in 0..records.size { @records.row((result, index + 1)) == records[index] }
-  claim @totals_follow(old self) and @preserves(old self)
+  claim @preserves(old self)
+  claim if (old self).totals_add_up() { @totals_add_up() }
 
   @last_number += 1
   @add_to_totals(kept.endpoint(), kept.estimate())
@@ -124,7 +135,8 @@ pub fn Archive.append(edit self, number: Int, take record: Record) {
   claim @requests.row(number) is some(kept)
     and kept.sample == (old @requests).row(number)?.sample
     and @records.row((number, kept.summary.records)) == record
-  claim @totals_follow(old self) and @preserves(old self)
+  claim @preserves(old self)
+  claim if (old self).totals_add_up() { @totals_add_up() }
 
   var kept = @requests.get(number) else panic("a request is kept throughout its grace period")
   @add_to_totals(kept.endpoint(), kept.estimate().negated())
@@ -149,7 +161,8 @@ pub fn Archive.oldest(self) -> Kept? {
 // Readers stop seeing the request at once. It may have too many records for one change to remove,
 // so those are left for `sweep`.
 pub fn Archive.remove_oldest(edit self) {
-  claim @totals_follow(old self) and @preserves(old self)
+  claim @preserves(old self)
+  claim if (old self).totals_add_up() { @totals_add_up() }
 
   kept = @oldest() else panic("the archive isn't empty")
   @add_to_totals(kept.endpoint(), kept.estimate().negated())
@@ -159,7 +172,8 @@ pub fn Archive.remove_oldest(edit self) {
 
 // Removes up to `limit` records of removed requests, and returns whether there may be more.
 pub fn Archive.sweep(edit self, limit: Size) -> Bool {
-  claim @totals_follow(old self) and @preserves(old self)
+  claim @preserves(old self)
+  claim if (old self).totals_add_up() { @totals_add_up() }
 
   if @swept_before == @first_number { return false }
 
