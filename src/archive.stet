@@ -70,6 +70,16 @@ pub spec fn Archive.preserves(self, before: Archive) -> Bool {
     }
 }
 
+// Whether every row that `before` had is still there, just as it was.
+pub spec fn Archive.extends(self, before: Archive) -> Bool {
+  every number: Int {
+    before.request(number) is none or @request(number) == before.request(number)
+  }
+    and every key: (Int, Int) {
+      before.records.row(key) is none or @records.row(key) == before.records.row(key)
+    }
+}
+
 // Whether the requests that have expired since `before` were old enough, and the rest are
 // untouched.
 pub spec fn Archive.has_only_expired(
@@ -119,8 +129,9 @@ pub fn Archive.keep(edit self, take kept: Kept, take records: List<Record>) -> I
 
   // **Whole.** The request is stored as it was given, with each of its records in order.
   claim @requests.row(result) == kept
-  claim every index in 0..records.size { @records.row((result, index + 1)) == records[index] }
-  claim @preserves(old self)
+  claim every position in 1..=records.size { @record(result, position) == records[position - 1] }
+  claim if (old self).is_valid() { @is_valid() and @holds(result, kept.id) }
+  claim @preserves(old self) and @extends(old self)
   claim if (old self).totals_add_up() { @totals_add_up() }
 
   @last_number += 1

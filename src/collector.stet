@@ -2,9 +2,10 @@
 import ./archive { Kept }
 import ./decisions { Decision, Fate }
 import ./records { Record, RequestId }
-import ./sampler { Trigger }
+import ./sampler { Sample, Sampler, Trigger }
 import ./state { State }
 import ./tuning { Tuning }
+import ./waiting { WaitingRoom }
 
 // Other changes wait for housekeeping, so it handles about this many items of each kind at a time.
 const batch_size = 1_000
@@ -82,11 +83,55 @@ fn follow(edit state: State, fate: Fate, take record: Record) {
   }
 }
 
+// Whether a request that was waiting in `room` has been decided, with a full grace period.
+spec fn has_decided(state: State, room: WaitingRoom, id: RequestId, grace_ends: Moment) -> Bool {
+  decision = state.decisions.by_id.row(id) else return false
+  if decision.grace_ends != grace_ends or state.waiting.summary(id) is not none { return false }
+
+  // **Failures.** One that was known to have failed is kept, and stands for itself alone.
+  :kept(number) = decision.fate else return not room.has_failed(id)
+  kept = state.archive.request(number) else return false
+  if room.has_failed(id) and kept.sample != Sample { reason: :error, rate: 1 } { return false }
+
+  // **Whole.** The archive has each record that was held for it, in order.
+  kept.id == id and kept.summary == room.summary(id) and every position in 1..=room.count(id) {
+    state.archive.record(number, position) is some(record) and record == room.record(id, position)
+  }
+}
+
 fn decide(edit state: State, tuning: Tuning, id: RequestId, trigger: Trigger, now: Moment) {
-  // The decision is remembered for the whole grace period, and a failure is never dropped.
+  claim has_decided(state, old state.waiting, id, now + tuning.grace)
+
+  // **Rates.** The sampler is asked once, and the archive has just the reason and rate it gave.
+  claim Sampler.decide.calls.size == 1
+  claim any Sampler.decide returned drawn { state.kept_as(id)?.sample == drawn }
+
+  // **Rarities.** A request that has ended counts toward its endpoint's traffic, even if it failed.
+  // If it's a rarity, it's kept.
+  claim if (old state).waiting.summary(id)?.outcome is some(outcome) {
+    state.rarity.has_counted(old state.rarity, outcome.endpoint, now)
+      and if (old state).rarity.is_rare(outcome.endpoint, tuning.rare, now) {
+        state.kept_as(id)?.sample is some(Sample { reason: :error | :rare, rate: 1 })
+      }
+  } else {
+    identical(state.rarity, old state.rarity)
+  }
+
+  // **Budget.** Its records are charged at its reason's priority, which its late ones will have
+  // too.
   claim state.decisions.by_id.row(id) is some(decision)
-    and decision.grace_ends == now + tuning.grace
-    and (decision.fate is :kept(_) or not (old state).waiting.has_failed(id))
+    and state.sampler.has_charged(
+      old state.sampler,
+      decision.priority,
+      (old state).waiting.count(id),
+      now,
+    )
+    and if state.kept_as(id) is some(kept) { kept.sample.reason.priority == decision.priority }
+
+  // No other request is touched.
+  claim state.waiting.differs_only_in(old state.waiting, id)
+    and state.decisions.by_id.differs_only_at(old state.decisions.by_id, id)
+    and state.archive.extends(old state.archive)
   claim state.may_follow(old state, now)
   claim state.counts.received == old state.counts.received
   claim state.tracked_requests() <= (old state).tracked_requests()

@@ -1,7 +1,7 @@
 // All of the server's data, and the rules that every change to it has to follow.
 import server/saved_state
 import server/store
-import ./archive { Archive }
+import ./archive { Archive, Kept }
 import ./counts { Counts }
 import ./decisions { Decisions }
 import ./rarity { Rarity }
@@ -23,6 +23,15 @@ pub const database = saved_state.Database<State>.new()
 
 // The requests that take up memory, because they're waiting or their decision is remembered.
 pub fn State.tracked_requests(self) -> Int { @waiting.request_count() + @decisions.by_id.size() }
+
+// What the archive has for the request that was last decided under this id, if that was kept.
+pub spec fn State.kept_as(self, id: Text) -> Kept? {
+  if @decisions.by_id.row(id)?.fate is some(:kept(number)) {
+    @archive.request(number)
+  } else {
+    none
+  }
+}
 
 // No request is both waiting and decided, so none can be decided twice. And while a decision to
 // keep one is remembered, it's in the archive, so its late records have somewhere to go.

@@ -38,6 +38,28 @@ pub spec fn WaitingRoom.has_failed(self, id: RequestId) -> Bool {
   @requests.row(id) is some(request) and request.summary.has_failed
 }
 
+pub spec fn WaitingRoom.count(self, id: Text) -> Int { @summary(id)?.records else 0 }
+
+pub spec fn WaitingRoom.record(self, id: RequestId, position: Int) -> Record? {
+  @records.row((id, position))
+}
+
+// Whether a request and its records are just as they were in `before`.
+pub spec fn WaitingRoom.is_unchanged(self, before: WaitingRoom, id: RequestId) -> Bool {
+  @requests.row(id) == before.requests.row(id)
+    and every position: Int { @record(id, position) == before.record(id, position) }
+}
+
+pub spec fn WaitingRoom.differs_only_in(self, before: WaitingRoom, id: RequestId) -> Bool {
+  @requests.differs_only_at(before.requests, id)
+    and every key: (RequestId, Int) { key.0 == id or @records.row(key) == before.records.row(key) }
+}
+
+// `bytes` is the sum of what each waiting request was charged.
+pub spec fn WaitingRoom.bytes_follow(self, before: WaitingRoom) -> Bool {
+  @requests.sum_change(before.requests, request => request.bytes) == @bytes - before.bytes
+}
+
 pub fn WaitingRoom.request_count(self) -> Size { @requests.size() }
 
 pub fn WaitingRoom.record_count(self) -> Size { @records.size() }
@@ -50,6 +72,24 @@ pub fn WaitingRoom.oldest(self) -> (RequestId, Moment)? {
 }
 
 pub fn WaitingRoom.hold(edit self, id: RequestId, take record: Record, now: Moment) {
+  // The record goes after the request's earlier ones.
+  claim @differs_only_in(old self, id) and @count(id) == (old self).count(id) + 1
+  claim every position: Int {
+    @record(id, position)
+      == if position == @count(id) { record } else { (old self).record(id, position) }
+  }
+
+  // **Charge.** A record pays for its row, its id and its text. A request's first record also pays
+  // for the request's row, and for the id in that and in the index.
+  claim @bytes_follow(old self)
+  spec text = match old record {
+    :log(_, message) => message.size
+    :end(outcome) => outcome.endpoint.size
+  }
+
+  claim @bytes - old @bytes
+    == 256 + id.size + text + if @count(id) == 1 { 512 + 2 * id.size } else { 0 }
+
   @arrivals += 1
   var request = @requests.get(id) else Waiting { since: now, arrival: @arrivals }
   var bytes = record_overhead + id.size + text_size(record)
@@ -63,10 +103,30 @@ pub fn WaitingRoom.hold(edit self, id: RequestId, take record: Record, now: Mome
 
 // Removes a request, and returns its records in the order that they arrived.
 pub fn WaitingRoom.release(edit self, id: RequestId) -> (Summary, List<Record>) {
+  claim result.0 == (old self).summary(id) and result.1.size == result.0.records
+  claim every position in 1..=result.1.size {
+    result.1[position - 1] == (old self).record(id, position)
+  }
+
+  claim @summary(id) is none and @differs_only_in(old self, id) and @bytes_follow(old self)
+
   request = @requests.get(id) else panic("only a waiting request is released")
   @requests.remove(id)
   @bytes -= request.bytes
-  records: List<Record> = @records.remove_range(:under(id)).map(((_, record)) => record)
+
+  // `remove_range` would do the same, but a proof doesn't know what it returns.
+  var records = List<Record>()
+  for index in 0..request.summary.records {
+    invariant records.size == index
+    invariant every done, record in records { record == (old self).record(id, done + 1) }
+    invariant every key: (RequestId, Int) {
+      (key.0 == id and key.1 <= index) or @records.row(key) == (old @records).row(key)
+    }
+
+    records.push(@records.get((id, index + 1)) else panic("a waiting request has all its records"))
+    @records.remove((id, index + 1))
+  }
+
   (request.summary, records)
 }
 
