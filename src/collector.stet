@@ -59,12 +59,7 @@ pub fn receive(
   state.decisions.forget(id)  // Its grace period is over, and the id now names a new request.
   state.waiting.hold(id, record, now)
   if record is :end(outcome) { decide(edit state, tuning, id, :ended(outcome.ms), now) }
-  while state.waiting.bytes > tuning.memory_kb * 1_024 {
-    invariant state.may_follow(old state, now)
-
-    (oldest, _) = state.waiting.oldest() else panic("only waiting requests take memory")
-    decide(edit state, tuning, oldest, :evicted, now)
-  }
+  evict(edit state, tuning, now)
 
   if state.decisions.standing(id, now) is some(decision) {
     :decided(decision.fate)
@@ -81,6 +76,35 @@ fn follow(edit state: State, fate: Fate, take record: Record) {
     }
     :dropped => state.counts.drop(1)
   }
+}
+
+// Decides the oldest requests until the rest fit in memory.
+fn evict(edit state: State, tuning: Tuning, now: Moment) {
+  claim state.waiting.bytes <= tuning.memory_kb * 1_024
+  claim only_decides(state, old state, now + tuning.grace) and state.may_follow(old state, now)
+
+  while state.waiting.bytes > tuning.memory_kb * 1_024 {
+    invariant only_decides(state, old state, now + tuning.grace)
+      and state.may_follow(old state, now)
+
+    (oldest, _) = state.waiting.oldest() else panic("only waiting requests take memory")
+    decide(edit state, tuning, oldest, :evicted, now)
+  }
+}
+
+// Whether all that has happened since `before` is that some waiting requests have been decided.
+spec fn only_decides(state: State, before: State, grace_ends: Moment) -> Bool {
+  state.counts.received == before.counts.received
+    and state.tracked_requests() <= before.tracked_requests()
+    and state.archive.extends(before.archive)
+    and every id: RequestId {
+      if before.waiting.summary(id) is not none and state.waiting.summary(id) is none {
+        has_decided(state, before.waiting, id, grace_ends)
+      } else {
+        state.waiting.is_unchanged(before.waiting, id)
+          and state.decisions.by_id.row(id) == before.decisions.by_id.row(id)
+      }
+    }
 }
 
 // Whether a request that was waiting in `room` has been decided, with a full grace period.
@@ -210,11 +234,12 @@ pub fn wind_down(edit state: State, tuning: Tuning, now: Moment) -> Bool {
 }
 
 fn decide_oldest(edit state: State, tuning: Tuning, trigger: Trigger, now: Moment) -> Bool {
-  claim state.may_follow(old state, now)
+  claim only_decides(state, old state, now + tuning.grace) and state.may_follow(old state, now)
 
   waiting_at_start = state.counts.waiting
   while waiting_at_start - state.counts.waiting < batch_size {
-    invariant state.may_follow(old state, now)
+    invariant only_decides(state, old state, now + tuning.grace)
+      and state.may_follow(old state, now)
 
     (id, since) = state.waiting.oldest() else return false
     if trigger is :timed_out and now - since < tuning.hold { return false }
