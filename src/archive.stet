@@ -145,6 +145,7 @@ pub fn Archive.keep(edit self, take kept: Kept, take records: List<Record>) -> I
 pub fn Archive.append(edit self, number: Int, take record: Record) {
   claim @requests.row(number) is some(kept)
     and kept.sample == (old @requests).row(number)?.sample
+    and kept.summary.records == ((old @requests).row(number)?.summary.records else 0) + 1
     and @records.row((number, kept.summary.records)) == record
   claim @preserves(old self)
   claim if (old self).totals_add_up() { @totals_add_up() }

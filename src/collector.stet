@@ -35,6 +35,41 @@ pub fn receive(
     state.sampler.has_charged(old state.sampler, decision.priority, 1, now)
   }
 
+  // **Receipts.** The record is where the receipt says it is, after those that were held before it.
+  claim if result is :waiting {
+    state.waiting.count(id) == (old state).waiting.count(id) + 1
+      and state.waiting.record(id, state.waiting.count(id)) == record
+      and every position in 1..=(old state).waiting.count(id) {
+        state.waiting.record(id, position) == (old state).waiting.record(id, position)
+      }
+  }
+
+  claim if result is :decided(fate) { state.decisions.by_id.row(id)?.fate == fate }
+  claim if (old state).is_valid() and result is :decided(:kept(number)) {
+    state.archive.holds(number, id)
+      and state.archive.request(number) is some(kept)
+      and state.archive.record(number, kept.summary.records) == record
+      and every position in 1..=(old state).waiting.count(id) {
+        state.archive.record(number, position) == (old state).waiting.record(id, position)
+      }
+  }
+
+  // **Failures and rarities.** If one ends before it's decided, it's kept at the rate 1/1.
+  claim if (old state).waiting.has_no_ends()
+      and (old state).decisions.standing(id, now) is none
+      and record is :end(outcome)
+      and (outcome.status is :error
+        or (old state).waiting.has_failed(id)
+        or (old state).rarity.is_rare(outcome.endpoint, tuning.rare, now)) {
+    result is :busy
+      or (result is :decided(:kept(number)) and state.archive.request(number)?.sample.rate == 1)
+  }
+
+  // An error that's logged before the decision isn't dropped, and marks its request as failed.
+  claim if (old state).decisions.standing(id, now) is none and record is :log(:error, _) {
+    result is :busy | :decided(:kept(_)) or state.waiting.has_failed(id)
+  }
+
   // A record is counted unless it's refused, and it's only refused when the server is full.
   claim state.counts.received == old state.counts.received + if result is :busy { 0 } else { 1 }
   claim if result is :busy {
@@ -92,37 +127,6 @@ fn evict(edit state: State, tuning: Tuning, now: Moment) {
   }
 }
 
-// Whether all that has happened since `before` is that some waiting requests have been decided.
-spec fn only_decides(state: State, before: State, grace_ends: Moment) -> Bool {
-  state.counts.received == before.counts.received
-    and state.tracked_requests() <= before.tracked_requests()
-    and state.archive.extends(before.archive)
-    and every id: RequestId {
-      if before.waiting.summary(id) is not none and state.waiting.summary(id) is none {
-        has_decided(state, before.waiting, id, grace_ends)
-      } else {
-        state.waiting.is_unchanged(before.waiting, id)
-          and state.decisions.by_id.row(id) == before.decisions.by_id.row(id)
-      }
-    }
-}
-
-// Whether a request that was waiting in `room` has been decided, with a full grace period.
-spec fn has_decided(state: State, room: WaitingRoom, id: RequestId, grace_ends: Moment) -> Bool {
-  decision = state.decisions.by_id.row(id) else return false
-  if decision.grace_ends != grace_ends or state.waiting.summary(id) is not none { return false }
-
-  // **Failures.** One that was known to have failed is kept, and stands for itself alone.
-  :kept(number) = decision.fate else return not room.has_failed(id)
-  kept = state.archive.request(number) else return false
-  if room.has_failed(id) and kept.sample != Sample { reason: :error, rate: 1 } { return false }
-
-  // **Whole.** The archive has each record that was held for it, in order.
-  kept.id == id and kept.summary == room.summary(id) and every position in 1..=room.count(id) {
-    state.archive.record(number, position) is some(record) and record == room.record(id, position)
-  }
-}
-
 fn decide(edit state: State, tuning: Tuning, id: RequestId, trigger: Trigger, now: Moment) {
   claim has_decided(state, old state.waiting, id, now + tuning.grace)
 
@@ -141,8 +145,7 @@ fn decide(edit state: State, tuning: Tuning, id: RequestId, trigger: Trigger, no
     identical(state.rarity, old state.rarity)
   }
 
-  // **Budget.** Its records are charged at its reason's priority, which its late ones will have
-  // too.
+  // **Budget.** Its records are charged at its reason's priority, as its late ones will be.
   claim state.decisions.by_id.row(id) is some(decision)
     and state.sampler.has_charged(
       old state.sampler,
@@ -247,4 +250,37 @@ fn decide_oldest(edit state: State, tuning: Tuning, trigger: Trigger, now: Momen
   }
 
   true
+}
+
+// ## Terms for the claims
+
+// Whether all that has happened since `before` is that some waiting requests have been decided.
+spec fn only_decides(state: State, before: State, grace_ends: Moment) -> Bool {
+  state.counts.received == before.counts.received
+    and state.tracked_requests() <= before.tracked_requests()
+    and state.archive.extends(before.archive)
+    and every id: RequestId {
+      if before.waiting.summary(id) is not none and state.waiting.summary(id) is none {
+        has_decided(state, before.waiting, id, grace_ends)
+      } else {
+        state.waiting.is_unchanged(before.waiting, id)
+          and state.decisions.by_id.row(id) == before.decisions.by_id.row(id)
+      }
+    }
+}
+
+// Whether a request that was waiting in `room` has been decided, with a full grace period.
+spec fn has_decided(state: State, room: WaitingRoom, id: RequestId, grace_ends: Moment) -> Bool {
+  decision = state.decisions.by_id.row(id) else return false
+  if decision.grace_ends != grace_ends or state.waiting.summary(id) is not none { return false }
+
+  // **Failures.** One that was known to have failed is kept, and stands for itself alone.
+  :kept(number) = decision.fate else return not room.has_failed(id)
+  kept = state.archive.request(number) else return false
+  if room.has_failed(id) and kept.sample != Sample { reason: :error, rate: 1 } { return false }
+
+  // **Whole.** The archive has each record that was held for it, in order.
+  kept.id == id and kept.summary == room.summary(id) and every position in 1..=room.count(id) {
+    state.archive.record(number, position) is some(record) and record == room.record(id, position)
+  }
 }

@@ -45,6 +45,9 @@ pub fn Decisions.forget(edit self, id: RequestId) { @by_id.remove(id) }
 
 // Returns the decision that a record arriving now has to follow.
 pub fn Decisions.standing(self, id: RequestId, now: Moment) -> Decision? {
+  claim result is none
+    or (result == @by_id.row(id) and result is some(found) and now <= found.grace_ends)
+
   decision = try @by_id.get(id)
   if now <= decision.grace_ends { decision } else { none }
 }

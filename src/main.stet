@@ -13,6 +13,7 @@ import ./housekeeping
 import ./state { database }
 import ./talk
 import ./tuning { Tuning }
+import ./waiting
 
 // Holds each request's records until it ends, and keeps the interesting requests.
 data Options is cli.Cli {
@@ -21,7 +22,10 @@ data Options is cli.Cli {
   tuning: Tuning,
 }
 
-// Only the functions that are proved to follow the rules can add a request or remove one.
+// Only the functions that are proved to follow the rules can hold, keep or remove anything.
+claim never uses waiting.WaitingRoom.hold except [collector.receive]
+claim never uses waiting.WaitingRoom.release except [collector.decide]
+claim never uses waiting.WaitingRoom.clear except [housekeeping.write_off_lost_records]
 claim never uses archive.Archive.keep except [collector.decide]
 claim never uses archive.Archive.remove_oldest except [collector.expire_kept]
 

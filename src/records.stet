@@ -23,6 +23,10 @@ pub fn Summary.add(edit self, record: Record) {
     == (old @has_failed or record is :log(:error, _) | :end(Outcome { status: :error, .. }))
   claim @records == old @records + 1
 
+  // Its first end gives its endpoint and duration.
+  claim @outcome
+    == if old @outcome is none and record is :end(outcome) { outcome } else { old @outcome }
+
   @records += 1
   match record {
     :log(level, _) => if level is :error { @has_failed = true }

@@ -44,10 +44,11 @@ pub spec fn State.is_valid(self) -> Bool {
   }
 }
 
-pub proof fn new_state_is_valid() { claim State {}.is_valid() }
+pub proof fn new_state_is_valid() { claim State {}.is_valid() and State {}.waiting.has_no_ends() }
 
 // What every change has to preserve.
 pub spec fn State.may_follow(self, before: State, now: Moment) -> Bool {
+  if before.waiting.has_no_ends() and not @waiting.has_no_ends() { return false }
   if before.is_valid() {
     @is_valid() and @decisions.uphold(before.decisions, now) and @archive.preserves(before.archive)
   }

@@ -44,6 +44,11 @@ pub spec fn WaitingRoom.record(self, id: RequestId, position: Int) -> Record? {
   @records.row((id, position))
 }
 
+// A request is decided as soon as it ends, so this is true between any two records.
+pub spec fn WaitingRoom.has_no_ends(self) -> Bool {
+  every id: Text { @summary(id)?.outcome is none }
+}
+
 // Whether a request and its records are just as they were in `before`.
 pub spec fn WaitingRoom.is_unchanged(self, before: WaitingRoom, id: RequestId) -> Bool {
   @requests.row(id) == before.requests.row(id)
