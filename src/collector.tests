@@ -29,6 +29,29 @@ test "decisions are forgotten in batches" {
   expect state.decisions.by_id.size() == 0
 }
 
+test "waiting requests are decided in batches, and kept ones expire in batches" {
+  var state = State {}
+  tuning = Tuning { retention: 1h }
+  for i in 0..=batch_size {
+    _ = receive(edit state, tuning, "r{i}", :log(:error, ""), at(0s))
+  }
+
+  expect wind_down(edit state, tuning, at(0s)) and state.counts.waiting == 1
+  expect not wind_down(edit state, tuning, at(0s)) and state.counts.waiting == 0
+
+  while expire(edit state, tuning, at(1m)) {}
+  expect expire_kept(edit state, tuning, at(1h)) and state.archive.total.samples == 1
+  expect not expire_kept(edit state, tuning, at(1h)) and state.archive.total.samples == 0
+}
+
+test "endpoints that have gone quiet make room for new ones to be rare" {
+  var state = State {}
+  for i in 0..10_000 { _ = state.rarity.observe("/user/{i}", 5, at(0s)) }
+  _ = expire(edit state, Tuning {}, at(2m))
+  _ = receive(edit state, Tuning {}, "r", end(:ok), at(2m))
+  expect state.archive.get(1)?.sample.reason == :rare
+}
+
 test "the hold runs from a request's first record" {
   var state = State {}
   tuning = Tuning { hold: 10s }
