@@ -1,5 +1,6 @@
 // These tests run the real main on a simulated network, disk and clock.
 import tasks
+import time
 import server/scenarios { power_loss, send_sigterm, set_disk_fault, start, wait, write_bytes }
 
 with scenarios
@@ -76,6 +77,34 @@ test "requests and records come in pages of 100" {
     expect listing("LIST 101") == [] and listing("FIND r0 1") == []
     expect listing("GET 1").last() == "100 LOG info 99"
     expect listing("GET 1 100")[1..] == ["101 LOG info 100", "102 END /a error 1"]
+  })
+}
+
+test "endpoints, and requests that share an id, come in pages of 100" {
+  with_server("--grace 1ms", () => {
+    for i in 100..=200 {
+      _ = send("a", "END r /{i} error 1")
+      wait(2ms)
+    }
+
+    expect listing("ENDPOINTS").size == 100 and listing("FIND r").size == 100
+    expect listing("ENDPOINTS /199") == ["/200 requests=1 failures=1 records=1 samples=1"]
+    expect listing("FIND r 100").map(line => line.first_bytes(9)) == ["101 id=r "]
+  })
+}
+
+test "a request shows when it was decided" {
+  with_server("", () => {
+    _ = send("a", "LOG r info started")
+    wait(10s)
+    sent_at = Clock.now()
+    _ = send("a", "END r /a ok 1")
+    answered_at = Clock.now()
+    wait(10s)
+    _ = send("a", "LOG r info late")
+
+    (_, shown) = send("reader", "LIST").cut_text(" at=")
+    expect time.parse(shown else "") is some(at) and sent_at <= at <= answered_at
   })
 }
 
@@ -169,6 +198,15 @@ test "a shutdown decides the waiting requests, so none is lost" {
     expect listing("FIND r1")[0].contains(" reason=error ")
     expect listing("FIND r2")[0].contains(" reason=shutdown ")
     expect send("b", "END r2 /a ok 5") == "OK kept 2"
+  })
+}
+
+test "a shutdown decides more requests than one change takes" {
+  with_server("", () => {
+    _ = send("a", List.filled_by(1_001, i => "LOG r{i} error oops").join("\n"))
+    send_sigterm()
+    start([])
+    expect counts() == "received=1001 kept=1001 dropped=0 waiting=0 lost=0"
   })
 }
 
@@ -295,6 +333,16 @@ test "a command that's too long is skipped, and any other such line closes the c
   })
 }
 
+test "a connection is closed after ten minutes of silence, or 30 seconds into a line" {
+  with_server("", () => {
+    expect send("quiet", "LOG r info x") == "OK waiting"
+    expect not write_bytes("slow", "LOG s in", 29s).is_closed()
+    expect write_bytes("slow", "", 2s).is_closed()
+    expect not write_bytes("quiet", "", 9m).is_closed()
+    expect write_bytes("quiet", "", 1m).is_closed()
+  })
+}
+
 test "records that can't be saved are refused, and leave their request as it was" {
   with_server("", () => {
     expect send("a", "LOG r info one") == "OK waiting"
@@ -318,6 +366,7 @@ test "whatever fails, the counts add up, and a request that was said to be kept 
 
     was_saved = not listing("FIND r").is_empty()
     expect was_saved or not replies.contains("kept")
+    expect not was_saved or not replies.contains("ERR down")
     if was_saved {
       expect listing("GET 1")[1..] == ["1 LOG info one", "2 END /a error 1"]
       expect send("b", "LOG r info late") == "OK kept 1"
@@ -340,5 +389,34 @@ test "housekeeping catches up after the disk has been full" {
     set_disk_fault(:ok)
     wait(20s)
     expect counts() == "received=1 kept=1 dropped=0 waiting=0 lost=0"
+  })
+}
+
+test "whatever fails during a timeout or a shutdown, a request is kept whole or counted as lost" {
+  with_server("--hold 400ms --grace 1h", () => {
+    expect send("a", "LOG r info one\nLOG r error two") == "OK waiting\nOK waiting"
+    is_shutdown = each(true, false)
+    simulate(() => if is_shutdown {
+      send_sigterm()
+      start([])
+    } else {
+      wait(600ms)
+    })
+
+    wait(6s)  // Housekeeping pauses for five seconds after a failure.
+    if listing("LIST").is_empty() {
+      expect counts() == "received=2 kept=0 dropped=2 waiting=0 lost=2"
+    } else {
+      expect counts() == "received=2 kept=2 dropped=0 waiting=0 lost=0"
+      expect send("b", "END r /a ok 5") == "OK kept 1"
+      expect listing("GET 1")[1..] == ["1 LOG info one", "2 LOG error two", "3 END /a ok 5"]
+    }
+  })
+}
+
+test "a record whose sync fails may have been saved, and its reply says so" {
+  with_server("", () => {
+    set_disk_fault(:error)
+    expect send("a", "END r /a error 1") == "ERR unsure"
   })
 }
