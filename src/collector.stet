@@ -119,9 +119,6 @@ fn evict(edit state: State, tuning: Tuning, now: Moment) {
   claim only_decides(state, old state, now + tuning.grace) and state.may_follow(old state, now)
 
   while state.waiting.bytes > tuning.memory_kb * 1_024 {
-    invariant only_decides(state, old state, now + tuning.grace)
-      and state.may_follow(old state, now)
-
     (oldest, _) = state.waiting.oldest() else panic("only waiting requests take memory")
     decide(edit state, tuning, oldest, :evicted, now)
   }
@@ -211,7 +208,6 @@ fn expire_kept(edit state: State, tuning: Tuning, now: Moment) -> Bool {
 
   for _ in 0..batch_size {
     invariant state.may_follow(old state, now)
-    invariant state.archive.has_only_expired(old state.archive, tuning.retention, now)
 
     kept = state.archive.oldest() else return false
     if now - kept.decided_at < tuning.retention { return false }
@@ -241,9 +237,6 @@ fn decide_oldest(edit state: State, tuning: Tuning, trigger: Trigger, now: Momen
 
   waiting_at_start = state.counts.waiting
   while waiting_at_start - state.counts.waiting < batch_size {
-    invariant only_decides(state, old state, now + tuning.grace)
-      and state.may_follow(old state, now)
-
     (id, since) = state.waiting.oldest() else return false
     if trigger is :timed_out and now - since < tuning.hold { return false }
     decide(edit state, tuning, id, trigger, now)

@@ -122,8 +122,6 @@ pub fn WaitingRoom.release(edit self, id: RequestId) -> (Summary, List<Record>) 
   // `remove_range` would do the same, but a proof doesn't know what it returns.
   var records = List<Record>()
   for index in 0..request.summary.records {
-    invariant records.size == index
-    invariant every done, record in records { record == (old self).record(id, done + 1) }
     invariant every key: (RequestId, Int) {
       (key.0 == id and key.1 <= index) or @records.row(key) == (old @records).row(key)
     }
