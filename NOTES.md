@@ -38,6 +38,7 @@
 - Only a request that ends before it's decided can be rare, or counts toward its endpoint's traffic
   for that purpose. While 10,000 endpoints have been seen in this minute and the last, a further one
   isn't rare, so endpoints should be routes and not contain ids.
+- An endpoint that's named `-` is totaled together with the requests that never ended.
 - The totals cover the stored requests, so they fall as those expire. `STATS` covers all time.
 - Requests expire in order of their numbers, and never during their grace period.
 - Times are the machine's clock. Setting it forward ends holds, grace periods and retention early,

@@ -79,29 +79,55 @@ For the next page, pass the first word of the last item as `after`.
 | `ERR unknown` | The line isn't a command, and the connection is closed. |
 
 ## What's proved
-- The count of records received always equals those of kept, dropped and waiting records. Each
-  record adds one to it, unless it's refused as busy, which happens only at `--max-requests`.
-- A record that finds a decision in its grace period follows it, and changes no decision. A decision
-  is made with the full grace period. That it isn't forgotten early is only tested.
-- A waiting request that's marked as failed is kept when it's decided, and an error record or a
-  failed end sets that mark. The sampler keeps an `error` or a `rare` at the rate 1/1.
-- The sampler makes one draw for a request, and gives a survivor the odds of that draw.
-- The archive stores the rate and all the records that it's handed, in order. A late record goes
-  last, and leaves the reason and the rate alone.
-- Keeping, adding to or removing a request moves the overall estimates by just its weighted share.
-- No record takes the server over `--max-requests`, or the bytes charged for waiting records over
-  `--memory-kb`. That the charge covers their real memory was only measured.
+**Of every change to the data,** including any that's added later:
+- The count of records received equals those of kept, dropped and waiting records.
+- A decision is neither forgotten nor replaced until its grace period is over. For that long, a
+  request that was kept stays in the archive.
+- Until it expires, a kept request has the same id, time, reason and rate, and none of its records is
+  altered, moved or removed.
+- The estimates, overall and for each endpoint, are the sums over the stored requests, each weighted
+  by its rate.
+
+**Of each record:**
+- It's counted, unless it's refused as busy, which happens only at `--max-requests`.
+- If it's said to be waiting or kept, it's there, after the records that were held for its request.
+- Within a grace period it follows the decision, and is charged to the budget at its request's
+  priority.
+- If it ends a request that hasn't been decided, and that has failed or is rare, the request is kept
+  at the rate 1/1. An error that's logged before the decision marks its request as failed.
+- It doesn't take the server over `--max-requests`, or the bytes charged for waiting records over
+  `--memory-kb`. The charge is for its id, its text and a fixed overhead.
+
+**Of each decision:**
+- A crash aside, a request only leaves memory by being decided, with the full grace period. If it's
+  marked as failed it's kept, and if it's kept the archive has all its waiting records, in order.
+- There's one draw, and a request that wins is stored with the odds of that draw. Those are the rate
+  for its reason's priority in the table above, given the budget and the records lately charged.
+- A request that ends in time counts toward its endpoint's traffic, even if it failed, and is rare
+  just if that count is within `--rare`. Both depend on the limit of 10,000 endpoints in NOTES.md.
 - For a given forecast of traffic, nothing is dropped if it all fits the budget. Otherwise the
   samples' expected cost fits their share, and the favored rate is never worse than the ordinary one.
+- A kept request doesn't expire before `--retention` is over.
+
+**Where the proofs stop.** They start from a parsed record, and end at the stored tables. They're
+about changes that finish, since one that panics saves nothing. They assume that Stet's store works
+as it says, and that the data began as an empty folder and was only written by this program.
 
 **Checked on every change,** which isn't saved if it fails: the waiting count is the number of
 records in memory, and the kept count is the number in the archive plus those that have expired.
 
-**Only tested:** the protocol, which endpoints are rare and which requests slow, the forecasts, the
-totals by endpoint, timeouts, retention, and what survives a crash. So is the whole path of a
-request's records and rate to a reader, against a model in src/model.tests.
+**Only tested:**
+- Reading commands and options, and writing replies, including how a reader's pages are fetched.
+- Which of the sampled reasons a request gets, which request is evicted, and that timeouts, expiry
+  and the forgetting of quiet endpoints happen when they're due.
+- That a stored request's `failed` and endpoint, which the estimates use, match all of its records.
+- That the estimates come close to the real traffic, and what's kept close to the budget.
+- What survives a crash, a power loss or a failing disk.
+
+src/model.tests checks every decision and count against a plain model. That the memory which the
+server asks for is enough was only measured, and test/run.stet repeats that for each limit by itself.
 
 ## The code
 Start at src/collector.stet, which takes a record through `waiting`, `sampler`, `decisions` and
-`archive`. `talk`, `protocol` and `queries` serve the clients. NOTES.md has the open questions, the
-rules and the finer points.
+`archive`. `state` has the rules for every change. `talk`, `protocol` and `queries` serve the
+clients. NOTES.md has the open questions, the rules and the finer points.
