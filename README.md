@@ -93,8 +93,8 @@ For the next page, pass the first word of the last item as `after`.
 - If it's said to be waiting or kept, it's there, after the records that were held for its request.
 - Within a grace period it follows the decision, and is charged to the budget at its request's
   priority.
-- If it ends a request that hasn't been decided, and that has failed or is rare, the request is kept
-  at the rate 1/1. An error that's logged before the decision marks its request as failed.
+- If it's accepted before its request is decided, and ends one that has failed or is rare, that's
+  kept at the rate 1/1. An error that's logged before the decision marks its request as failed.
 - It doesn't take the server over `--max-requests`, or the bytes charged for waiting records over
   `--memory-kb`. The charge is for its id, its text and a fixed overhead.
 
@@ -103,8 +103,8 @@ For the next page, pass the first word of the last item as `after`.
   marked as failed it's kept, and if it's kept the archive has all its waiting records, in order.
 - There's one draw, and a request that wins is stored with the odds of that draw. Those are the rate
   for its reason's priority in the table above, given the budget and the records lately charged.
-- A request that ends in time counts toward its endpoint's traffic, even if it failed, and is rare
-  just if that count is within `--rare`. Both depend on the limit of 10,000 endpoints in NOTES.md.
+- A request that ends in time counts toward its endpoint's traffic, even if it failed, and is kept
+  if that count is within `--rare`. Both depend on the limit of 10,000 endpoints in NOTES.md.
 - For a given forecast of traffic, nothing is dropped if it all fits the budget. Otherwise the
   samples' expected cost fits their share, and the favored rate is never worse than the ordinary one.
 - A kept request doesn't expire before `--retention` is over.
