@@ -115,3 +115,17 @@ test "a late record weighs on the budget just as it would have if it had come in
   for record in [ending, note, note] { _ = receive(edit late, tuning, "r", record, at(0s)) }
   expect late.sampler == in_time.sampler
 }
+
+test "a request that has outlasted its hold has timed out, whatever gets to it first" {
+  var state = State {}
+  tuning = Tuning { hold: 10s, rare: 0, memory_kb: 1 }
+  _ = receive(edit state, tuning, "hung", note, at(0s))
+
+  match each(Trigger.evicted, Trigger.ended(5), Trigger.shutdown) {
+    :evicted => _ = receive(edit state, tuning, "next", note, at(10s))
+    :ended(_) => _ = receive(edit state, tuning, "hung", end(:ok), at(10s))
+    else => _ = wind_down(edit state, tuning, at(10s))
+  }
+
+  expect state.archive.get(1)?.sample.reason == :timed_out
+}
