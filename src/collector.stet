@@ -142,6 +142,12 @@ fn decide(edit state: State, tuning: Tuning, id: RequestId, trigger: Trigger, no
     identical(state.rarity, old state.rarity)
   }
 
+  // **Favor.** A request that was slow, or has outlasted its hold, is never taken for ordinary.
+  claim if (trigger is :ended(ms) and Duration.from_ms(ms) >= tuning.slow)
+      or ((old state).waiting.since(id) is some(since) and now - since >= tuning.hold) {
+    state.decisions.by_id.row(id)?.priority is some(:always | :favored)
+  }
+
   // **Budget.** Its records are charged at its reason's priority, as its late ones will be.
   claim state.decisions.by_id.row(id) is some(decision)
     and state.sampler.has_charged(

@@ -22,6 +22,8 @@ const tight = Tuning {
   max_requests: 9,
 }
 
+const precedence: List<Reason> = [:error, :rare, :slow, :timed_out, :shutdown, :evicted, :ordinary]
+
 data Request { id: RequestId, records: List<Record>, since: Moment }
 data Decided { id: RequestId, fate: Fate, priority: Priority, at: Moment }
 data Stored { id: RequestId, records: List<Record>, sample: Sample, at: Moment }
@@ -106,9 +108,13 @@ fn Model.receive(edit self, id: RequestId, record: Record) -> Receipt {
   if @standing(id) is some(decided) { :decided(decided.fate) } else { :waiting }
 }
 
-fn Model.decide(edit self, position: Int, reason_unless_failed: Reason) {
-  Request { id, records, .. } = @waiting.remove(position)
-  reason = if has_failed(records) { Reason.error } else { reason_unless_failed }
+fn Model.decide(edit self, position: Int, occasion: Reason) {
+  Request { id, records, since } = @waiting.remove(position)
+  var reasons: List<Reason> = [occasion]
+  if has_failed(records) { reasons.push(:error) }
+  if @now - since >= 4s { reasons.push(:timed_out) }
+
+  reason = precedence.first_where(each => reasons.has(each)) else panic("every reason is listed")
   priority: Priority = match reason {
     :error | :rare => :always
     :slow | :timed_out | :shutdown => :favored
@@ -244,8 +250,12 @@ test "the collector agrees with the model" (seed: u32) {
       }
       2..=12 => {
         model.now += if rng.below(10) == 0 { rng.below(90) * 1s } else { rng.below(4) * 1s }
-        _ = collector.time_out(edit state, tight, model.now)
-        model.time_out()
+
+        // On a busy server, records get in ahead of housekeeping.
+        if rng.below(3) > 0 {
+          _ = collector.time_out(edit state, tight, model.now)
+          model.time_out()
+        }
       }
       13..=20 => {
         _ = collector.expire(edit state, tight, model.now)

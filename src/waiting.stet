@@ -38,6 +38,8 @@ pub spec fn WaitingRoom.has_failed(self, id: RequestId) -> Bool {
   @requests.row(id) is some(request) and request.summary.has_failed
 }
 
+pub spec fn WaitingRoom.since(self, id: Text) -> Moment? { @requests.row(id)?.since }
+
 pub spec fn WaitingRoom.count(self, id: Text) -> Int { @summary(id)?.records else 0 }
 
 pub spec fn WaitingRoom.record(self, id: RequestId, position: Int) -> Record? {
