@@ -166,11 +166,11 @@ fn decide(edit state: State, tuning: Tuning, id: RequestId, trigger: Trigger, no
   claim state.counts.received == old state.counts.received
   claim state.tracked_requests() <= (old state).tracked_requests()
 
-  (summary, records) = state.waiting.release(id)
+  (summary, records, since) = state.waiting.release(id)
   is_rare =
     summary.outcome is some(outcome) and state.rarity.observe(outcome.endpoint, tuning.rare, now)
 
-  reason = sampler.reason_for(tuning, trigger, summary.has_failed, is_rare)
+  reason = sampler.reason_for(tuning, trigger, now - since, summary.has_failed, is_rare)
   fate: Fate = if state.sampler.decide(tuning, reason, records.size, now) is some(sample) {
     state.counts.keep(records.size)
     :kept(state.archive.keep(Kept { id, decided_at: now, sample, summary }, records))

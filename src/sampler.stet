@@ -72,11 +72,22 @@ spec fn Sampler.expects(self, demand: Demand, now: Moment) -> Bool {
     and demand.ordinary == max(@charges(:ordinary, now).0, @charges(:ordinary, now).1)
 }
 
-pub fn reason_for(tuning: Tuning, trigger: Trigger, has_failed: Bool, is_rare: Bool) -> Reason {
+pub fn reason_for(
+  tuning: Tuning,
+  trigger: Trigger,
+  waited: Duration,
+  has_failed: Bool,
+  is_rare: Bool,
+) -> Reason {
   if has_failed { return :error }
   if is_rare { return :rare }
+  if trigger is :ended(ms) and Duration.from_ms(ms) >= tuning.slow { return :slow }
+
+  // Housekeeping may be behind, so something else can get to an overdue request first.
+  if waited >= tuning.hold { return :timed_out }
+
   match trigger {
-    :ended(ms) => if Duration.from_ms(ms) >= tuning.slow { :slow } else { :ordinary }
+    :ended(_) => :ordinary
     :timed_out => :timed_out
     :evicted => :evicted
     :shutdown => :shutdown

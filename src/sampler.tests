@@ -16,10 +16,10 @@ fn Sampler.run(edit self, from: Int, to: Int, count: Int, reason: Reason) -> Lis
 }
 
 test "a request is slow from the threshold on, and failures and rarities come first" {
-  expect reason_for(Tuning {}, :ended(999), false, false) == :ordinary
-  expect reason_for(Tuning {}, :ended(1_000), false, false) == :slow
-  expect reason_for(Tuning {}, :ended(1_000), false, true) == :rare
-  expect reason_for(Tuning {}, each(:ended(1_000), :timed_out), true, true) == :error
+  expect reason_for(Tuning {}, :ended(999), 0s, false, false) == :ordinary
+  expect reason_for(Tuning {}, :ended(1_000), each(0s, 1m), false, false) == :slow
+  expect reason_for(Tuning {}, :ended(1_000), each(0s, 1m), false, true) == :rare
+  expect reason_for(Tuning {}, each(:ended(1_000), :timed_out), each(0s, 1m), true, true) == :error
 }
 
 // The margins here are over five standard deviations.

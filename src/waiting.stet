@@ -108,8 +108,10 @@ pub fn WaitingRoom.hold(edit self, id: RequestId, take record: Record, now: Mome
   @requests.put(id, request)
 }
 
-// Removes a request, and returns its records in the order that they arrived.
-pub fn WaitingRoom.release(edit self, id: RequestId) -> (Summary, List<Record>) {
+// Removes a request, and returns its records in the order that they arrived, and when the first
+// did.
+pub fn WaitingRoom.release(edit self, id: RequestId) -> (Summary, List<Record>, Moment) {
+  claim result.2 == (old self).since(id)
   claim result.0 == (old self).summary(id) and result.1.size == result.0.records
   claim every position in 1..=result.1.size {
     result.1[position - 1] == (old self).record(id, position)
@@ -132,7 +134,7 @@ pub fn WaitingRoom.release(edit self, id: RequestId) -> (Summary, List<Record>) 
     @records.remove((id, index + 1))
   }
 
-  (request.summary, records)
+  (request.summary, records, request.since)
 }
 
 // A restart empties the tables, but `bytes` is saved.
