@@ -129,3 +129,13 @@ test "a request that has outlasted its hold has timed out, whatever gets to it f
 
   expect state.archive.get(1)?.sample.reason == :timed_out
 }
+
+test "a decision whose grace period is over doesn't keep a new request out" {
+  var state = State {}
+  tuning = Tuning { grace: 30s, max_requests: 1 }
+  id: RequestId = each("r", "other")
+  _ = receive(edit state, tuning, "r", end(:error), at(0s))
+  expect receive(edit state, tuning, "other", end(:error), at(30s)) == :busy
+  expect receive(edit state, tuning, id, end(:error), at(30s + 1us)) == :decided(:kept(2))
+  expect state.tracked_requests() == 1
+}
