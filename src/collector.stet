@@ -70,10 +70,13 @@ pub fn receive(
     result is :busy | :decided(:kept(_)) or state.waiting.has_failed(id)
   }
 
-  // A record is counted unless it's refused, and it's only refused when the server is full.
+  // A record is counted unless it's refused, and it's only refused when the server is full of
+  // requests that are waiting or in their grace period.
   claim state.counts.received == old state.counts.received + if result is :busy { 0 } else { 1 }
   claim if result is :busy {
-    identical(state, old state) and state.tracked_requests() >= tuning.max_requests
+    identical(state, old state)
+      and state.tracked_requests() >= tuning.max_requests
+      and state.decisions.all_stand(now)
   }
 
   // **Bounds.** No record takes the server over its limits.

@@ -39,6 +39,13 @@ pub spec fn Decisions.are_among(self, before: Decisions) -> Bool {
   }
 }
 
+// Whether every decision is still in its grace period.
+pub spec fn Decisions.all_stand(self, now: Moment) -> Bool {
+  every id: Text {
+    if @by_id.row(id) is some(decision) { now <= decision.grace_ends }
+  }
+}
+
 pub fn Decisions.remember(edit self, id: RequestId, decision: Decision) { @by_id.put(id, decision) }
 
 pub fn Decisions.forget(edit self, id: RequestId) { @by_id.remove(id) }

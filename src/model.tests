@@ -69,6 +69,8 @@ fn Model.standing(self, id: RequestId) -> Decided? {
   @decided.last_where(each => each.id == id and @now - each.at <= 3s)
 }
 
+fn Model.live_requests(self) -> Int { @waiting.size + @decided.count(each => @now - each.at <= 3s) }
+
 // Returns the reply that the record should get.
 fn Model.receive(edit self, id: RequestId, record: Record) -> Receipt {
   if @standing(id) is some(decided) {
@@ -84,7 +86,7 @@ fn Model.receive(edit self, id: RequestId, record: Record) -> Receipt {
   }
 
   if not @waiting.any(request => request.id == id) {
-    if @waiting.size + @decided.size == 9 { return :busy }
+    if @live_requests() == 9 { return :busy }
     @decided.retain(each => each.id != id)
     @waiting.push(Request { id, records: [], since: @now })
   }
@@ -186,7 +188,8 @@ fn Model.check_counts(self, state: State) {
   expect state.counts.waiting == @waiting.sum(request => request.records.size)
   expect state.waiting.request_count() == @waiting.size
   expect state.waiting.bytes == @bytes() <= 4_096
-  expect state.tracked_requests() == @waiting.size + @decided.size <= tight.max_requests
+  expect @live_requests() <= state.tracked_requests() <= @waiting.size + @decided.size
+  expect state.tracked_requests() <= tight.max_requests
   expect state.archive.total.samples == @kept.size - @expired
   expect Random.below.calls.size == @draws
 }
