@@ -90,8 +90,10 @@ pub fn receive(
     return :decided(decision.fate)
   }
 
-  // Forgetting a decision to make room would cut its grace period short.
-  if state.tracked_requests() >= tuning.max_requests and not state.waiting.has(id) { return :busy }
+  if state.tracked_requests() >= tuning.max_requests and not state.waiting.has(id) {
+    has_made_room = state.decisions.forget_one_expired(now)  // Housekeeping may be behind.
+    if not has_made_room { return :busy }
+  }
 
   state.counts.receive()
   state.decisions.forget(id)  // Its grace period is over, and the id now names a new request.

@@ -68,3 +68,17 @@ pub fn Decisions.forget_expired(edit self, now: Moment, limit: Size) -> Bool {
   for id in expired { @by_id.remove(id) }
   expired.size == limit
 }
+
+// Returns false if every decision is still in its grace period.
+pub fn Decisions.forget_one_expired(edit self, now: Moment) -> Bool {
+  claim @uphold(old self, now) and @are_among(old self)
+  claim if result {
+    @by_id.size() == (old @by_id).size() - 1
+  } else {
+    identical(self, old self) and @all_stand(now)
+  }
+
+  [id] = @by_id.all_by(it => it.grace_ends).before(now).limit(1).keys() else return false
+  @by_id.remove(id)
+  true
+}
