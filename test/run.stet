@@ -1,4 +1,5 @@
 // Tries the built server at its real sizes, on real sockets and a real disk.
+import codec
 import exec
 import net
 import settings
@@ -8,6 +9,11 @@ import tasks
 const default_memory: Setting = "1117M"
 
 fn main() {
+  // With small limits, most of the memory goes to the store's own buffers.
+  tiny = "--data tiny --grace 1h --hold 1h --memory-kb 1024 --max-requests 45000"
+  check_refuses(tiny, "31M")
+  with_server(tiny, "32M", port => fill_archive(port, 45_000))
+
   check_refuses("", "1116M")
   with_server("", default_memory, port => many_services(port))
   with_server("", default_memory, port => largest_request(port))
@@ -74,6 +80,15 @@ fn fill_with_decisions(port: net.Port, count: Size) {
   check(talk(port, lines.join("")).all(reply => reply.starts_with("OK ")), "a request was refused")
   check(talk(port, "END extra /a ok 1\n")[0] == "ERR busy", "requests aren't bounded")
 }
+
+// The ids and endpoints are of the longest size, and random, so the store can't compress them.
+fn fill_archive(port: net.Port, count: Size) {
+  lines = List.filled_by(count, _ => "END {random_word(128)} {random_word(256)} error 1\n")
+  replies = talk(port, lines.join(""))
+  check(replies.all(reply => reply.starts_with("OK kept ")), "a failure wasn't kept")
+}
+
+fn random_word(size: Size) -> Text { codec.hex(Random.bytes(size / 2)) }
 
 fn server_port() -> net.Port { settings.port("PORT") else panic("PORT isn't set") }
 
