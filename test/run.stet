@@ -12,7 +12,11 @@ fn main() {
   // With small limits, most of the memory goes to the store's own buffers.
   tiny = "--data tiny --grace 1h --hold 1h --memory-kb 1024 --max-requests 45000"
   check_refuses(tiny, "31M")
-  with_server(tiny, "32M", port => fill_archive(port, 45_000))
+  with_server(tiny, "32M", port => fill_every_limit(port, 1_024, 45_000))
+
+  roomy = "--data roomy --grace 1h --hold 1h --memory-kb 8192 --max-requests 12000"
+  check_refuses(roomy, "85M")
+  with_server(roomy, "86M", port => fill_every_limit(port, 8_192, 12_000))
 
   check_refuses("", "1116M")
   with_server("", default_memory, port => many_services(port))
@@ -79,6 +83,20 @@ fn fill_with_decisions(port: net.Port, count: Size) {
   lines = List.filled_by(count, i => "END {i.zero_pad(6)}{padding} /a ok 1\n")
   check(talk(port, lines.join("")).all(reply => reply.starts_with("OK ")), "a request was refused")
   check(talk(port, "END extra /a ok 1\n")[0] == "ERR busy", "requests aren't bounded")
+}
+
+// The decisions, the endpoints and the archive's buffers are all full when the largest request has
+// to be saved and read.
+fn fill_every_limit(port: net.Port, memory_kb: Size, max_requests: Size) {
+  fill_archive(port, max_requests - 1)
+
+  lines = List.filled_by(memory_kb / 16 + 100, _ => "LOG big error {random_word(16_370)}\n")
+  replies = talk(port, lines.join(""))
+  check(replies.all(reply => reply.starts_with("OK ")), "a record was refused")
+  check(replies[lines.size - 1] == "OK kept {max_requests}", "the request wasn't kept")
+
+  page = talk(port, "GET {max_requests}\n", reply_lines: 102)
+  check(field(page[1], "records") == lines.size, "the request isn't whole")
 }
 
 // The ids and endpoints are of the longest size, and random, so the store can't compress them.
