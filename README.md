@@ -46,7 +46,7 @@ Favored requests have first call on half of the rest, and ordinary ones get what
 
 A record that arrives within `--grace` (30s) of the decision follows it. At most `--max-requests`
 (1000000) may be waiting or in their grace period. Kept requests stay in the folder `--data` (data)
-for `--retention` (168h). With these defaults the server needs 1,117 MB of memory for the worst case,
+for `--retention` (168h). With these defaults the server needs 1,437 MB of memory for the worst case,
 and won't start with less. It usually uses far less.
 
 ## The protocol

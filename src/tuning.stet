@@ -19,7 +19,13 @@ pub data Tuning {
 
 pub Tuning is cli.Cli
 
-// The bytes that the process may need. A request that fills `memory_kb` was measured to take up to
-// seven times that while it's being saved, and a remembered decision 350 bytes with the longest id.
-// The store refuses new data once three quarters of memory is in use.
-pub fn Tuning.memory_needed(self) -> Int { 10 * 1_024 * @memory_kb + 500 * @max_requests }
+// The bytes that the process may need. The first two amounts were measured.
+pub fn Tuning.memory_needed(self) -> Int {
+  saving = 7 * 1_024 * @memory_kb  // one request that fills the waiting room, as it's saved
+  decisions = 350 * @max_requests  // with the longest ids
+  fixed = 56 << 20                 // the store's cache and write buffers, and the endpoints' counts
+
+  // The store refuses new data once three quarters of memory is in use, and the indexes of a large
+  // archive take a sixth (`stet doc DISK`). That leaves seven twelfths.
+  (saving + decisions + fixed) * 12 / 7
+}

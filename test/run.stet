@@ -6,19 +6,19 @@ import settings
 import tasks
 
 // The least memory that the server accepts with its default limits.
-const default_memory: Setting = "1117M"
+const default_memory: Setting = "1437M"
 
 fn main() {
   // With small limits, most of the memory goes to the store's own buffers.
   tiny = "--data tiny --grace 1h --hold 1h --memory-kb 1024 --max-requests 45000"
-  check_refuses(tiny, "31M")
-  with_server(tiny, "32M", port => fill_every_limit(port, 1_024, 45_000))
+  check_refuses(tiny, "133M")
+  with_server(tiny, "134M", port => fill_every_limit(port, 1_024, 45_000))
 
   roomy = "--data roomy --grace 1h --hold 1h --memory-kb 8192 --max-requests 12000"
-  check_refuses(roomy, "85M")
-  with_server(roomy, "86M", port => fill_every_limit(port, 8_192, 12_000))
+  check_refuses(roomy, "198M")
+  with_server(roomy, "199M", port => fill_every_limit(port, 8_192, 12_000))
 
-  check_refuses("", "1116M")
+  check_refuses("", "1436M")
   with_server("", default_memory, port => many_services(port))
   with_server("", default_memory, port => largest_request(port))
   with_server("", default_memory, port => fill_with_failures(port))
@@ -30,8 +30,8 @@ fn main() {
 
   // With these limits, the decisions can't borrow the room that's meant for a large request.
   small = "--data small --grace 1h --memory-kb 1024 --max-requests 150000"
-  check_refuses(small, "81M")
-  with_server(small, "82M", port => fill_with_decisions(port, 150_000))
+  check_refuses(small, "193M")
+  with_server(small, "194M", port => fill_with_decisions(port, 150_000))
 }
 
 // Twenty services stream 20,000 requests of five records, and one in a hundred fails.
