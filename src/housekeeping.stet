@@ -1,6 +1,7 @@
 // The changes that time causes, and not a client.
 import tasks
 import server/rules
+import server/saved_state
 import ./collector
 import ./state { database, State }
 import ./tuning { Tuning }
@@ -10,6 +11,10 @@ const pause_after_failure = 5s
 
 pub fn write_off_lost_records() {
   database.change(rules.no_caller(), (state, tx) => {
+    // A server whose memory or disk is nearly full has to be able to start, or nothing could
+    // expire.
+    claim saved_state.Tx.allow_when_full called
+
     tx.allow_when_full()
     collector.write_off_waiting(edit state)
   })
@@ -41,6 +46,9 @@ fn repeat(job: Literal, step: fn(edit State, Moment) -> Bool) {
 fn in_batches(step: fn(edit State, Moment) -> Bool) {
   loop {
     has_more = database.change(rules.no_caller(), (state, tx) => {
+      // These steps are what frees memory and the disk, so the store mustn't refuse them for that.
+      claim saved_state.Tx.allow_when_full called
+
       tx.allow_when_full()
       step(edit state, tx.now)
     })

@@ -65,6 +65,9 @@ fn read_line(edit connection: listener.Connection) -> protocol.Line {
 
 // Returns a reply for each record, once whatever they promise is on disk.
 fn save(tuning: Tuning, batch: [(RequestId, Record)]) -> Text {
+  // Every other caller waits for this change, so it has to be short.
+  proved require batch.size <= 1_000
+
   receipts = database.change(rules.no_caller(), (state, tx) => {
     spec before = state
     var receipts_so_far = List<Receipt>()
