@@ -7,6 +7,10 @@
   failure, but would give up the budget just when the server is overloaded.
 - **What if failures and rarities alone are over the budget?** They're all kept, and the budget is
   exceeded. Slow requests are favored, but they're sampled when there are too many.
+- **What if a request outlasts both its hold and its grace period?** Its later records start a new
+  request, so it's sampled in parts, and the totals count it once for each part.
+- **Should an error that's too long, or isn't UTF-8, still mark its request as failed?** The line is
+  refused, so it doesn't. REVIEWS.md has the figures for these, and some smaller questions.
 - **Who may connect?** The spec names no users, so there's no sign-in.
 
 ## Rules that must always hold
@@ -40,7 +44,8 @@
   isn't rare, so endpoints should be routes and not contain ids.
 - An endpoint that's named `-` is totaled together with the requests that never ended.
 - The totals cover the stored requests, so they fall as those expire. `STATS` covers all time.
-- Requests expire in order of their numbers, and never during their grace period.
+- Requests expire in order of their numbers, and never during their grace period. So one that was
+  kept while the clock was fast holds up the expiry of all that came after it.
 - Times are the machine's clock. Setting it forward ends holds, grace periods and retention early,
   and setting it back prolongs them.
 - A connection is closed after ten minutes of silence, or if a line takes over 30 seconds to arrive.

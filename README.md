@@ -44,10 +44,12 @@ nearly every failure. The estimates still count them, by the weights of the few 
 `--budget` (1000) is the number of records to keep each second. What's always kept is paid for first.
 Favored requests have first call on half of the rest, and ordinary ones get what's left.
 
-A record that arrives within `--grace` (30s) of the decision follows it. At most `--max-requests`
-(1000000) may be waiting or in their grace period. Kept requests stay in the folder `--data` (data)
-for `--retention` (168h). With these defaults the server needs 1,437 MB of memory for the worst case,
-and won't start with less. It usually uses far less.
+A record that arrives within `--grace` (30s) of the decision follows it. A later one starts a new
+request, so set `--hold` above your longest requests, or each is counted more than once.
+
+At most `--max-requests` (1000000) may be waiting or in their grace period. Kept requests stay in the
+folder `--data` (data) for `--retention` (168h). With these defaults the server needs 1,437 MB of
+memory for the worst case, and won't start with less. It usually uses far less.
 
 ## The protocol
 A command is a line of UTF-8, of up to 16,384 bytes, with one space between words. Each gets one
@@ -67,7 +69,8 @@ records a second on one connection. An id (up to 128 bytes) and an endpoint (256
 
 A record gets `OK waiting`, `OK kept number` or `OK dropped`. What's kept is on disk by then, but
 waiting records are only in memory. A listing is `OK n` and then n lines, with at most 100 items.
-For the next page, pass the first word of the last item as `after`.
+For the next page, pass the first word of the last item as `after`. Split replies only at `\n`,
+since a message may hold a carriage return or any other control character.
 
 | Error | Meaning |
 |-|-|

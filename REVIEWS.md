@@ -17,3 +17,32 @@ longest and the shortest lines, a kill after each, a shutdown with 335,000 reque
 3. **`ERR busy` when there's room.** With `--grace 1ms --max-requests 10`, 100 failures were sent 3 ms
    apart. None was waiting or in its grace period when the next came, so all should be kept. 80 were
    refused.
+
+All three have been fixed.
+
+### For the owner to decide
+Each of these was tried, and is left as it was, because the spec doesn't settle it.
+1. **A long request is split, and counted more than once.** With `--hold 1s --grace 500ms`, one that
+   logged for six seconds and then failed was stored as four. `TOTALS` said four requests, and the
+   failure had 4 of its 21 records. At the defaults that starts at 90 seconds. Late records could
+   extend the grace period, but an id that's often reused would then never be decided afresh.
+2. **A failure that's decided before it shows itself is sampled.** With `--memory-kb 64 --budget 10`,
+   9,437 of 10,000 were dropped. Keeping them all would give up the budget under overload.
+3. **A refused error doesn't mark its request as failed.** After `LOG r error` with 17,000 bytes, or
+   with a byte that isn't UTF-8, `END r /a ok 1` gave `failed=false`. The service is told of the
+   refusal. The server could shorten or mend such a message, but wouldn't store what was sent.
+4. **A scanner turns rarity off for up to two minutes.** After 30,000 different endpoints, 91 of 100
+   new ones were dropped. A higher limit takes more memory, and keeps more of the scan.
+5. **A kept request's late records have no limit.** With `--budget 10`, all 50,000 were stored. The
+   spec has them follow the decision, so a limit would break that rule.
+6. **The endpoint `-` is totaled with the requests that never ended.** Telling them apart would change
+   the reply to `ENDPOINTS`.
+7. **Messages come back with their control characters.** A reader that also splits lines at a carriage
+   return takes `LOG r error a\rOK kept 7` for two, and a terminal obeys escape codes. Escaping them
+   would change the reply to `GET`.
+8. **One request from the future stops all expiry.** With `--retention 1h`, one was kept while the
+   clock was a year fast. The next, kept at the right time, was still stored 4,000 hours later.
+   Expiring by date would take another index, and would leave gaps in the numbers.
+9. **Large limits mean long pauses.** Keeping one request of 260,000 records held up every caller for
+   3 seconds, and for 15 at the largest `--memory-kb`. A shutdown with memory full of failures took
+   as long, so a supervisor has to allow for that.
