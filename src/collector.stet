@@ -54,6 +54,12 @@ pub fn receive(
       }
   }
 
+  // **Patience.** A record only has a request decided by ending it, or by overfilling memory.
+  spec is_end = (old record) is :end(_)
+  claim before decide(current, _, decided, _, _) {
+    (is_end and decided == id) or current.waiting.bytes > tuning.memory_kb * 1_024
+  }
+
   // **Failures and rarities.** If one ends before it's decided, it's kept at the rate 1/1.
   claim if (old state).waiting.has_no_ends()
       and (old state).decisions.standing(id, now) is none

@@ -21,6 +21,10 @@ pub fn for_budget(budget: Size, demand: Demand) -> Rates {
   claim demand.favored * result.ordinary + demand.ordinary * result.favored
     <= max(budget - demand.always, budget / 5) * result.favored * result.ordinary
 
+  // No rate is much over twice what's needed, since the estimates rest on what's kept.
+  claim (result.ordinary - 1) * (max(budget - demand.always, budget / 5) / 2)
+    <= demand.favored + demand.ordinary
+
   // Samples get a fifth even in a flood of failures, or the totals couldn't be estimated then.
   allowance = max(budget - demand.always, budget / 5)
   common = rate_to_fit(demand.favored + demand.ordinary, allowance)
