@@ -92,12 +92,14 @@ since a message may hold a carriage return or any other control character.
   by its rate.
 
 **Of each record:**
-- It's counted, unless it's refused as busy, which happens only at `--max-requests`.
+- It's counted, unless it's refused as busy, which happens only when `--max-requests` are waiting or
+  in their grace period.
+- It only has a request decided by ending it, or by taking the waiting records over `--memory-kb`.
 - If it's said to be waiting or kept, it's there, after the records that were held for its request.
 - Within a grace period it follows the decision, and is charged to the budget at its request's
   priority.
-- If it's accepted before its request is decided, and ends one that has failed or is rare, that's
-  kept at the rate 1/1. An error that's logged before the decision marks its request as failed.
+- If it's accepted, and ends an undecided request that has failed or is rare, that request is kept at
+  the rate 1/1. An error that's accepted before the decision marks its request as failed.
 - It doesn't take the server over `--max-requests`, or the bytes charged for waiting records over
   `--memory-kb`. The charge is for its id, its text and a fixed overhead.
 
@@ -106,10 +108,12 @@ since a message may hold a carriage return or any other control character.
   marked as failed it's kept, and if it's kept the archive has all its waiting records, in order.
 - There's one draw, and a request that wins is stored with the odds of that draw. Those are the rate
   for its reason's priority in the table above, given the budget and the records lately charged.
+- A request that has outlasted `--hold` is never sampled as an ordinary one.
 - A request that ends in time counts toward its endpoint's traffic, even if it failed, and is kept
   if that count is within `--rare`. Both depend on the limit of 10,000 endpoints in NOTES.md.
 - For a given forecast of traffic, nothing is dropped if it all fits the budget. Otherwise the
-  samples' expected cost fits their share, and the favored rate is never worse than the ordinary one.
+  samples' expected cost fits their share, and no chance is much under half of what sampling them
+  all alike would give. A favored request's chance is never worse than an ordinary one's.
 - A kept request doesn't expire before `--retention` is over.
 
 **Where the proofs stop.** They start from a parsed record, and end at the stored tables. They're
@@ -121,14 +125,17 @@ records in memory, and the kept count is the number in the archive plus those th
 
 **Only tested:**
 - Reading commands and options, and writing replies, including how a reader's pages are fetched.
-- Which of the sampled reasons a request gets, which request is evicted, and that timeouts, expiry
-  and the forgetting of quiet endpoints happen when they're due.
+- Which of the sampled reasons a request gets, including `slow`, and which request is evicted.
+- That no request times out early, and that timeouts, expiry and the forgetting of quiet endpoints
+  happen when they're due. On a busy server they can be late.
 - That a stored request's `failed` and endpoint, which the estimates use, match all of its records.
 - That the estimates come close to the real traffic, and what's kept close to the budget.
-- What survives a crash, a power loss or a failing disk.
+- What survives a crash, a power loss or a failing disk, and that records are only counted as `lost`
+  after one.
 
-src/model.tests checks every decision and count against a plain model. That the memory which the
-server asks for is enough was only measured, and test/run.stet repeats that for each limit by itself.
+src/model.tests checks every decision and count against a plain model. test/run.stet fills every
+limit at once, at small settings, in the memory that the server asks for. The share of that for a
+week's archive comes from the store's manual, and wasn't measured.
 
 ## The code
 Start at src/collector.stet, which takes a record through `waiting`, `sampler`, `decisions` and
