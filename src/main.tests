@@ -185,6 +185,25 @@ test "a request that never ends is decided after the hold, and a late end comple
   })
 }
 
+test "a request that hangs past its grace period is still one request" {
+  with_server("--hold 1s --grace 500ms", () => {
+    expect send("a", "LOG a info calling the bank") == "OK waiting"
+    wait(3s)
+    expect send("a", "LOG a error no answer\nEND a /pay error 3000") == "OK kept 1\nOK kept 1"
+    ended_at = Clock.now()
+    expect listing("LIST")
+      == ["1 id=a reason=timed_out rate=1/1 records=3 failed=true endpoint=/pay ms=3000"]
+    expect send("reader", "TOTALS") == "OK requests=1 failures=1 records=3 samples=1"
+    expect listing("ENDPOINTS") == ["/pay requests=1 failures=1 records=3 samples=1"]
+
+    // Its end starts a fresh grace period.
+    wait(ended_at + 200ms - Clock.now())
+    expect send("a", "LOG a info late") == "OK kept 1"
+    wait(ended_at + 1s - Clock.now())
+    expect send("a", "LOG a info new") == "OK waiting"
+  })
+}
+
 test "a shutdown decides the waiting requests, so none is lost" {
   with_server("", () => {
     _ = send("a", "LOG r1 error oops")
