@@ -138,6 +138,11 @@ fn evict(edit state: State, tuning: Tuning, now: Moment) {
 fn decide(edit state: State, tuning: Tuning, id: RequestId, trigger: Trigger, now: Moment) {
   claim has_decided(state, old state.waiting, id, now + tuning.grace)
 
+  // **One request.** If it hasn't ended, its decision stands for all of the linger.
+  claim if (old state).waiting.summary(id)?.outcome is none {
+    state.decisions.standing(id, now + tuning.linger) is not none
+  }
+
   // **Rates.** The sampler is asked once, and the archive has just the reason and rate it gave.
   claim Sampler.decide.calls.size == 1
   claim any Sampler.decide returned drawn { state.kept_as(id)?.sample == drawn }

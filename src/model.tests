@@ -12,29 +12,30 @@ import ./state { State }
 import ./tuning { Tuning }
 
 // These are small enough that a few hundred steps reach every limit.
-const tight = Tuning {
-  budget: 1,
-  rare: 2,
-  hold: 4s,
-  grace: 3s,
-  retention: 1m,
-  memory_kb: 4,
-  max_requests: 9,
-}
+const tight = Tuning { budget: 1, rare: 2, hold: 4s, retention: 1m, memory_kb: 4, max_requests: 9 }
 
 const precedence: List<Reason> = [:error, :rare, :slow, :timed_out, :shutdown, :evicted, :ordinary]
 
 data Request { id: RequestId, records: List<Record>, since: Moment }
-data Decided { id: RequestId, fate: Fate, priority: Priority, at: Moment }
+
+data Decided {
+  id: RequestId,
+  fate: Fate,
+  priority: Priority,
+  grace_ends: Moment,
+  open_until: Moment?,  // none once it has ended
+}
+
 data Stored { id: RequestId, records: List<Record>, sample: Sample, at: Moment }
 
 type Model {
+  tuning: Tuning,
   now: Moment = Moment.from_seconds(1_800_000_000),
   received: Int = 0,
   dropped: Int = 0,
   lost: Int = 0,
   waiting: List<Request> = [],  // oldest first
-  decided: List<Decided> = [],
+  decided: List<Decided> = [],  // earliest first
   kept: List<Stored> = [],
   expired: Size = 0,  // how many of `kept` are past their retention
   ends: List<(Text, Moment)> = [],  // the endpoint of each request that ended while it waited
@@ -65,11 +66,15 @@ fn Request.bytes(self) -> Int {
 
 fn Model.bytes(self) -> Int { @waiting.sum(request => request.bytes()) }
 
-fn Model.standing(self, id: RequestId) -> Decided? {
-  @decided.last_where(each => each.id == id and @now - each.at <= 3s)
+fn Decided.is_live(self, now: Moment) -> Bool {
+  now <= max(@grace_ends, @open_until else @grace_ends)
 }
 
-fn Model.live_requests(self) -> Int { @waiting.size + @decided.count(each => @now - each.at <= 3s) }
+fn Model.standing(self, id: RequestId) -> Decided? {
+  @decided.last_where(each => each.id == id and each.is_live(@now))
+}
+
+fn Model.live_requests(self) -> Int { @waiting.size + @decided.count(each => each.is_live(@now)) }
 
 // Returns the reply that the record should get.
 fn Model.receive(edit self, id: RequestId, record: Record) -> Receipt {
@@ -82,11 +87,22 @@ fn Model.receive(edit self, id: RequestId, record: Record) -> Receipt {
       @dropped += 1
     }
 
+    for edit each in @decided {
+      if each.id == id and each.open_until is not none and record is :end(_) {
+        each.open_until = none
+        each.grace_ends = max(each.grace_ends, @now + @tuning.grace)
+      }
+    }
+
     return :decided(decided.fate)
   }
 
   if not @waiting.any(request => request.id == id) {
-    if @live_requests() == 9 { return :busy }
+    if @live_requests() == 9 {
+      earliest = @decided.find_where(each => each.is_live(@now) and @now > each.grace_ends)
+      _ = @decided.remove(earliest else return :busy)
+    }
+
     @decided.retain(each => each.id != id)
     @waiting.push(Request { id, records: [], since: @now })
   }
@@ -134,7 +150,8 @@ fn Model.decide(edit self, position: Int, occasion: Reason) {
     :dropped
   }
 
-  @decided.push(Decided { id, fate, priority, at: @now })
+  open_until: Moment? = if first_outcome(records) is none { @now + @tuning.linger } else { none }
+  @decided.push(Decided { id, fate, priority, grace_ends: @now + @tuning.grace, open_until })
 }
 
 fn Model.rate(self, priority: Priority) -> Int {
@@ -170,8 +187,13 @@ fn Model.time_out(edit self) {
 }
 
 fn Model.expire(edit self) {
-  @decided.retain(each => @now - each.at <= 3s)
-  @expired = @kept.count(stored => @now - stored.at >= 1m)
+  @decided.retain(each => each.is_live(@now))
+  while @kept.get(@expired) is some(stored) and @now - stored.at >= 1m {
+    fate = Fate.kept(@expired + 1)
+    if @decided.any(each => each.fate == fate and @now <= each.grace_ends) { return }
+    @decided.retain(each => each.fate != fate)
+    @expired += 1
+  }
 }
 
 fn Model.crash(edit self) {
@@ -239,41 +261,78 @@ fn random_record(edit rng: random.Rng, step: Int) -> Record {
   })
 }
 
+// Each start has its own settings. The linger may be under the grace period, or over the retention.
+fn random_tuning(edit rng: random.Rng) -> Tuning {
+  Tuning { ..tight, grace: [1s, 3s, 3s, 8s][rng.below(4)], linger: [2s, 6s, 20s, 2m][rng.below(4)] }
+}
+
 test "the collector agrees with the model" (seed: u32) {
-  var rng = random.new(seed), state = State {}, model = Model {}
+  var rng = random.new(seed), state = State {}, model = Model { tuning: random_tuning(edit rng) }
   for step in 0..200 {
     match rng.below(100) {
       0 => {
         collector.write_off_waiting(edit state)
         model.crash()
+        model.tuning = random_tuning(edit rng)
       }
       1 => {
-        _ = collector.wind_down(edit state, tight, model.now)
+        _ = collector.wind_down(edit state, model.tuning, model.now)
         while not model.waiting.is_empty() { model.decide(0, :shutdown) }
+        model.tuning = random_tuning(edit rng)
       }
       2..=12 => {
         model.now += if rng.below(10) == 0 { rng.below(90) * 1s } else { rng.below(4) * 1s }
 
         // On a busy server, records get in ahead of housekeeping.
         if rng.below(3) > 0 {
-          _ = collector.time_out(edit state, tight, model.now)
+          _ = collector.time_out(edit state, model.tuning, model.now)
           model.time_out()
         }
       }
       13..=20 => {
-        _ = collector.expire(edit state, tight, model.now)
+        _ = collector.expire(edit state, model.tuning, model.now)
         model.expire()
       }
       else => {
         id: RequestId = "r".repeat(1 + 10 * rng.below(12))
         record = random_record(edit rng, step)
-        receipt = collector.receive(edit state, tight, id, record, model.now)
+        receipt = collector.receive(edit state, model.tuning, id, record, model.now)
         expect receipt == model.receive(id, record)
       }
     }
 
     model.check_counts(state)
     if step % 50 == 49 { model.check_archive(state) }
+  }
+}
+
+// This has no model, and only compares what the services sent with what's stored. It lasts less
+// than the default linger, and is within the default budget.
+test "however its requests are decided or held up, the archive has just what was sent" (seed: u32) {
+  tuning = Tuning { hold: 4s, grace: 3s, memory_kb: 2 }
+  var rng = random.new(seed), state = State {}, now = Moment.from_seconds(1_800_000_000)
+  var sent = Map<RequestId, List<Record>>()
+  for step in 0..100 {
+    match rng.below(12) {
+      0 => _ = collector.wind_down(edit state, tuning, now)
+      1 => _ = collector.time_out(edit state, tuning, now)
+      2 => _ = collector.expire(edit state, tuning, now)
+      3 | 4 => now += rng.below(36) * 1s
+      else => {
+        id: RequestId = "r{rng.below(20)}"
+        edit records = sent.get_or_insert(id, [])
+        if first_outcome(records) is not none { continue }
+        record = random_record(edit rng, step)
+        records.push(record)
+        _ = collector.receive(edit state, tuning, id, record, now)
+      }
+    }
+  }
+
+  _ = collector.wind_down(edit state, tuning, now)
+  expect state.archive.total.requests == sent.size
+  for (number, kept) in state.archive.list(0, 100) {
+    expect state.archive.records_of(number, 0, 100).map(row => row.1) == sent[kept.id]
   }
 }
 

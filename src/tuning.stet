@@ -12,9 +12,10 @@ pub data Tuning {
   rare: Size = 5,  // an endpoint is rare up to this many requests in two minutes
   hold: Span = 1m,  // how long to wait for a request to end
   grace: Span = 30s,  // how long after a decision late records follow it
+  linger: Span = 1h,  // how long after its decision a request that hasn't ended stays open
   retention: Span = 168h,  // how long kept requests are stored
   memory_kb: Kilobytes = 65_536,  // how much memory the waiting records may take
-  max_requests: Capacity = 1_000_000,  // how many may be waiting or in their grace period
+  max_requests: Capacity = 1_000_000,  // how many may be waiting, open or in their grace period
 }
 
 pub Tuning is cli.Cli
