@@ -1,6 +1,6 @@
 // What happens to a record, from its arrival to the decision about its request.
 import ./archive { Kept }
-import ./decisions { Decision, Fate }
+import ./decisions { Fate }
 import ./records { Record, RequestId }
 import ./sampler { Sample, Sampler, Trigger }
 import ./state { State }
@@ -82,7 +82,7 @@ pub fn receive(
   claim if result is :busy {
     identical(state, old state)
       and state.tracked_requests() >= tuning.max_requests
-      and state.decisions.all_stand(now)
+      and state.decisions.all_in_grace(now)
   }
 
   // **Bounds.** No record takes the server over its limits.
@@ -92,17 +92,18 @@ pub fn receive(
   if state.decisions.standing(id, now) is some(decision) {
     state.counts.receive()
     state.sampler.count_late_record(decision.priority, now)
+    if record is :end(_) { state.decisions.note_end(id, now + tuning.grace) }
     follow(edit state, decision.fate, record)
     return :decided(decision.fate)
   }
 
   if state.tracked_requests() >= tuning.max_requests and not state.waiting.has(id) {
-    has_made_room = state.decisions.forget_one_expired(now)  // Housekeeping may be behind.
+    has_made_room = state.decisions.give_way(now)
     if not has_made_room { return :busy }
   }
 
   state.counts.receive()
-  state.decisions.forget(id)  // Its grace period is over, and the id now names a new request.
+  state.decisions.forget(id)  // Its decision has expired, and the id now names a new request.
   state.waiting.hold(id, record, now)
   if record is :end(outcome) { decide(edit state, tuning, id, :ended(outcome.ms), now) }
   evict(edit state, tuning, now)
@@ -195,11 +196,8 @@ fn decide(edit state: State, tuning: Tuning, id: RequestId, trigger: Trigger, no
     :dropped
   }
 
-  state.decisions.remember(id, Decision {
-    fate,
-    priority: reason.priority,
-    grace_ends: now + tuning.grace,
-  })
+  linger_ends: Moment? = if summary.outcome is none { now + tuning.linger } else { none }
+  state.decisions.remember(id, fate, reason.priority, now + tuning.grace, linger_ends)
 }
 
 // The counts are saved and the waiting records aren't, so after a crash they have to be squared.
@@ -234,9 +232,11 @@ fn expire_kept(edit state: State, tuning: Tuning, now: Moment) -> Bool {
     kept = state.archive.oldest() else return false
     if now - kept.decided_at < tuning.retention { return false }
 
-    // While its decision is remembered, a late record could still be added to it.
-    if state.decisions.by_id.get(kept.id)?.fate == :kept(state.archive.first_number) {
-      return false
+    // It stays for its grace period. After that it's closed, so that no record is sent its way.
+    if state.decisions.by_id.get(kept.id) is some(decision)
+        and decision.fate == :kept(state.archive.first_number) {
+      if now <= decision.grace_ends { return false }
+      state.decisions.forget(kept.id)
     }
 
     state.archive.remove_oldest()

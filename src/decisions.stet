@@ -1,5 +1,5 @@
 // What was decided about each request, for as long as its late records have to follow that. These
-// are saved, so a restart doesn't cut a grace period short.
+// are saved, so a restart doesn't cut a grace period short, or close an open request.
 import server/store
 import ./records { RequestId }
 import ./sampler { Priority }
@@ -7,21 +7,56 @@ import ./sampler { Priority }
 // A kept request has its number in the archive.
 pub type Fate = kept(number: Int) | dropped
 
-pub data Decision { fate: Fate, priority: Priority, grace_ends: Moment }
+// A request that's decided before its end has `open` until that arrives.
+pub data Decision { fate: Fate, priority: Priority, grace_ends: Moment, open: Open? = none }
 
-data DecisionIndexes { grace_ends: store.Index<Moment> }
+// Open requests stand in a queue, in the order that they were decided. That's also the order of
+// their deadlines, so only the one at the front has to be looked at. When it wouldn't be, after a
+// restart with shorter times or once the clock is set back, a new queue begins.
+pub data Open { linger_ends: Moment, queue: Size, turn: Int }
+
+// The place and the deadlines of the last request that joined a queue.
+data Back {
+  queue: Size = 0,
+  turn: Int = 0,
+  grace_ends: Moment = Moment.epoch(),
+  linger_ends: Moment = Moment.epoch(),
+}
+
+// A decision has expired once its grace period and any linger are both over.
+type Stage = past_grace | expired
+
+fn Decision.has_reached(self, stage: Stage, now: Moment) -> Bool {
+  if stage is :expired and @open is some(open) and now <= open.linger_ends { return false }
+  now > @grace_ends
+}
+
+// A decision is in just one of these, since each entry takes the memory for a copy of its id.
+data DecisionIndexes { grace_ends: store.Index<Moment>, queues: store.Index<(Int, Int)> }
 
 DecisionIndexes is store.Indexes<Text, Decision> {
-  fn add_keys(edit self, _id: Text, decision: Decision) { @grace_ends.add(decision.grace_ends) }
+  fn add_keys(edit self, _id: Text, decision: Decision) {
+    if decision.open is some(open) {
+      @queues.add((open.queue, open.turn))
+    } else {
+      @grace_ends.add(decision.grace_ends)
+    }
+  }
 }
 
 pub type Decisions {
   pub readonly by_id: store.Table<Text, Decision, store.InMemory, DecisionIndexes> = store.Table(),
+  back: Back = Back {},
 }
 
 pub Decisions is store.Tables { may edit }
 
 pub fn Decisions.new() -> Decisions { Decisions {} }
+
+// Whether the request is in its grace period, or is open.
+pub spec fn Decision.stands(self, now: Moment) -> Bool {
+  now <= @grace_ends or (@open is some(open) and now <= open.linger_ends)
+}
 
 // Whether each decision that was in its grace period in `before` is still there, just as it was.
 pub spec fn Decisions.uphold(self, before: Decisions, now: Moment) -> Bool {
@@ -40,45 +75,102 @@ pub spec fn Decisions.are_among(self, before: Decisions) -> Bool {
 }
 
 // Whether every decision is still in its grace period.
-pub spec fn Decisions.all_stand(self, now: Moment) -> Bool {
+pub spec fn Decisions.all_in_grace(self, now: Moment) -> Bool {
   every id: Text {
     if @by_id.row(id) is some(decision) { now <= decision.grace_ends }
   }
 }
 
-pub fn Decisions.remember(edit self, id: RequestId, decision: Decision) { @by_id.put(id, decision) }
+// A request that hasn't ended has a `linger_ends`, and is open until then.
+pub fn Decisions.remember(
+  edit self,
+  id: RequestId,
+  fate: Fate,
+  priority: Priority,
+  grace_ends: Moment,
+  linger_ends: Moment?,
+) {
+  var decision = Decision { fate, priority, grace_ends }
+  if linger_ends is some(deadline) { decision.open = @back.join(grace_ends, deadline) }
+  @by_id.put(id, decision)
+}
+
+fn Back.join(edit self, grace_ends: Moment, linger_ends: Moment) -> Open {
+  if grace_ends < @grace_ends or linger_ends < @linger_ends { @queue += 1 }
+  @turn += 1
+  @grace_ends = grace_ends
+  @linger_ends = linger_ends
+  Open { linger_ends, queue: @queue, turn: @turn }
+}
+
+// A request's first end closes it, and starts a fresh grace period.
+pub fn Decisions.note_end(edit self, id: RequestId, grace_ends: Moment) {
+  decision = @by_id.get(id) else panic("only a decided request has a late end")
+  if decision.open is none { return }
+
+  // The first grace period can be the later to end, after a restart with a shorter --grace.
+  @by_id.put(id, Decision {
+    ..decision,
+    grace_ends: max(decision.grace_ends, grace_ends),
+    open: none,
+  })
+}
 
 pub fn Decisions.forget(edit self, id: RequestId) { @by_id.remove(id) }
 
 // Returns the decision that a record arriving now has to follow.
 pub fn Decisions.standing(self, id: RequestId, now: Moment) -> Decision? {
-  claim result is none
-    or (result == @by_id.row(id) and result is some(found) and now <= found.grace_ends)
+  claim result == if @by_id.row(id) is some(found) and found.stands(now) { found } else { none }
 
   decision = try @by_id.get(id)
-  if now <= decision.grace_ends { decision } else { none }
+  if decision.has_reached(:expired, now) { none } else { decision }
 }
 
 // Returns whether it reached the limit, so that there may be more to forget.
 pub fn Decisions.forget_expired(edit self, now: Moment, limit: Size) -> Bool {
   claim @uphold(old self, now) and @are_among(old self)
 
-  // `remove_range_by` would do the same, but a proof doesn't know which rows it removes.
-  expired = @by_id.all_by(it => it.grace_ends).before(now).limit(limit).keys()
-  for id in expired { @by_id.remove(id) }
-  expired.size == limit
+  for _ in 0..limit {
+    if not @forget_one_expired(now) { return false }
+  }
+
+  true
 }
 
-// Returns false if every decision is still in its grace period.
-pub fn Decisions.forget_one_expired(edit self, now: Moment) -> Bool {
+// Returns false if every decision still stands.
+fn Decisions.forget_one_expired(edit self, now: Moment) -> Bool {
+  if @by_id.all_by(it => it.grace_ends).before(now).limit(1).keys() is [id] {
+    @by_id.remove(id)
+  } else {
+    @by_id.remove(@earliest_open(:expired, now) else return false)
+  }
+
+  true
+}
+
+// Forgets an expired decision, since housekeeping may be behind, or else closes the earliest
+// decided of the open requests that are past their grace period. Returns false if there's neither.
+pub fn Decisions.give_way(edit self, now: Moment) -> Bool {
   claim @uphold(old self, now) and @are_among(old self)
   claim if result {
     @by_id.size() == (old @by_id).size() - 1
   } else {
-    identical(self, old self) and @all_stand(now)
+    identical(self, old self) and @all_in_grace(now)
   }
 
-  [id] = @by_id.all_by(it => it.grace_ends).before(now).limit(1).keys() else return false
-  @by_id.remove(id)
+  if @forget_one_expired(now) { return true }
+  @by_id.remove(@earliest_open(:past_grace, now) else return false)
   true
+}
+
+// Of the requests that haven't ended and have reached the stage, returns the earliest decided.
+fn Decisions.earliest_open(self, stage: Stage, now: Moment) -> Text? {
+  var queue = 0
+  while @by_id.all_by(it => it.queues).from(queue).limit(1).keys() is [id] {
+    front = @by_id.get(id) else panic("an index only has the table's rows")
+    if front.has_reached(stage, now) { return id }
+    queue = (front.open else panic("only open requests are in a queue")).queue + 1
+  }
+
+  none
 }

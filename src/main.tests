@@ -204,6 +204,69 @@ test "a request that hangs past its grace period is still one request" {
   })
 }
 
+test "once the linger is over, the id starts a new request" {
+  with_server("--hold 1s --grace 500ms --linger 2s", () => {
+    _ = send("a", "LOG a info x")
+    wait(5s)
+    expect send("a", "END a /pay error 5000") == "OK kept 2"
+  })
+}
+
+test "an open request that was dropped stays dropped, even if it then fails" {
+  with_server("--hold 1s --grace 500ms --budget 1", () => {
+    _ = send("a", List.filled_by(500, i => "LOG r{i} info x").join("\n"))
+    wait(3s)
+    var dropped = 0
+    while not listing("FIND r{dropped}").is_empty() { dropped += 1 }
+    expect send("a", "END r{dropped} /pay error 3000") == "OK dropped"
+  })
+}
+
+test "on a full server, the earliest open request gives way to a new one" {
+  with_server("--hold 1s --grace 500ms --max-requests 2", () => {
+    _ = send("a", "LOG a info x")
+    wait(1s)
+    _ = send("a", "LOG b info x")
+    wait(3s)
+    expect send("a", "LOG c info x") == "OK waiting"
+    expect send("a", "END b /pay ok 3000") == "OK kept 2"
+    expect send("a", "LOG a info x") == "ERR busy"
+  })
+}
+
+test "when an open request's end races a new request for the last place, just one gets it" {
+  with_server("--hold 1s --grace 500ms --max-requests 1", () => {
+    _ = send("a", "LOG a info x")
+    wait(3s)
+    lines = ["END a /pay ok 3000", "LOG b info x"]
+    replies = simulate(only: [], () => tasks.map_index(2, i => send("service-{i}", lines[i])))
+    expect replies == ["OK kept 1", "ERR busy"] or replies == ["ERR busy", "OK waiting"]
+  })
+}
+
+test "a request stays open through a restart and a crash" {
+  with_server("--hold 1s --grace 500ms", () => {
+    _ = send("a", "LOG a info x")
+    send_sigterm()
+    start([])
+    wait(2s)
+    if each(true, false) { scenarios.kill() } else { power_loss() }
+    start([])
+    expect send("b", "END a /pay ok 2000") == "OK kept 1"
+    expect listing("LIST")
+      == ["1 id=a reason=shutdown rate=1/1 records=2 failed=false endpoint=/pay ms=2000"]
+  })
+}
+
+test "an open request expires like any other, and is then closed" {
+  with_server("--hold 1s --grace 500ms --retention 2s", () => {
+    _ = send("a", "LOG a info x")
+    wait(5s)
+    expect listing("LIST") == []
+    expect send("a", "LOG a info x") == "OK waiting"
+  })
+}
+
 test "a shutdown decides the waiting requests, so none is lost" {
   with_server("", () => {
     _ = send("a", "LOG r1 error oops")
