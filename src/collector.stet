@@ -97,7 +97,7 @@ pub fn receive(
     return :decided(decision.fate)
   }
 
-  if state.tracked_requests() >= tuning.max_requests and not state.waiting.has(id) {
+  while state.tracked_requests() >= tuning.max_requests and not state.waiting.has(id) {
     has_made_room = state.decisions.give_way(now)
     if not has_made_room { return :busy }
   }
@@ -215,9 +215,20 @@ pub fn expire(edit state: State, tuning: Tuning, now: Moment) -> Bool {
 
   state.rarity.forget_quiet_endpoints(now)
   has_more_decisions = state.decisions.forget_expired(now, batch_size)
+  has_more_excess = close_excess(edit state, tuning, now)
   has_more_kept = expire_kept(edit state, tuning, now)
   has_more_records = state.archive.sweep(batch_size)
-  has_more_decisions or has_more_kept or has_more_records
+  has_more_decisions or has_more_excess or has_more_kept or has_more_records
+}
+
+// After a restart with a lower --max-requests, open requests mustn't keep the server over that.
+fn close_excess(edit state: State, tuning: Tuning, now: Moment) -> Bool {
+  for _ in 0..batch_size {
+    if state.tracked_requests() <= tuning.max_requests { return false }
+    if not state.decisions.give_way(now) { return false }
+  }
+
+  true
 }
 
 fn expire_kept(edit state: State, tuning: Tuning, now: Moment) -> Bool {

@@ -199,3 +199,22 @@ test "when a request expires, a later one with its id stays open" {
   expect state.archive.get(1) is none
   expect receive(edit state, tuning, "r", note, at(10m)) == :decided(:kept(2))
 }
+
+test "after a restart with a lower limit, the open requests that are over it are closed" {
+  var state = State {}
+  for i in 1..=5 { open(edit state, Tuning {}, "r{i}", at(0s)) }
+
+  tuning = Tuning { max_requests: 2 }
+  _ = expire(edit state, tuning, at(30s))
+  expect receive(edit state, tuning, "a", note, at(30s)) == :busy and state.tracked_requests() == 5
+
+  if each(true, false) {
+    expect not expire(edit state, tuning, at(1m)) and state.tracked_requests() == 2
+  }
+
+  expect receive(edit state, tuning, "a", note, at(1m)) == :waiting
+  expect state.tracked_requests() == 2
+  expect receive(edit state, tuning, "r5", note, at(1m)) == :decided(:kept(5))
+  expect receive(edit state, tuning, "b", note, at(1m)) == :waiting
+  expect receive(edit state, tuning, "c", note, at(1m)) == :busy
+}
