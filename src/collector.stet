@@ -22,17 +22,47 @@ pub fn receive(
 ) -> Receipt {
   claim state.may_follow(old state, now)
 
-  // **Grace.** A record that arrives within the grace period follows the decision.
-  claim if (old state).decisions.by_id.row(id) is some(decision) and now <= decision.grace_ends {
+  // **Grace.** A record follows the decision within the grace period, and while its request is
+  // open.
+  claim if (old state).decisions.by_id.row(id) is some(decision) and decision.stands(now) {
     result == :decided(decision.fate)
-      and identical(state.decisions, old state.decisions)
+      and identical(state.waiting, old state.waiting)
+      and state.archive.total.requests == old state.archive.total.requests
       and state.counts.waiting == old state.counts.waiting
       and state.counts.kept == old state.counts.kept + if decision.fate is :kept(_) { 1 } else { 0 }
   }
 
+  // An open request's end closes it, and starts a fresh grace period. Nothing else moves a
+  // deadline.
+  spec is_end = (old record) is :end(_)
+  claim if (old state).decisions.by_id.row(id) is some(decision) and decision.stands(now) {
+    if is_end and decision.open is not none {
+      state.decisions.by_id.differs_only_at(old state.decisions.by_id, id)
+        and state.decisions.by_id.row(id) is some(closed)
+        and closed.open is none
+        and closed.grace_ends == max(decision.grace_ends, now + tuning.grace)
+    } else {
+      identical(state.decisions, old state.decisions)
+    }
+  }
+
   // It's charged to the budget at its request's priority.
-  claim if (old state).decisions.by_id.row(id) is some(decision) and now <= decision.grace_ends {
+  claim if (old state).decisions.by_id.row(id) is some(decision) and decision.stands(now) {
     state.sampler.has_charged(old state.sampler, decision.priority, 1, now)
+  }
+
+  // **One request.** Another request is only closed to make room for a new one on a full server.
+  spec needs_room = (old state).tracked_requests() >= tuning.max_requests
+    and (old state).waiting.summary(id) is none
+    and (old state).decisions.standing(id, now) is none
+  claim every other: RequestId {
+    if (old state).is_valid()
+        and other != id
+        and not needs_room
+        and (old state).decisions.by_id.row(other) is some(decision)
+        and decision.stands(now) {
+      state.decisions.by_id.row(other) == decision
+    }
   }
 
   // **Receipts.** The record is where the receipt says it is, after those that were held before it.
@@ -55,7 +85,6 @@ pub fn receive(
   }
 
   // **Patience.** A record only has a request decided by ending it, or by overfilling memory.
-  spec is_end = (old record) is :end(_)
   claim before decide(current, _, decided, _, _) {
     (is_end and decided == id) or current.waiting.bytes > tuning.memory_kb * 1_024
   }
@@ -80,14 +109,20 @@ pub fn receive(
   // requests that are waiting or in their grace period.
   claim state.counts.received == old state.counts.received + if result is :busy { 0 } else { 1 }
   claim if result is :busy {
-    identical(state, old state)
-      and state.tracked_requests() >= tuning.max_requests
-      and state.decisions.all_in_grace(now)
+    state.tracked_requests() >= tuning.max_requests
+      and if (old state).decisions.is_valid() { state.decisions.all_in_grace(now) }
+  }
+
+  // A refusal changes nothing, apart from closing requests that were over a lowered limit.
+  claim if result is :busy {
+    identical(state, State { ..old state, decisions: state.decisions })
+      and if (old state).tracked_requests() <= tuning.max_requests { identical(state, old state) }
   }
 
   // **Bounds.** No record takes the server over its limits.
   claim state.waiting.bytes <= max(old state.waiting.bytes, tuning.memory_kb * 1_024)
   claim state.tracked_requests() <= max((old state).tracked_requests(), tuning.max_requests)
+  claim if needs_room and result is not :busy { state.tracked_requests() <= tuning.max_requests }
 
   if state.decisions.standing(id, now) is some(decision) {
     state.counts.receive()
@@ -97,8 +132,8 @@ pub fn receive(
     return :decided(decision.fate)
   }
 
-  while state.tracked_requests() >= tuning.max_requests and not state.waiting.has(id) {
-    has_made_room = state.decisions.give_way(now)
+  if state.tracked_requests() >= tuning.max_requests and not state.waiting.has(id) {
+    has_made_room = make_room(edit state, tuning, now)
     if not has_made_room { return :busy }
   }
 
@@ -113,6 +148,24 @@ pub fn receive(
   } else {
     :waiting
   }
+}
+
+// Returns whether there's room for a new request. It takes more than one decision to make that
+// after a restart with a lower --max-requests.
+fn make_room(edit state: State, tuning: Tuning, now: Moment) -> Bool {
+  claim state.may_follow(old state, now) and state.decisions.are_among(old state.decisions)
+  claim state.tracked_requests() <= (old state).tracked_requests()
+  claim result == (state.tracked_requests() < tuning.max_requests)
+  claim if not result and (old state).decisions.is_valid() { state.decisions.all_in_grace(now) }
+  claim if state.tracked_requests() == (old state).tracked_requests() {
+    identical(state, old state)
+  }
+
+  while state.tracked_requests() >= tuning.max_requests {
+    if not state.decisions.give_way(now) { return false }
+  }
+
+  true
 }
 
 fn follow(edit state: State, fate: Fate, take record: Record) {
@@ -139,9 +192,13 @@ fn evict(edit state: State, tuning: Tuning, now: Moment) {
 fn decide(edit state: State, tuning: Tuning, id: RequestId, trigger: Trigger, now: Moment) {
   claim has_decided(state, old state.waiting, id, now + tuning.grace)
 
-  // **One request.** If it hasn't ended, its decision stands for all of the linger.
+  // **One request.** If it hasn't ended, it's open for all of the linger, and no longer.
   claim if (old state).waiting.summary(id)?.outcome is none {
     state.decisions.standing(id, now + tuning.linger) is not none
+      and state.decisions.by_id.row(id)?.open is some(open)
+      and open.linger_ends == now + tuning.linger
+  } else {
+    state.decisions.by_id.row(id)?.open is none
   }
 
   // **Rates.** The sampler is asked once, and the archive has just the reason and rate it gave.
@@ -213,6 +270,12 @@ pub fn write_off_waiting(edit state: State) {
 pub fn expire(edit state: State, tuning: Tuning, now: Moment) -> Bool {
   claim state.may_follow(old state, now)
 
+  // **One request.** An open request is only closed if it has expired from the archive, or the
+  // server is over its limit.
+  claim if (old state).tracked_requests() <= tuning.max_requests {
+    only_closes_expired(state, old state, now)
+  }
+
   state.rarity.forget_quiet_endpoints(now)
   has_more_decisions = state.decisions.forget_expired(now, batch_size)
   has_more_excess = close_excess(edit state, tuning, now)
@@ -223,6 +286,9 @@ pub fn expire(edit state: State, tuning: Tuning, now: Moment) -> Bool {
 
 // After a restart with a lower --max-requests, open requests mustn't keep the server over that.
 fn close_excess(edit state: State, tuning: Tuning, now: Moment) -> Bool {
+  claim state.may_follow(old state, now)
+  claim if (old state).tracked_requests() <= tuning.max_requests { identical(state, old state) }
+
   for _ in 0..batch_size {
     if state.tracked_requests() <= tuning.max_requests { return false }
     if not state.decisions.give_way(now) { return false }
@@ -236,6 +302,7 @@ fn expire_kept(edit state: State, tuning: Tuning, now: Moment) -> Bool {
 
   // **Retention.** No request expires early.
   claim state.archive.has_only_expired(old state.archive, tuning.retention, now)
+  claim only_closes_expired(state, old state, now)
 
   for _ in 0..batch_size {
     invariant state.may_follow(old state, now)
@@ -279,6 +346,17 @@ fn decide_oldest(edit state: State, tuning: Tuning, trigger: Trigger, now: Momen
 }
 
 // ## Terms for the claims
+
+// Whether each decision that stood in `before` is unchanged, unless its request has left the
+// archive.
+spec fn only_closes_expired(state: State, before: State, now: Moment) -> Bool {
+  every id: Text {
+    if before.decisions.by_id.row(id) is some(decision) and decision.stands(now) {
+      state.decisions.by_id.row(id) == decision
+        or (decision.fate is :kept(number) and number < state.archive.first_number)
+    }
+  }
+}
 
 // Whether all that has happened since `before` is that some waiting requests have been decided.
 spec fn only_decides(state: State, before: State, grace_ends: Moment) -> Bool {

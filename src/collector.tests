@@ -141,14 +141,14 @@ test "a decision whose grace period is over doesn't keep a new request out" {
 }
 
 // Has a request kept before it ends.
-fn open(edit state: State, tuning: Tuning, id: RequestId, now: Moment) {
+fn keep_open(edit state: State, tuning: Tuning, id: RequestId, now: Moment) {
   expect receive(edit state, tuning, id, :log(:error, ""), now) == :waiting
   _ = wind_down(edit state, tuning, now)
 }
 
 test "the linger runs from the decision, and includes its last moment" {
   var state = State {}
-  open(edit state, Tuning {}, "r", at(0s))
+  keep_open(edit state, Tuning {}, "r", at(0s))
   _ = expire(edit state, Tuning {}, at(1h))
   expect receive(edit state, Tuning {}, "r", note, at(1h)) == :decided(:kept(1))
 
@@ -159,7 +159,7 @@ test "the linger runs from the decision, and includes its last moment" {
 test "only the first end starts a fresh grace period, even if the linger is shorter than that" {
   var state = State {}
   tuning = Tuning { grace: 30s, linger: each(1s, 1h) }
-  open(edit state, tuning, "r", at(0s))
+  keep_open(edit state, tuning, "r", at(0s))
   expect receive(edit state, tuning, "r", end(:ok), at(30s)) == :decided(:kept(1))
   expect receive(edit state, tuning, "r", end(:ok), at(60s)) == :decided(:kept(1))
   expect receive(edit state, tuning, "r", note, at(60s + 1us)) == :waiting
@@ -167,19 +167,19 @@ test "only the first end starts a fresh grace period, even if the linger is shor
 
 test "a fresh grace period doesn't cut a longer one short" {
   var state = State {}
-  open(edit state, Tuning { grace: 30s }, "r", at(0s))
+  keep_open(edit state, Tuning { grace: 30s }, "r", at(0s))
   _ = receive(edit state, Tuning { grace: 1s }, "r", end(:ok), at(5s))
   expect receive(edit state, Tuning { grace: 1s }, "r", note, at(30s)) == :decided(:kept(1))
 }
 
 test "open requests give way in the order that they were decided, whatever their deadlines" {
   var state = State {}
-  open(edit state, Tuning { grace: 1h }, "in-grace", at(0s))
-  open(edit state, Tuning { grace: 50s }, "z", at(0s))
-  open(edit state, Tuning { grace: 50s }, "y", at(0s))
-  open(edit state, Tuning { linger: 5m }, "x", at(1s))
-  open(edit state, Tuning { linger: 5m }, "clock-set-back", at(-1m))
-  open(edit state, Tuning { linger: 1s }, "expired", at(2s))
+  keep_open(edit state, Tuning { grace: 1h }, "in-grace", at(0s))
+  keep_open(edit state, Tuning { grace: 50s }, "z", at(0s))
+  keep_open(edit state, Tuning { grace: 50s }, "y", at(0s))
+  keep_open(edit state, Tuning { linger: 5m }, "x", at(1s))
+  keep_open(edit state, Tuning { linger: 5m }, "clock-set-back", at(-1m))
+  keep_open(edit state, Tuning { linger: 1s }, "expired", at(2s))
 
   full = Tuning { max_requests: 6 }
   for i, id in ["expired", "z", "y", "x", "clock-set-back"] {
@@ -194,7 +194,7 @@ test "when a request expires, a later one with its id stays open" {
   var state = State {}
   tuning = Tuning { retention: 10m }
   _ = receive(edit state, tuning, "r", end(:error), at(0s))
-  open(edit state, tuning, "r", at(1m))
+  keep_open(edit state, tuning, "r", at(1m))
   _ = expire(edit state, tuning, at(10m))
   expect state.archive.get(1) is none
   expect receive(edit state, tuning, "r", note, at(10m)) == :decided(:kept(2))
@@ -202,7 +202,7 @@ test "when a request expires, a later one with its id stays open" {
 
 test "after a restart with a lower limit, the open requests that are over it are closed" {
   var state = State {}
-  for i in 1..=5 { open(edit state, Tuning {}, "r{i}", at(0s)) }
+  for i in 1..=5 { keep_open(edit state, Tuning {}, "r{i}", at(0s)) }
 
   tuning = Tuning { max_requests: 2 }
   _ = expire(edit state, tuning, at(30s))

@@ -58,10 +58,57 @@ pub spec fn Decision.stands(self, now: Moment) -> Bool {
   now <= @grace_ends or (@open is some(open) and now <= open.linger_ends)
 }
 
-// Whether each decision that was in its grace period in `before` is still there, just as it was.
+// The queues are in the order of their turns, and within each one, so are the deadlines.
+pub spec fn Decisions.is_valid(self) -> Bool {
+  opaque
+  every id: Text {
+    if @by_id.row(id) is some(decision) { decision.is_ahead_of(@back) }
+  }
+    and every id: Text {
+      every other: Text {
+        if @by_id.row(id) is some(first) and @by_id.row(other) is some(second) {
+          first.is_in_order_with(second)
+        }
+      }
+    }
+}
+
+spec fn Decision.is_ahead_of(self, back: Back) -> Bool {
+  open = @open else return true
+  open.turn <= back.turn
+    and open.queue <= back.queue
+    and if open.queue == back.queue {
+      @grace_ends <= back.grace_ends and open.linger_ends <= back.linger_ends
+    }
+}
+
+spec fn Decision.is_in_order_with(self, other: Decision) -> Bool {
+  if @open is some(first) and other.open is some(second) and first.turn <= second.turn {
+    first.queue <= second.queue
+      and if first.queue == second.queue {
+        @grace_ends <= other.grace_ends and first.linger_ends <= second.linger_ends
+      }
+  }
+}
+
+// Whether each decision that was in its grace period in `before` is still there, with no less of
+// it.
 pub spec fn Decisions.uphold(self, before: Decisions, now: Moment) -> Bool {
   every id: Text {
     if before.by_id.row(id) is some(decision) and now <= decision.grace_ends {
+      @by_id.row(id) is some(current)
+        and current.fate == decision.fate
+        and current.priority == decision.priority
+        and current.grace_ends >= decision.grace_ends
+        and (current == decision or (decision.open is not none and current.open is none))
+    }
+  }
+}
+
+// Whether each decision that stood in `before` is still there, just as it was.
+pub spec fn Decisions.keep_standing(self, before: Decisions, now: Moment) -> Bool {
+  every id: Text {
+    if before.by_id.row(id) is some(decision) and decision.stands(now) {
       @by_id.row(id) == decision
     }
   }
@@ -90,6 +137,15 @@ pub fn Decisions.remember(
   grace_ends: Moment,
   linger_ends: Moment?,
 ) {
+  claim if (old self).is_valid() { @is_valid() }
+
+  // Its turn comes after that of every request that's already open.
+  claim if (old self).is_valid() and @by_id.row(id)?.open is some(latest) {
+    every other: Text {
+      if (old @by_id).row(other)?.open is some(open) { open.turn < latest.turn }
+    }
+  }
+
   var decision = Decision { fate, priority, grace_ends }
   if linger_ends is some(deadline) { decision.open = @back.join(grace_ends, deadline) }
   @by_id.put(id, decision)
@@ -105,6 +161,8 @@ fn Back.join(edit self, grace_ends: Moment, linger_ends: Moment) -> Open {
 
 // A request's first end closes it, and starts a fresh grace period.
 pub fn Decisions.note_end(edit self, id: RequestId, grace_ends: Moment) {
+  claim if (old self).is_valid() { @is_valid() }
+
   decision = @by_id.get(id) else panic("only a decided request has a late end")
   if decision.open is none { return }
 
@@ -116,7 +174,11 @@ pub fn Decisions.note_end(edit self, id: RequestId, grace_ends: Moment) {
   })
 }
 
-pub fn Decisions.forget(edit self, id: RequestId) { @by_id.remove(id) }
+pub fn Decisions.forget(edit self, id: RequestId) {
+  claim if (old self).is_valid() { @is_valid() }
+
+  @by_id.remove(id)
+}
 
 // Returns the decision that a record arriving now has to follow.
 pub fn Decisions.standing(self, id: RequestId, now: Moment) -> Decision? {
@@ -128,7 +190,9 @@ pub fn Decisions.standing(self, id: RequestId, now: Moment) -> Decision? {
 
 // Returns whether it reached the limit, so that there may be more to forget.
 pub fn Decisions.forget_expired(edit self, now: Moment, limit: Size) -> Bool {
-  claim @uphold(old self, now) and @are_among(old self)
+  claim @keep_standing(old self, now) and @are_among(old self)
+  claim @by_id.size() <= (old @by_id).size()
+  claim if (old self).is_valid() { @is_valid() }
 
   for _ in 0..limit {
     if not @forget_one_expired(now) { return false }
@@ -155,7 +219,24 @@ pub fn Decisions.give_way(edit self, now: Moment) -> Bool {
   claim if result {
     @by_id.size() == (old @by_id).size() - 1
   } else {
-    identical(self, old self) and @all_in_grace(now)
+    identical(self, old self) and if @is_valid() { @all_in_grace(now) }
+  }
+
+  claim if (old self).is_valid() { @is_valid() }
+
+  // **Giving way.** An open request is only closed if all the others past their grace period are
+  // open too, and none was decided before it.
+  claim every id: Text {
+    if (old self).is_valid()
+        and (old @by_id).row(id) is some(closed)
+        and closed.stands(now)
+        and @by_id.row(id) is none {
+      closed.open is some(first) and every other: Text {
+        if @by_id.row(other) is some(left) and now > left.grace_ends {
+          left.open is some(open) and now <= open.linger_ends and first.turn <= open.turn
+        }
+      }
+    }
   }
 
   if @forget_one_expired(now) { return true }
@@ -165,8 +246,30 @@ pub fn Decisions.give_way(edit self, now: Moment) -> Bool {
 
 // Of the requests that haven't ended and have reached the stage, returns the earliest decided.
 fn Decisions.earliest_open(self, stage: Stage, now: Moment) -> Text? {
+  claim if result is some(id) {
+    @by_id.row(id) is some(found) and found.open is not none and found.has_reached(stage, now)
+  }
+
+  claim every other: Text {
+    if @is_valid()
+        and @by_id.row(other) is some(decision)
+        and decision.open is some(open)
+        and decision.has_reached(stage, now) {
+      result is some(id) and @by_id.row(id)?.open is some(first) and first.turn <= open.turn
+    }
+  }
+
   var queue = 0
   while @by_id.all_by(it => it.queues).from(queue).limit(1).keys() is [id] {
+    invariant every other: Text {
+      if @is_valid()
+          and @by_id.row(other) is some(decision)
+          and decision.open is some(open)
+          and open.queue < queue {
+        not decision.has_reached(stage, now)
+      }
+    }
+
     front = @by_id.get(id) else panic("an index only has the table's rows")
     if front.has_reached(stage, now) { return id }
     queue = (front.open else panic("only open requests are in a queue")).queue + 1
