@@ -32,6 +32,9 @@ fn main() {
   small = "--data small --grace 1h --memory-kb 1024 --max-requests 150000"
   check_refuses(small, "193M")
   with_server(small, "194M", port => fill_with_decisions(port, 150_000))
+
+  hung = "--data hung --grace 1ms --memory-kb 1024 --max-requests 150000"
+  with_server(hung, "194M", port => overfill_with_open_requests(port, 150_000))
 }
 
 // Twenty services stream 20,000 requests of five records, and one in a hundred fails.
@@ -83,6 +86,16 @@ fn fill_with_decisions(port: net.Port, count: Size) {
   lines = List.filled_by(count, i => "END {i.zero_pad(6)}{padding} /a ok 1\n")
   check(talk(port, lines.join("")).all(reply => reply.starts_with("OK ")), "a request was refused")
   check(talk(port, "END extra /a ok 1\n")[0] == "ERR busy", "requests aren't bounded")
+}
+
+// The requests have the longest ids, and are evicted. There are 20,000 too many, which give way.
+fn overfill_with_open_requests(port: net.Port, max_requests: Size) {
+  ids = List.filled_by(max_requests + 20_000, _ => random_word(128))
+  replies = talk(port, ids.map(id => "LOG {id} error hung\n").join(""))
+  check(replies.all(reply => reply == "OK waiting"), "a request was refused")
+
+  late = talk(port, "LOG {ids[20_000]} info x\nLOG {ids[19_999]} info x\n")
+  check(late == ["OK kept 20001", "OK waiting"], "the wrong requests gave way")
 }
 
 // The decisions, the endpoints and the archive's buffers are all full when the largest request has
