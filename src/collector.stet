@@ -122,7 +122,11 @@ pub fn receive(
   // **Bounds.** No record takes the server over its limits.
   claim state.waiting.bytes <= max(old state.waiting.bytes, tuning.memory_kb * 1_024)
   claim state.tracked_requests() <= max((old state).tracked_requests(), tuning.max_requests)
-  claim if needs_room and result is not :busy { state.tracked_requests() <= tuning.max_requests }
+  claim if needs_room
+      and result is not :busy
+      and (old state).tracked_requests() < tuning.max_requests + 1_000 {
+    state.tracked_requests() <= tuning.max_requests
+  }
 
   if state.decisions.standing(id, now) is some(decision) {
     state.counts.receive()
@@ -154,14 +158,26 @@ pub fn receive(
 // after a restart with a lower --max-requests.
 fn make_room(edit state: State, tuning: Tuning, now: Moment) -> Bool {
   claim state.may_follow(old state, now) and state.decisions.are_among(old state.decisions)
-  claim state.tracked_requests() <= (old state).tracked_requests()
-  claim result == (state.tracked_requests() < tuning.max_requests)
+  claim 0 <= (old state).tracked_requests() - state.tracked_requests() <= 1_000
+  claim if result {
+    state.tracked_requests() < max((old state).tracked_requests(), tuning.max_requests)
+  } else {
+    state.tracked_requests() >= tuning.max_requests
+  }
+
+  claim if result and (old state).tracked_requests() < tuning.max_requests + 1_000 {
+    state.tracked_requests() < tuning.max_requests
+  }
+
   claim if not result and (old state).decisions.is_valid() { state.decisions.all_in_grace(now) }
   claim if state.tracked_requests() == (old state).tracked_requests() {
     identical(state, old state)
   }
 
-  while state.tracked_requests() >= tuning.max_requests {
+  // If there are too many for one change, this takes one's place, and `close_excess` does the rest.
+  tracked = state.tracked_requests()
+  limit = if tracked - tuning.max_requests < batch_size { tuning.max_requests } else { tracked }
+  while state.tracked_requests() >= limit {
     if not state.decisions.give_way(now) { return false }
   }
 

@@ -218,3 +218,14 @@ test "after a restart with a lower limit, the open requests that are over it are
   expect receive(edit state, tuning, "b", note, at(1m)) == :waiting
   expect receive(edit state, tuning, "c", note, at(1m)) == :busy
 }
+
+test "far over a lowered limit, a record closes one request, and the rest are closed in batches" {
+  var state = State {}
+  for i in 0..2 * batch_size { keep_open(edit state, Tuning {}, "r{i}", at(0s)) }
+
+  tuning = Tuning { max_requests: 2 }
+  expect receive(edit state, tuning, "new", note, at(1m)) == :waiting
+  expect state.tracked_requests() == 2 * batch_size
+  expect expire(edit state, tuning, at(1m)) and state.tracked_requests() == batch_size
+  expect not expire(edit state, tuning, at(1m)) and state.tracked_requests() == 2
+}
