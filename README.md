@@ -36,20 +36,32 @@ is the one that's shown.
 
 **A failure or a rarity can be dropped if it's decided before it shows itself.** A request that times
 out, is evicted or is waiting at a shutdown is sampled, unless it has already logged an error. If
-it's dropped, so is an error or an end that follows within the grace period, and so is an error
-that follows a dropped request's `END`. In heavy traffic with too little `--memory-kb`, that can be
-nearly every failure. The estimates still count them, by the weights of the few that were kept. If
-`LIST` shows `evicted` or `timed_out`, raise `--memory-kb` or `--hold`.
+it's dropped, so is an error or an end that follows while it's open or in its grace period, and so
+is an error that follows a dropped request's `END`. In heavy traffic with too little `--memory-kb`,
+that can be nearly every failure. The estimates still count them, by the weights of the few that were
+kept. If `LIST` shows `evicted` or `timed_out`, raise `--memory-kb` or `--hold`.
+
+While 10,000 endpoints have been seen in this minute and the last, a further one isn't rare.
 
 `--budget` (1000) is the number of records to keep each second. What's always kept is paid for first.
-Favored requests have first call on half of the rest, and ordinary ones get what's left.
+Favored requests have first call on half of the rest, and ordinary ones get what's left. Failures and
+rarities are kept even over the budget, and a kept request's late records have no limit.
 
 A record that arrives within `--grace` (30s) of the decision follows it. A later one starts a new
-request, so set `--hold` above your longest requests, or each is counted more than once.
+request, unless its request is still open.
 
-At most `--max-requests` (1000000) may be waiting or in their grace period. Kept requests stay in the
-folder `--data` (data) for `--retention` (168h). With these defaults the server needs 1,437 MB of
-memory for the worst case, and won't start with less. It usually uses far less.
+A request that's decided before its `END` is *open*: its records follow the decision however long it
+has been silent, through any restart or crash. It's open until its `END`, which starts a fresh grace
+period, or until `--linger` (1h) after the decision. Records don't extend that, and it never shortens
+a grace period. Set `--linger` above your longest requests, or each is counted more than once.
+
+At most `--max-requests` (1000000) may be waiting, open or in their grace period. If a new request
+has no other room, the earliest decided of the open ones that are past their grace period is closed,
+and its id will start a new request.
+
+Kept requests stay in the folder `--data` (data) for `--retention` (168h). Past the grace period,
+being open doesn't put that off, and a request that expires is closed. With these defaults the server
+needs 1,437 MB of memory for the worst case, and won't start with less. It usually uses far less.
 
 ## The protocol
 A command is a line of UTF-8, of up to 16,384 bytes, with one space between words. Each gets one
@@ -64,13 +76,13 @@ records a second on one connection. An id (up to 128 bytes) and an endpoint (256
 | `FIND id [after]` | The kept requests that have this id. |
 | `GET number [after]` | A kept request, and then its records. |
 | `TOTALS` | The estimated traffic that the stored requests stand for, and how many those are. |
-| `ENDPOINTS [after]` | The same for each endpoint. Requests that never ended are under `-`. |
+| `ENDPOINTS [after]` | The same for each endpoint. `-` means that none is known, whether a request hasn't ended or its `END` said `-`. |
 | `STATS` | Exact counts of records. `lost` is the part of `dropped` that a crash took. |
 
 A record gets `OK waiting`, `OK kept number` or `OK dropped`. What's kept is on disk by then, but
 waiting records are only in memory. A listing is `OK n` and then n lines, with at most 100 items.
 For the next page, pass the first word of the last item as `after`. Split replies only at `\n`,
-since a message may hold a carriage return or any other control character.
+since a message comes back as it was sent, with any carriage return or other control character.
 
 | Error | Meaning |
 |-|-|
@@ -78,14 +90,14 @@ since a message may hold a carriage return or any other control character.
 | `ERR down` | The disk or memory is full or failing, and nothing was saved. |
 | `ERR unsure` | The record may have been saved. The same goes for one that gets no reply. |
 | `ERR missing` | No stored request has that number. |
-| `ERR invalid`, `ERR too_long` | The line was skipped. |
+| `ERR invalid`, `ERR too_long` | The line was skipped, and marks nothing as failed. |
 | `ERR unknown` | The line isn't a command, and the connection is closed. |
 
 ## What's proved
 **Of every change to the data,** including any that's added later:
 - The count of records received equals those of kept, dropped and waiting records.
-- A decision is neither forgotten nor replaced until its grace period is over. For that long, a
-  request that was kept stays in the archive.
+- A decision is neither forgotten nor replaced until its grace period is over, and that period is
+  never shortened. For that long, and while it's open, a request that was kept stays in the archive.
 - Until it expires, a kept request has the same id, time, reason and rate, and none of its records is
   altered, moved or removed.
 - The estimates, overall and for each endpoint, are the sums over the stored requests, each weighted
@@ -96,8 +108,11 @@ since a message may hold a carriage return or any other control character.
   in their grace period.
 - It only has a request decided by ending it, or by taking the waiting records over `--memory-kb`.
 - If it's said to be waiting or kept, it's there, after the records that were held for its request.
-- Within a grace period it follows the decision, and is charged to the budget at its request's
-  priority.
+- Within a grace period, or while its request is open, it follows the decision, adds no request to
+  the totals, and is charged to the budget at its request's priority.
+- An open request's `END` closes it and starts a fresh grace period. No other late record moves a
+  deadline.
+- It only closes another request by starting a new one on a full server.
 - If it's accepted, and ends an undecided request that has failed or is rare, that request is kept at
   the rate 1/1. An error that's accepted before the decision marks its request as failed.
 - It doesn't take the server over `--max-requests`, or the bytes charged for waiting records over
@@ -106,6 +121,7 @@ since a message may hold a carriage return or any other control character.
 **Of each decision:**
 - A crash aside, a request only leaves memory by being decided, with the full grace period. If it's
   marked as failed it's kept, and if it's kept the archive has all its waiting records, in order.
+- A request that hasn't ended is left open for just `--linger`, and one that has ended isn't open.
 - There's one draw, and a request that wins is stored with the odds of that draw. Those are the rate
   for its reason's priority in the table above, given the budget and the records lately charged.
 - A request that has outlasted `--hold` is never sampled as an ordinary one.
@@ -115,6 +131,10 @@ since a message may hold a carriage return or any other control character.
   samples' expected cost fits their share, and no chance is much under half of what sampling them
   all alike would give. A favored request's chance is never worse than an ordinary one's.
 - A kept request doesn't expire before `--retention` is over.
+- Expiry only closes an open request that has left the archive, unless the server is over a lowered
+  `--max-requests`.
+- The request that's chosen to give way is the earliest decided of those past their grace period, and
+  none is chosen while there's a decision that's over, and could be forgotten instead.
 
 **Where the proofs stop.** They start from a parsed record, and end at the stored tables. They're
 about changes that finish, since one that panics saves nothing. They assume that Stet's store works
@@ -126,6 +146,8 @@ records in memory, and the kept count is the number in the archive plus those th
 **Only tested:**
 - Reading commands and options, and writing replies, including how a reader's pages are fetched.
 - Which of the sampled reasons a request gets, including `slow`, and which request is evicted.
+- That no more open requests give way than are needed, and that a server comes down to a lowered
+  `--max-requests`.
 - That no request times out early, and that timeouts, expiry and the forgetting of quiet endpoints
   happen when they're due. On a busy server they can be late.
 - That a stored request's `failed` and endpoint, which the estimates use, match all of its records.

@@ -21,7 +21,8 @@ longest and the shortest lines, a kill after each, a shutdown with 335,000 reque
 All three have been fixed.
 
 ### For the owner to decide
-Each of these was tried, and is left as it was, because the spec doesn't settle it.
+Each of these was tried, and is left as it was, because the spec doesn't settle it. The owner
+has since had the first mended, left the eighth for now, and settled the rest as they are.
 1. **A long request is split, and counted more than once.** With `--hold 1s --grace 500ms`, one that
    logged for six seconds and then failed was stored as four. `TOTALS` said four requests, and the
    failure had 4 of its 21 records. At the defaults that starts at 90 seconds. Late records could
