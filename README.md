@@ -63,6 +63,9 @@ Kept requests stay in the folder `--data` (data) for `--retention` (168h). Past 
 being open doesn't put that off, and a request that expires is closed. With these defaults the server
 needs 1,437 MB of memory for the worst case, and won't start with less. It usually uses far less.
 
+Keeping the largest request holds up every caller, for about 3 seconds at the defaults and 15 at the
+largest `--memory-kb`. A shutdown with memory full takes as long, so have a supervisor allow for it.
+
 ## The protocol
 A command is a line of UTF-8, of up to 16,384 bytes, with one space between words. Each gets one
 reply, in order. Send many without waiting, and read the replies as they come: that reached 170,000
@@ -112,7 +115,7 @@ since a message comes back as it was sent, with any carriage return or other con
   the totals, and is charged to the budget at its request's priority.
 - An open request's `END` closes it and starts a fresh grace period. No other late record moves a
   deadline.
-- It only closes another request by starting a new one on a full server.
+- It only closes another request if it's for a new one, and the server is full.
 - If it's accepted, and ends an undecided request that has failed or is rare, that request is kept at
   the rate 1/1. An error that's accepted before the decision marks its request as failed.
 - It doesn't take the server over `--max-requests`, or the bytes charged for waiting records over
