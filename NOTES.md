@@ -19,6 +19,12 @@
    ordinary one.
 8. A request whose `END` comes within `--linger` of its decision is decided once and counted once,
    unless it had to give way or has expired.
+9. Paging through a `SEARCH` gives no request that doesn't match, and gives exactly once each one that
+   matches throughout, whatever arrives or expires meanwhile.
+10. Each reply's estimates are the weighted sums of just the requests that matched at one moment. So
+    with no filter they equal `TOTALS`, and while nothing changes, a breakdown's four counts add up to
+    `ESTIMATE`'s.
+11. No question changes what's stored, or causes a record to be refused.
 
 ## Other rules
 - An `END` is a record, and is counted and kept like any other. A refused line isn't counted.
@@ -47,3 +53,10 @@
 - Times are the machine's clock. Setting it forward ends holds, grace periods, lingers and retention
   early, and setting it back prolongs them.
 - A connection is closed after ten minutes of silence, or if a line takes over 30 seconds to arrive.
+- A question about a short stretch of time, or a `SEARCH` with no filter, doesn't get slower as the
+  archive grows. Records are answered while any question runs.
+- A time in a question is in UTC, with a capital `T` and `Z`, and three digits of milliseconds or none.
+  A time ago counts back from when the server takes up the line.
+- A number in a question is at most 2^56, as in the other commands.
+- `after=` for minutes or hours may be any written time, and gives the groups whose keys are later.
+  It can't be a time ago.
