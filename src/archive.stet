@@ -10,7 +10,10 @@ pub data Kept { id: RequestId, decided_at: Moment, sample: Sample, summary: Summ
 fn Kept.estimate(self) -> Estimate { estimates.of_request(@summary, @sample.rate) }
 
 // Requests that haven't ended are totaled under "-".
-fn Kept.endpoint(self) -> Text { @summary.outcome?.endpoint else "-" }
+pub fn Kept.endpoint(self) -> Text { @summary.outcome?.endpoint else "-" }
+
+// The requests' numbers from `start` up to `end`, which is left out.
+pub data Numbers { start: Int, end: Int }
 
 data KeptIndexes { id: store.Index<Text> }
 
@@ -211,6 +214,12 @@ pub fn Archive.get(self, number: Int) -> Kept? {
 
 pub fn Archive.list(self, after: Int, limit: Int) -> List<(Int, Kept)> {
   @requests.all().after(after).limit(limit).to_list()
+}
+
+pub fn Archive.numbers(self) -> Numbers { Numbers { start: @first_number, end: @last_number + 1 } }
+
+pub fn Archive.requests_among(self, numbers: Numbers) -> List<(Int, Kept)> {
+  @requests.all().from(numbers.start).before(numbers.end).to_list()
 }
 
 pub fn Archive.find(self, id: RequestId, after: Int, limit: Int) -> List<(Int, Kept)> {

@@ -502,3 +502,80 @@ test "a record whose sync fails may have been saved, and its reply says so" {
     expect send("a", "END r /a error 1") == "ERR unsure"
   })
 }
+
+// ## Questions
+
+// Runs a scenario on a server that has kept five requests, of which the last hasn't ended.
+fn with_five_requests(scenario: fn()) {
+  with_server("--rare 0 --budget 1000000 --hold 1s", () => {
+    for end in ["a /cart ok 10", "b /cart ok 20", "c /pay error 30", "d /pay ok 1234"] {
+      _ = send("a", "END {end}")
+      wait(50ms)
+    }
+
+    _ = send("a", "LOG e info x")
+    wait(2s)
+    scenario()
+  })
+}
+
+// The numbers of the requests that a search gives.
+fn search(filters: Str) -> List<Int> {
+  listing("SEARCH {filters}".trim()).map(line => line.cut(' ').0.to_int() else panic("no number"))
+}
+
+fn down_from(highest: Int, count: Size) -> List<Int> { List.filled_by(count, i => highest - i) }
+
+test "a search lists the requests that pass every filter, highest number first" {
+  with_five_requests(() => {
+    expect search("") == [5, 4, 3, 2, 1]
+    expect send("a", "SEARCH").lines()[1..] == send("a", "LIST").lines()[1..].reversed()
+    expect search("endpoint=/pay") == [4, 3] and search("min_ms=30") == [4, 3]
+    expect search("failed=false endpoint=/pay") == [4] and search("endpoint=-") == [5]
+    expect search("min_ms=0") == [4, 3, 2, 1] and search("min_ms=1235") == []
+  })
+}
+
+test "a search includes the time that it's from, but not the time that it's to" {
+  with_five_requests(() => {
+    at = Text(send("a", "FIND c").cut_text(" at=").1 else panic("no time"))
+    expect search("from={at}") == [5, 4, 3] and search("to={at}") == [2, 1]
+    expect search("from=-1h") == [5, 4, 3, 2, 1]
+    expect search("from={at} to={at}") == [] and search("to=-1h") == []
+    expect search("from=-72057594037927936h to=9999-12-31T23:59:59.999Z") == [5, 4, 3, 2, 1]
+  })
+}
+
+test "late records count in a question" {
+  with_five_requests(() => {
+    expect send("a", "END e /pay error 5000") == "OK kept 5"
+    expect search("endpoint=-") == []
+    expect search("failed=true") == [5, 3] and search("reason=error") == [3]
+  })
+}
+
+test "an invalid question leaves the connection open" {
+  with_five_requests(() => {
+    for line in [
+      "SEARCH failed=yes",
+      "SEARCH color=red",
+      "SEARCH endpoint=",
+      "SEARCH min_ms=1 min_ms=1",
+      "SEARCH from=2027-02-30T00:00:00Z",
+      "SEARCH from=15m",
+    ] {
+      expect send("a", "{line}\nFIND z") == "ERR invalid\nOK 0"
+    }
+  })
+}
+
+test "a search comes in pages of 100, which a new request doesn't shift" {
+  with_server("", () => {
+    _ = send("a", List.filled_by(250, i => "END r{i + 1} /a error {i + 1}").join("\n"))
+    expect search("") == down_from(250, 100)
+
+    expect send("a", "END more /a error 1") == "OK kept 251"
+    expect search("after=151") == down_from(150, 100)
+    expect search("after=51") == down_from(50, 50) and search("after=1") == []
+  })
+}

@@ -1,11 +1,16 @@
 // Reads the lines that clients send. README.md describes them.
 must only panic explicitly
 
+import time
+import ./filters { Filter, Time }
 import ./records { Endpoint, Level, Outcome, Record, RequestId, Status }
+import ./sampler { Reason }
 
 pub const max_line_size = 16_384
 
-const commands: List<Text> = ["LOG", "END", "STATS", "TOTALS", "ENDPOINTS", "LIST", "FIND", "GET"]
+const commands: List<Text> = [
+  "LOG", "END", "STATS", "TOTALS", "ENDPOINTS", "LIST", "FIND", "GET", "SEARCH",
+]
 
 // A listing comes in pages, and `after` is the first word of the previous page's last line.
 pub type Query =
@@ -16,9 +21,15 @@ pub type Query =
   | find(RequestId, after: Size)
   | get(number: Size, after: Size)
 
+// Unlike a query, a question may have to read the whole archive.
+pub data Question { filter: Filter, wanted: Wanted }
+
+pub type Wanted = search(after: Size?)
+
 pub type Line =
   | record(RequestId, Record)
   | query(Query)
+  | question(Question)
   | invalid   // a command with the wrong arguments
   | too_long  // a command of over `max_line_size` bytes
   | unknown   // not a command at all
@@ -36,7 +47,8 @@ pub fn parse(line: [u8]) -> Line {
 fn parse_command(line: Str) -> Line? {
   if line.strip_prefix("LOG ") is some(arguments) { return parse_log(arguments) }
 
-  match line.split(' ').list() {
+  words = line.split(' ').list()
+  match words {
     ["END", id, endpoint, status, ms] => {
       outcome = Outcome {
         endpoint: try Endpoint.of(endpoint),
@@ -56,6 +68,10 @@ fn parse_command(line: Str) -> Line? {
     ["FIND", id, after] => :query(:find(try RequestId.of(id), try parse_size(after)))
     ["GET", number] => :query(:get(try parse_size(number), 0))
     ["GET", number, after] => :query(:get(try parse_size(number), try parse_size(after)))
+    ["SEARCH", ..] => {
+      (filter, after) = try parse_filter(words[1..], word => parse_size(word))
+      :question(Question { filter, wanted: :search(after) })
+    }
     else => none
   }
 }
@@ -65,6 +81,46 @@ fn parse_log(arguments: Str) -> Line? {
   (id, rest) = arguments.cut(' ')
   (level, message) = (try rest).cut(' ')
   :record(try RequestId.of(id), :log(try Level.from_name(level), message else ""))
+}
+
+// Also returns the value of any `after=`.
+fn parse_filter<After: Owned>(words: [Str], parse_after: fn(Str) -> After?) -> (Filter, After?)? {
+  var filter = Filter {}, after: After? = none, names = List<Str>()
+  for word in words {
+    (name, rest) = word.cut('=')
+    value = try rest
+    if names.has(name) { return none }
+    names.push(name)
+
+    match name {
+      "from" => filter.from = try parse_time(value)
+      "to" => filter.to = try parse_time(value)
+      "endpoint" => filter.endpoint = try Endpoint.of(value)
+      "failed" if value is "true" | "false" => filter.failed = value == "true"
+      "reason" => filter.reason = try Reason.from_name(value)
+      "min_ms" => filter.min_ms = try parse_size(value)
+      "after" => after = try parse_after(value)
+      else => return none
+    }
+  }
+
+  (filter, after)
+}
+
+fn parse_time(word: Str) -> Time? {
+  span = word.strip_prefix("-") else return :at(try parse_moment(word))
+  for (suffix, unit) in [("s", 1s), ("m", 1m), ("h", 1h)] {
+    if span.strip_suffix(suffix) is some(count) { return :ago(unit * try parse_size(count)) }
+  }
+
+  none
+}
+
+// `time.parse` takes many forms besides the one that replies use.
+fn parse_moment(word: Str) -> Moment? {
+  moment = try time.parse(word)
+  written = "{moment.round_down(1ms)}"
+  if word == written or word == written.replace(".000", "") { moment } else { none }
 }
 
 fn parse_size(word: Str) -> Size? { Size.of(try word.parse_digits(10)) }

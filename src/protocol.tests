@@ -25,3 +25,38 @@ test "an id has at most 128 bytes, and a message has to be UTF-8" {
 test "anything else is unknown" {
   expect parse(each("", "log r1 info x", " STATS", "HELLO")) == :unknown
 }
+
+fn filter_of(words: Str) -> Filter? {
+  if parse("SEARCH {words}") is :question(question) { question.filter } else { none }
+}
+
+test "a time is written as in a reply, with or without the milliseconds, or as a time ago" {
+  expect filter_of("to=1970-01-01T00:00:01.250Z from=1970-01-01T00:00:01Z")
+    == Filter { from: :at(Moment.from_ms(1_000)), to: :at(Moment.from_ms(1_250)) }
+  expect filter_of("from=-2h to=-15m") == Filter { from: :ago(2h), to: :ago(15m) }
+  expect filter_of("from=-90s to=-0s") == Filter { from: :ago(90s), to: :ago(0s) }
+}
+
+test "any other time is invalid" {
+  for word in [
+    "", "-", "-s", "-5", "--5s", "-+5s", "-1.5h", "-5ms", "-1d", "-1h30m", "2027-01-06",
+  ] {
+    expect parse("SEARCH from={word}") == :invalid
+  }
+
+  for ending in ["59", "59z", "59+00:00", "59.5Z", "59.123456Z", "59.000000Z", "60Z"] {
+    expect parse("SEARCH to=2026-12-31T23:59:{ending}") == :invalid
+  }
+}
+
+test "an endpoint in a filter may contain an equals sign" {
+  expect filter_of("endpoint=/a=b=") == Filter { endpoint: "/a=b=" }
+}
+
+test "an unknown, repeated or malformed word makes a question invalid" {
+  expect parse(
+    each("SEARCH ", "SEARCH failed", "SEARCH =1", "SEARCH reason=odd", "SEARCH min_ms=-1")
+  ) == :invalid
+  expect parse(each("SEARCH after=1 failed=true after=1", "SEARCH after=/a", "SEARCH 3"))
+    == :invalid
+}

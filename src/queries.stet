@@ -1,8 +1,10 @@
 // Writes the replies to readers' queries.
 import ./archive { Kept }
 import ./estimates { Estimate }
-import ./protocol { Query }
+import ./protocol { Query, Question }
+import ./questions
 import ./records { Record }
+import ./scans { Scan }
 import ./state { State }
 
 const page_size = 100
@@ -31,6 +33,13 @@ pub fn answer(state: State, query: Query) -> Text {
 
       listing(lines)
     }
+  }
+}
+
+pub fn answer_question(question: Question, now: Moment) -> Text {
+  scan = Scan(question.filter, now)
+  match question.wanted {
+    :search(after) => request_listing(questions.search(scan, after, page_size))
   }
 }
 

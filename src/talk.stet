@@ -4,7 +4,7 @@ import server/listener
 import server/rules
 import server/store
 import ./collector { Receipt }
-import ./protocol { Query }
+import ./protocol { Query, Question }
 import ./queries
 import ./records { Record, RequestId }
 import ./state { database }
@@ -43,6 +43,10 @@ pub fn handle_connection(edit connection: listener.Connection, tuning: Tuning) {
       :query(query) => {
         connection.reserve_memory(queries.memory_to_answer(query))
         connection.send(answer(query))
+      }
+      :question(question) => {
+        connection.flush()  // Earlier replies shouldn't wait for this one.
+        connection.send(answer_question(question))
       }
       :invalid => connection.send("ERR invalid\n")
       :too_long => connection.send("ERR too_long\n")
@@ -98,6 +102,13 @@ fn receipt_line(receipt: Receipt) -> Text {
 fn answer(query: Query) -> Text {
   store.read_state(database.state(), state => queries.answer(state, query)) catch e {
     Log.line("can't read the archive: {e}")
+    "ERR down\n"
+  }
+}
+
+fn answer_question(question: Question) -> Text {
+  queries.answer_question(question, Clock.now()) catch e {
+    Log.line("can't answer a question: {e}")
     "ERR down\n"
   }
 }
