@@ -7,7 +7,7 @@ import ./sampler { Sample }
 // Kept requests are numbered from 1 as they're decided, since a service may use an id again.
 pub data Kept { id: RequestId, decided_at: Moment, sample: Sample, summary: Summary }
 
-fn Kept.estimate(self) -> Estimate { estimates.of_request(@summary, @sample.rate) }
+pub fn Kept.estimate(self) -> Estimate { estimates.of_request(@summary, @sample.rate) }
 
 // Requests that haven't ended are totaled under "-".
 pub fn Kept.endpoint(self) -> Text { @summary.outcome?.endpoint else "-" }

@@ -551,6 +551,8 @@ test "late records count in a question" {
     expect send("a", "END e /pay error 5000") == "OK kept 5"
     expect search("endpoint=-") == []
     expect search("failed=true") == [5, 3] and search("reason=error") == [3]
+    expect send("a", "ESTIMATE endpoint=/pay")
+      == "OK requests=3 failures=2 records=4 samples=3 p50=1240 p95=5000 p99=5000"
   })
 }
 
@@ -563,6 +565,7 @@ test "an invalid question leaves the connection open" {
       "SEARCH min_ms=1 min_ms=1",
       "SEARCH from=2027-02-30T00:00:00Z",
       "SEARCH from=15m",
+      "ESTIMATE after=3",
     ] {
       expect send("a", "{line}\nFIND z") == "ERR invalid\nOK 0"
     }
@@ -572,10 +575,32 @@ test "an invalid question leaves the connection open" {
 test "a search comes in pages of 100, which a new request doesn't shift" {
   with_server("", () => {
     _ = send("a", List.filled_by(250, i => "END r{i + 1} /a error {i + 1}").join("\n"))
+    expect send("a", "ESTIMATE").ends_with(" p50=125 p95=238 p99=248")
     expect search("") == down_from(250, 100)
 
     expect send("a", "END more /a error 1") == "OK kept 251"
     expect search("after=151") == down_from(150, 100)
     expect search("after=51") == down_from(50, 50) and search("after=1") == []
+  })
+}
+
+test "an estimate has the totals of the matches, and percentiles if any has ended" {
+  with_five_requests(() => {
+    expect send("a", "ESTIMATE")
+      == "OK requests=5 failures=1 records=5 samples=5 p50=20 p95=1240 p99=1240"
+    expect send("a", "ESTIMATE endpoint=/a=b") == "OK requests=0 failures=0 records=0 samples=0"
+    expect send("a", "ESTIMATE endpoint=-") == "OK requests=1 failures=0 records=1 samples=1"
+  })
+}
+
+test "percentiles go by the traffic that the requests stand for, and not by how many are stored" {
+  with_server("--rare 0 --budget 10", () => {
+    for batch in 0..6 {
+      outcome = if batch < 5 { "ok 10" } else { "error 900" }
+      _ = send("a", List.filled_by(1_000, i => "END r{batch}-{i} /a {outcome}").join("\n"))
+    }
+
+    expect listing("LIST 1999") == []  // so most of them took 900 ms
+    expect send("a", "ESTIMATE") == send("a", "TOTALS") + " p50=10 p95=900 p99=900"
   })
 }

@@ -9,7 +9,7 @@ import ./sampler { Reason }
 pub const max_line_size = 16_384
 
 const commands: List<Text> = [
-  "LOG", "END", "STATS", "TOTALS", "ENDPOINTS", "LIST", "FIND", "GET", "SEARCH",
+  "LOG", "END", "STATS", "TOTALS", "ENDPOINTS", "LIST", "FIND", "GET", "SEARCH", "ESTIMATE",
 ]
 
 // A listing comes in pages, and `after` is the first word of the previous page's last line.
@@ -24,7 +24,7 @@ pub type Query =
 // Unlike a query, a question may have to read the whole archive.
 pub data Question { filter: Filter, wanted: Wanted }
 
-pub type Wanted = search(after: Size?)
+pub type Wanted = search(after: Size?) | estimate
 
 pub type Line =
   | record(RequestId, Record)
@@ -71,6 +71,10 @@ fn parse_command(line: Str) -> Line? {
     ["SEARCH", ..] => {
       (filter, after) = try parse_filter(words[1..], word => parse_size(word))
       :question(Question { filter, wanted: :search(after) })
+    }
+    ["ESTIMATE", ..] => {
+      (filter, after) = try parse_filter(words[1..], word => Text(word))
+      if after is none { :question(Question { filter, wanted: :estimate }) } else { none }
     }
     else => none
   }

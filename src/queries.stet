@@ -6,6 +6,7 @@ import ./questions
 import ./records { Record }
 import ./scans { Scan }
 import ./state { State }
+import ./tallies { Tally }
 
 const page_size = 100
 
@@ -40,6 +41,7 @@ pub fn answer_question(question: Question, now: Moment) -> Text {
   scan = Scan(question.filter, now)
   match question.wanted {
     :search(after) => request_listing(questions.search(scan, after, page_size))
+    :estimate => "OK {tally_fields(questions.estimate(scan))}\n"
   }
 }
 
@@ -52,6 +54,15 @@ fn stats(state: State) -> Text {
 fn estimate_fields(estimate: Estimate) -> Text {
   "requests={estimate.requests} failures={estimate.failures} records={estimate.records}"
     + " samples={estimate.samples}"
+}
+
+fn tally_fields(tally: Tally) -> Text {
+  var fields = estimate_fields(tally.estimate)
+  for percent in [50, 95, 99] {
+    if tally.durations.percentile(percent) is some(ms) { fields.add(" p{percent}={ms}") }
+  }
+
+  fields
 }
 
 fn listing(lines: [Text]) -> Text {

@@ -1,6 +1,7 @@
 // Works out the answers to questions about the requests that match a filter.
 import ./archive { Kept, Numbers }
 import ./scans { Scan }
+import ./tallies { Tally }
 
 // Returns the `limit` matches that have the highest numbers below `after`.
 pub fn search(scan: Scan, after: Size?, limit: Size) -> List<(Int, Kept)> {
@@ -13,4 +14,14 @@ pub fn search(scan: Scan, after: Size?, limit: Size) -> List<(Int, Kept)> {
   })
 
   page
+}
+
+pub fn estimate(scan: Scan) -> Tally {
+  var tally = Tally {}
+  scan.descend(scan.numbers(), (_, kept) => {
+    tally.add(kept)
+    true
+  })
+
+  tally
 }
