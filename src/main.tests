@@ -566,6 +566,9 @@ test "an invalid question leaves the connection open" {
       "SEARCH from=2027-02-30T00:00:00Z",
       "SEARCH from=15m",
       "ESTIMATE after=3",
+      "BREAKDOWN",
+      "BREAKDOWN day",
+      "BREAKDOWN minute after=/cart",
     ] {
       expect send("a", "{line}\nFIND z") == "ERR invalid\nOK 0"
     }
@@ -602,5 +605,68 @@ test "percentiles go by the traffic that the requests stand for, and not by how 
 
     expect listing("LIST 1999") == []  // so most of them took 900 ms
     expect send("a", "ESTIMATE") == send("a", "TOTALS") + " p50=10 p95=900 p99=900"
+  })
+}
+
+test "a breakdown by endpoint has an estimate for each one that has a match" {
+  with_five_requests(() => {
+    pay = "/pay requests=2 failures=1 records=2 samples=2 p50=30 p95=1240 p99=1240"
+    expect listing("BREAKDOWN endpoint") == [
+      "- requests=1 failures=0 records=1 samples=1",
+      "/cart requests=2 failures=0 records=2 samples=2 p50=10 p95=20 p99=20",
+      pay,
+    ]
+
+    expect listing("BREAKDOWN endpoint after=/cart") == [pay]
+    expect listing("BREAKDOWN endpoint after=/gone min_ms=11") == [pay]
+    expect listing("BREAKDOWN endpoint failed=true")
+      == ["/pay requests=1 failures=1 records=1 samples=1 p50=30 p95=30 p99=30"]
+  })
+}
+
+test "a breakdown by endpoint has the same pages as the endpoints' totals" {
+  with_server("", () => {
+    // Each of 250 endpoints comes up twice, in no order.
+    _ = send("a", List.filled_by(500, i => "END r{i} /{i * 77 % 250} error 7").join("\n"))
+
+    var after: Text? = none
+    for size in [100, 100, 50, 0] {
+      totals = listing(after.map(key => "ENDPOINTS {key}") else "ENDPOINTS")
+      page = listing("BREAKDOWN endpoint" + (after.map(key => " after={key}") else ""))
+      expect page.size == size and page == totals.map(line => "{line} p50=7 p95=7 p99=7")
+      after = page.last().map(line => Text(line.cut(' ').0))
+    }
+  })
+}
+
+// Stops the server's clock at this time on 2027-01-06, and has a failure kept.
+fn fail_at(time_of_day: Str) {
+  at = time.parse("2027-01-06T{time_of_day}Z") else panic("not a time")
+  server = scenarios.main_host()
+  server.set_clock_speed(0)
+  server.move_clock(at - server.run_function(() => Clock.now()))
+  expect send("at {time_of_day}", "END {time_of_day} /a error 1").starts_with("OK kept ")
+  expect send("at {time_of_day}", "FIND {time_of_day}").ends_with(" at={at}")
+}
+
+// The key and the first field of each group.
+fn breakdown(words: Str) -> List<Text> {
+  listing("BREAKDOWN {words}").map(line => Text(line.cut_text(" failures=").0))
+}
+
+test "questions go by the requests' times, even if the clock was set back" {
+  with_server("", () => {
+    for at in ["07:00:59.999", "07:01:00.000", "06:59:30.000"] { fail_at(at) }
+
+    minutes = ["06:59", "07:00", "07:01"].map(minute => "2027-01-06T{minute}:00.000Z requests=1")
+    expect breakdown("minute") == minutes
+    expect breakdown("minute after=2027-01-06T06:59:00.000Z") == minutes[1..]
+    expect breakdown("minute after=2027-01-06T07:00:30Z") == minutes[2..]
+    expect breakdown("hour")
+      == ["2027-01-06T06:00:00.000Z requests=1", "2027-01-06T07:00:00.000Z requests=2"]
+
+    expect search("from=2027-01-06T06:00:00Z") == [3, 2, 1]
+    expect search("from=2027-01-06T07:00:00Z") == [2, 1]
+    expect search("to=2027-01-06T07:00:00Z") == [3]
   })
 }

@@ -10,6 +10,7 @@ pub const max_line_size = 16_384
 
 const commands: List<Text> = [
   "LOG", "END", "STATS", "TOTALS", "ENDPOINTS", "LIST", "FIND", "GET", "SEARCH", "ESTIMATE",
+  "BREAKDOWN",
 ]
 
 // A listing comes in pages, and `after` is the first word of the previous page's last line.
@@ -24,7 +25,11 @@ pub type Query =
 // Unlike a query, a question may have to read the whole archive.
 pub data Question { filter: Filter, wanted: Wanted }
 
-pub type Wanted = search(after: Size?) | estimate
+pub type Wanted =
+  | search(after: Size?)
+  | estimate
+  | by_endpoint(after: Endpoint?)
+  | by_period(length: Duration, after: Moment?)
 
 pub type Line =
   | record(RequestId, Record)
@@ -75,6 +80,15 @@ fn parse_command(line: Str) -> Line? {
     ["ESTIMATE", ..] => {
       (filter, after) = try parse_filter(words[1..], word => Text(word))
       if after is none { :question(Question { filter, wanted: :estimate }) } else { none }
+    }
+    ["BREAKDOWN", "endpoint", ..] => {
+      (filter, after) = try parse_filter(words[2..], word => Endpoint.of(word))
+      :question(Question { filter, wanted: :by_endpoint(after) })
+    }
+    ["BREAKDOWN", period, ..] if period is "minute" | "hour" => {
+      (filter, after) = try parse_filter(words[2..], word => parse_moment(word))
+      length = if period == "minute" { 1m } else { 1h }
+      :question(Question { filter, wanted: :by_period(length, after) })
     }
     else => none
   }

@@ -60,3 +60,11 @@ test "an unknown, repeated or malformed word makes a question invalid" {
   expect parse(each("SEARCH after=1 failed=true after=1", "SEARCH after=/a", "SEARCH 3"))
     == :invalid
 }
+
+test "a breakdown names its groups first, and `after` has to be a key of that kind" {
+  expect parse("BREAKDOWN hour after=1970-01-01T01:00:00.000Z")
+    == :question(Question { filter: Filter {}, wanted: :by_period(1h, Moment.epoch() + 1h) })
+  expect parse(each("BREAKDOWN failed=true hour", "BREAKDOWN hour minute", "BREAKDOWN endpoint=/a"))
+    == :invalid
+  expect parse(each("BREAKDOWN hour after=-1h", "BREAKDOWN endpoint after=")) == :invalid
+}

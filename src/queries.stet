@@ -1,6 +1,7 @@
 // Writes the replies to readers' queries.
 import ./archive { Kept }
 import ./estimates { Estimate }
+import ./groups { Group }
 import ./protocol { Query, Question }
 import ./questions
 import ./records { Record }
@@ -42,6 +43,8 @@ pub fn answer_question(question: Question, now: Moment) -> Text {
   match question.wanted {
     :search(after) => request_listing(questions.search(scan, after, page_size))
     :estimate => "OK {tally_fields(questions.estimate(scan))}\n"
+    :by_endpoint(after) => group_listing(questions.by_endpoint(scan, after, page_size))
+    :by_period(length, after) => group_listing(questions.by_period(scan, length, after, page_size))
   }
 }
 
@@ -69,6 +72,10 @@ fn listing(lines: [Text]) -> Text {
   var reply = "OK {lines.size}\n"
   for line in lines { reply.add("{line}\n") }
   reply
+}
+
+fn group_listing<K: Owned + Shown>(page: [Group<K>]) -> Text {
+  listing(page.map(group => "{group.key} {tally_fields(group.tally)}"))
 }
 
 fn request_listing(requests: [(Int, Kept)]) -> Text {

@@ -1,5 +1,7 @@
 // Works out the answers to questions about the requests that match a filter.
 import ./archive { Kept, Numbers }
+import ./groups { Group, Page }
+import ./records { Endpoint }
 import ./scans { Scan }
 import ./tallies { Tally }
 
@@ -24,4 +26,28 @@ pub fn estimate(scan: Scan) -> Tally {
   })
 
   tally
+}
+
+// Returns the first `limit` endpoints that come after `after`.
+pub fn by_endpoint(scan: Scan, after: Endpoint?, limit: Size) -> List<Group<Text>> {
+  var page = Page<Text>(limit)
+  scan.descend(scan.numbers(), (_, kept) => {
+    endpoint = kept.endpoint()
+    if endpoint > (after else "") { _ = page.add(endpoint, kept) }
+    true
+  })
+
+  page.groups
+}
+
+// Returns the first `limit` periods that start after `after`.
+pub fn by_period(scan: Scan, length: Duration, after: Moment?, limit: Size) -> List<Group<Moment>> {
+  var page = Page<Moment>(limit)
+  scan.descend(scan.numbers(), (_, kept) => {
+    start = kept.decided_at.round_down(length)
+    if after is not some(last) or start > last { _ = page.add(start, kept) }
+    true
+  })
+
+  page.groups
 }
