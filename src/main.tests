@@ -454,10 +454,16 @@ test "whatever fails, the counts add up, and a request that was said to be kept 
       expect send("b", "LOG r info late") == "OK kept 1"
     }
 
-    start_of_counts = if was_saved { "received=4 kept=3" } else { "received=1 kept=0" }
-    expect ["dropped=0 waiting=1 lost=0", "dropped=1 waiting=0 lost=1"]
-      .map(rest => "{start_of_counts} {rest}")
-      .has(counts())
+    // The simulation may also stop the server cleanly, which decides the other request.
+    (received, kept) = if was_saved { (4, 3) } else { (1, 0) }
+    if listing("FIND other") is [other] {
+      expect other.contains(" reason=shutdown ")
+      expect counts() == "received={received} kept={kept + 1} dropped=0 waiting=0 lost=0"
+    } else {
+      expect ["dropped=0 waiting=1 lost=0", "dropped=1 waiting=0 lost=1"]
+        .map(rest => "received={received} kept={kept} {rest}")
+        .has(counts())
+    }
   })
 }
 
