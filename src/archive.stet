@@ -33,6 +33,12 @@ pub type Archive {
 
   by_endpoint: store.Table<Text, Estimate, store.OnDisk> = store.Table(),
   pub readonly total: Estimate = Estimate {},
+
+  // A setback is a request whose time is before the previous one's, as the clock had been set back.
+  // From one setback up to the next is a run, in which the times are in order.
+  setbacks: store.Table<Int, (), store.OnDisk> = store.Table(),
+  surveyed_through: Int = 0,               // The setbacks are known up to this request,
+  surveyed_time: Moment = Moment.epoch(),  // and this is its time.
 }
 
 pub Archive is store.Tables { may edit }
@@ -137,6 +143,7 @@ pub fn Archive.keep(edit self, take kept: Kept, take records: List<Record>) -> I
   claim @preserves(old self) and @extends(old self)
   claim if (old self).totals_add_up() { @totals_add_up() }
 
+  if @surveyed_through == @last_number { @survey_next(kept.decided_at) }
   @last_number += 1
   @add_to_totals(kept.endpoint(), kept.estimate())
   @requests.insert(@last_number, kept)
@@ -167,6 +174,33 @@ fn Archive.add_to_totals(edit self, endpoint: Str, change: Estimate) {
   if sum == Estimate {} { @by_endpoint.remove(endpoint) } else { @by_endpoint.put(endpoint, sum) }
 }
 
+// ## Setbacks
+
+// Looks for setbacks among up to `limit` of the requests that an earlier version stored, and
+// returns whether there are more.
+pub fn Archive.survey(edit self, limit: Size) -> Bool {
+  claim @preserves(old self)
+  claim if (old self).totals_add_up() { @totals_add_up() }
+
+  @surveyed_through = max(@surveyed_through, @first_number - 1)
+  for (_, kept) in @list(@surveyed_through, limit) { @survey_next(kept.decided_at) }
+  @surveyed_through < @last_number
+}
+
+fn Archive.survey_next(edit self, time: Moment) {
+  @surveyed_through += 1
+  if time < @surveyed_time { @setbacks.put(@surveyed_through, ()) }
+  @surveyed_time = time
+}
+
+// Returns the end of `numbers` that's all in one run.
+pub fn Archive.last_run(self, numbers: Numbers) -> Numbers {
+  require numbers.end <= @surveyed_through + 1
+
+  setbacks = @setbacks.all().from(numbers.start).before(numbers.end).reversed().limit(1).keys()
+  Numbers { ..numbers, start: setbacks.first() else numbers.start }
+}
+
 // ## Expiry
 
 pub fn Archive.oldest(self) -> Kept? {
@@ -182,6 +216,7 @@ pub fn Archive.remove_oldest(edit self) {
   kept = @oldest() else panic("the archive isn't empty")
   @add_to_totals(kept.endpoint(), kept.estimate().negated())
   @requests.remove(@first_number)
+  if @setbacks.has(@first_number) { @setbacks.remove(@first_number) }
   @first_number += 1
 }
 

@@ -30,3 +30,49 @@ test "a late end moves a request's weight to its endpoint" {
   expected = Estimate { requests: 10, failures: 10, records: 20, samples: 1 }
   expect archive.total == expected and archive.endpoints("", 9) == [("/a", expected)]
 }
+
+fn Archive.keep_at(edit self, seconds: [Int]) {
+  for second in seconds {
+    sample = Sample { reason: :ordinary, rate: 1 }
+    summary = Summary { records: 1 }
+    _ = @keep(Kept { id: "r", decided_at: Moment.from_seconds(second), sample, summary }, [note])
+  }
+}
+
+// The first number of each run, from the last run back.
+fn Archive.run_starts(self) -> List<Int> {
+  var starts = List<Int>(), left = @numbers()
+  while left.start < left.end {
+    left.end = @last_run(left).start
+    starts.push(left.end)
+  }
+
+  starts
+}
+
+test "a run starts wherever the time goes back, and its setback expires with its first request" {
+  var archive = Archive()
+  archive.keep_at([5, 5, 9, 2, 1, 1, 7])
+  expect archive.run_starts() == [5, 4, 1]
+
+  for _ in 0..5 { archive.remove_oldest() }
+  expect archive.run_starts() == [6] and archive.setbacks.size() == 0
+}
+
+test "a survey finds the runs in what an earlier version stored" (times: List<u8>, expired: u8) {
+  var archive = Archive()
+  archive.keep_at(times.map(time => Int(time)))
+  for _ in 0..min(times.size, expired % 8) { archive.remove_oldest() }
+
+  var upgraded = Archive {
+    ..copy archive,
+    setbacks: store.Table(),
+    surveyed_through: 0,
+    surveyed_time: Moment.epoch(),
+  }
+
+  while upgraded.survey(3) {}
+  archive.keep_at([100, 50])
+  upgraded.keep_at([100, 50])
+  expect upgraded.run_starts() == archive.run_starts()
+}

@@ -8,6 +8,7 @@ import ./tuning { Tuning }
 
 const interval = 250ms
 const pause_after_failure = 5s
+const survey_batch_size = 5_000
 
 pub fn write_off_lost_records() {
   database.change(rules.no_caller(), (state, tx) => {
@@ -18,6 +19,12 @@ pub fn write_off_lost_records() {
     tx.allow_when_full()
     collector.write_off_waiting(edit state)
   })
+}
+
+// This only has work to do at the first start on an earlier version's data. If it's interrupted,
+// the next start goes on from there.
+pub fn survey_archive() {
+  in_batches((state, _) => state.archive.survey(survey_batch_size))
 }
 
 // Expiry has changes of its own, so that it frees the disk even if no request can be kept.

@@ -40,6 +40,7 @@ fn main() {
   with saved_state.Store = saved_state_disk.open_in(database, data, store_options) {
     database.upkeep().run(() => {
       housekeeping.write_off_lost_records()
+      housekeeping.survey_archive()
       serve(options.listen, options.tuning)
       housekeeping.wind_down(options.tuning)
     })
