@@ -439,29 +439,46 @@ test "records that can't be saved are refused, and leave their request as it was
   })
 }
 
+fn stored_records(id: Str) -> List<Text> {
+  listing("FIND {id}").flat_map(request => copy listing("GET {request.cut(' ').0}")[1..])
+}
+
 // This runs many times, with a crash, a power loss, a full disk or a failed sync at each step.
 test "whatever fails, the counts add up, and a request that was said to be kept is there" {
   // Recovering from a fault takes the simulation a minute, and nothing should expire in that time.
   with_server("--hold 1h --grace 1h", () => {
     expect send("a", "LOG other info x") == "OK waiting"
     replies = simulate(() => send("a", "LOG r info one\nEND r /a error 1"))
+    wait(2s)  // On a slow disk, a record that has had no reply may still be on its way.
 
-    was_saved = not listing("FIND r").is_empty()
-    expect was_saved or not replies.contains("kept")
-    expect not was_saved or not replies.contains("ERR down")
-    if was_saved {
-      expect listing("GET 1")[1..] == ["1 LOG info one", "2 END /a error 1"]
+    // A short read splits the lines into two changes, so either may be saved without the other.
+    (log_reply, end_reply) = replies.cut('\n')
+    records = stored_records("r")
+    has_end = records.any(line => line.ends_with(" END /a error 1"))
+    has_log = counts().starts_with(if has_end { "received=3 " } else { "received=2 " })
+    for (reply, was_saved) in [(log_reply, has_log), (end_reply else "", has_end)] {
+      expect if was_saved { reply != "ERR down" } else { not reply.starts_with("OK") }
+    }
+
+    if has_end {
+      if has_log {
+        expect records == ["1 LOG info one", "2 END /a error 1"]
+      } else {
+        expect records == ["1 END /a error 1"] and log_reply.starts_with("ERR")
+      }
+
       expect send("b", "LOG r info late") == "OK kept 1"
     }
 
-    // The simulation may also stop the server cleanly, which decides the other request.
-    (received, kept) = if was_saved { (4, 3) } else { (1, 0) }
+    // The simulation may also stop the server cleanly, which decides all that's waiting.
+    kept = stored_records("r").size
+    undecided = if has_log and not has_end { 2 } else { 1 }
     if listing("FIND other") is [other] {
       expect other.contains(" reason=shutdown ")
-      expect counts() == "received={received} kept={kept + 1} dropped=0 waiting=0 lost=0"
+      expect counts() == "received={kept + 1} kept={kept + 1} dropped=0 waiting=0 lost=0"
     } else {
-      expect ["dropped=0 waiting=1 lost=0", "dropped=1 waiting=0 lost=1"]
-        .map(rest => "received={received} kept={kept} {rest}")
+      expect ["0 waiting={undecided} lost=0", "{undecided} waiting=0 lost={undecided}"]
+        .map(rest => "received={kept + undecided} kept={kept} dropped={rest}")
         .has(counts())
     }
   })
