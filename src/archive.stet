@@ -201,6 +201,26 @@ pub fn Archive.last_run(self, numbers: Numbers) -> Numbers {
   Numbers { ..numbers, start: setbacks.first() else numbers.start }
 }
 
+// Returns the part of a run that was decided at or after `from`, and before `to`.
+pub fn Archive.between(self, run: Numbers, from: Moment?, to: Moment?) -> Numbers {
+  Numbers {
+    start: if from is some(time) { @first_from(run, time) } else { run.start },
+    end: if to is some(time) { @first_from(run, time) } else { run.end },
+  }
+}
+
+// Returns the run's first request that's not before this time, or its end if there's none.
+fn Archive.first_from(self, run: Numbers, time: Moment) -> Int {
+  var low = run.start, high = run.end
+  while low < high {
+    middle = low + (high - low) / 2
+    kept = @requests.get(middle) else panic("the stored requests' numbers have no gaps")
+    if kept.decided_at < time { low = middle + 1 } else { high = middle }
+  }
+
+  low
+}
+
 // ## Expiry
 
 pub fn Archive.oldest(self) -> Kept? {

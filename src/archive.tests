@@ -76,3 +76,15 @@ test "a survey finds the runs in what an earlier version stored" (times: List<u8
   upgraded.keep_at([100, 50])
   expect upgraded.run_starts() == archive.run_starts()
 }
+
+test "a stretch of a run has every request from its first moment, and none from its last" {
+  var archive = Archive()
+  archive.keep_at([1, 3, 3, 3, 5, 5, 7])
+  run = archive.last_run(archive.numbers())
+
+  expect archive.between(run, none, none) == Numbers { start: 1, end: 8 }
+  expect archive.between(run, Moment.from_seconds(3), Moment.from_seconds(5))
+    == Numbers { start: 2, end: 5 }
+  expect archive.between(run, Moment.from_seconds(8), none) == Numbers { start: 8, end: 8 }
+  expect archive.between(run, none, Moment.from_seconds(1)) == Numbers { start: 1, end: 1 }
+}

@@ -1,5 +1,5 @@
 // Works out the answers to questions about the requests that match a filter.
-import ./archive { Kept, Numbers }
+import ./archive { Kept }
 import ./groups { Group, Page }
 import ./records { Endpoint }
 import ./scans { Scan }
@@ -8,9 +8,7 @@ import ./tallies { Tally }
 // Returns the `limit` matches that have the highest numbers below `after`.
 pub fn search(scan: Scan, after: Size?, limit: Size) -> List<(Int, Kept)> {
   var page = List<(Int, Kept)>()
-  numbers = scan.numbers()
-  end = min(numbers.end, after else numbers.end)
-  scan.descend(Numbers { ..numbers, end }, (number, kept) => {
+  scan.descend(after, (number, kept) => {
     page.push((number, kept))
     page.size < limit
   })
@@ -20,7 +18,7 @@ pub fn search(scan: Scan, after: Size?, limit: Size) -> List<(Int, Kept)> {
 
 pub fn estimate(scan: Scan) -> Tally {
   var tally = Tally {}
-  scan.descend(scan.numbers(), (_, kept) => {
+  scan.ascend_runs(kept => {
     tally.add(kept)
     true
   })
@@ -31,7 +29,7 @@ pub fn estimate(scan: Scan) -> Tally {
 // Returns the first `limit` endpoints that come after `after`.
 pub fn by_endpoint(scan: Scan, after: Endpoint?, limit: Size) -> List<Group<Text>> {
   var page = Page<Text>(limit)
-  scan.descend(scan.numbers(), (_, kept) => {
+  scan.ascend_runs(kept => {
     endpoint = kept.endpoint()
     if endpoint > (after else "") { _ = page.add(endpoint, kept) }
     true
@@ -41,13 +39,16 @@ pub fn by_endpoint(scan: Scan, after: Endpoint?, limit: Size) -> List<Group<Text
 }
 
 // Returns the first `limit` periods that start after `after`.
-pub fn by_period(scan: Scan, length: Duration, after: Moment?, limit: Size) -> List<Group<Moment>> {
-  var page = Page<Moment>(limit)
-  scan.descend(scan.numbers(), (_, kept) => {
-    start = kept.decided_at.round_down(length)
-    if after is not some(last) or start > last { _ = page.add(start, kept) }
-    true
-  })
+pub fn by_period(
+  take scan: Scan,
+  length: Duration,
+  after: Moment?,
+  limit: Size,
+) -> List<Group<Moment>> {
+  if after is some(time) { scan.skip_to(time.round_down(length) + length) }
 
+  // Once a request is beyond the page, so is the rest of its run.
+  var page = Page<Moment>(limit)
+  scan.ascend_runs(kept => page.add(kept.decided_at.round_down(length), kept))
   page.groups
 }

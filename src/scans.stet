@@ -16,24 +16,62 @@ pub fn Scan.new(take filter: Filter, now: Moment) -> Scan {
   Scan { archive: Frozen.of(copy database.state().archive), filter, now }
 }
 
-// Visits the matches among these numbers, highest first, until `visit` returns false.
-pub fn Scan.descend(self, numbers: Numbers, visit: fn(Int, Kept) -> Bool) {
-  var end = numbers.end
-  while end > numbers.start {
-    start = max(end - batch_size, numbers.start)
-    for (number, kept) in reverse @read_batch(Numbers { start, end }) {
-      if not visit(number, kept) { return }
-    }
+// Leaves out the requests from before this time, too.
+pub fn Scan.skip_to(edit self, time: Moment) {
+  @filter.from = :at(max(time, @filter.from?.as_of(@now) else time))
+}
 
-    end = start
+// Visits the matches with numbers below `below`, highest first, until `visit` returns false.
+pub fn Scan.descend(self, below: Size?, visit: fn(Int, Kept) -> Bool) {
+  var left = @archive.numbers()
+  left.end = min(left.end, below else left.end)
+  while @take_last_run(edit left) is some(run) {
+    var end = run.end
+    while end > run.start {
+      start = max(end - batch_size, run.start)
+      for (number, kept) in reverse @read_batch(Numbers { start, end }) {
+        if not visit(number, kept) { return }
+      }
+
+      end = start
+    }
   }
 }
 
-pub fn Scan.numbers(self) -> Numbers { @archive.numbers() }
+// Visits the matches a run at a time, and earliest first within each. If `visit` returns false, the
+// rest of that run is skipped.
+pub fn Scan.ascend_runs(self, visit: fn(Kept) -> Bool) {
+  var left = @archive.numbers()
+  while @take_last_run(edit left) is some(run) {
+    for start in run.start..run.end by batch_size {
+      batch = @read_batch(Numbers { start, end: min(start + batch_size, run.end) })
+      if not batch.all(((_, kept)) => visit(kept)) { break }
+    }
+  }
+}
+
+// Removes a run from the end of `left`, and returns the part of it that's within the filter's
+// times.
+fn Scan.take_last_run(self, edit left: Numbers) -> Numbers? {
+  if left.start >= left.end { return none }
+
+  let_others_run()
+  (run, within) = store.read_state(copy @archive, archive => {
+    last = archive.last_run(left)
+    (last, archive.between(last, @filter.from?.as_of(@now), @filter.to?.as_of(@now)))
+  })
+
+  left.end = run.start
+  within
+}
 
 fn Scan.read_batch(self, numbers: Numbers) -> List<(Int, Kept)> {
-  if not tasks.yield_now() { fail NoAnswer {} }
+  let_others_run()
   store.read_state(copy @archive, archive => matches_among(archive, numbers, @filter, @now))
+}
+
+fn let_others_run() {
+  if not tasks.yield_now() { fail NoAnswer {} }
 }
 
 fn matches_among(
