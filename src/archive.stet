@@ -193,12 +193,15 @@ fn Archive.survey_next(edit self, time: Moment) {
   @surveyed_time = time
 }
 
-// Returns the end of `numbers` that's all in one run.
-pub fn Archive.last_run(self, numbers: Numbers) -> Numbers {
-  require numbers.end <= @surveyed_through + 1
+// Returns the last run among the stored requests whose numbers are below `below`.
+pub fn Archive.last_run(self, below: Int) -> Numbers? {
+  require @surveyed_through == @last_number
 
-  setbacks = @setbacks.all().from(numbers.start).before(numbers.end).reversed().limit(1).keys()
-  Numbers { ..numbers, start: setbacks.first() else numbers.start }
+  end = min(below, @last_number + 1)
+  if end <= @first_number { return none }
+
+  setbacks = @setbacks.all().from(@first_number).before(end).reversed().limit(1).keys()
+  Numbers { start: setbacks.first() else @first_number, end }
 }
 
 // Returns the part of a run that was decided at or after `from`, and before `to`.
@@ -270,8 +273,6 @@ pub fn Archive.get(self, number: Int) -> Kept? {
 pub fn Archive.list(self, after: Int, limit: Int) -> List<(Int, Kept)> {
   @requests.all().after(after).limit(limit).to_list()
 }
-
-pub fn Archive.numbers(self) -> Numbers { Numbers { start: @first_number, end: @last_number + 1 } }
 
 pub fn Archive.requests_among(self, numbers: Numbers) -> List<(Int, Kept)> {
   @requests.all().from(numbers.start).before(numbers.end).to_list()

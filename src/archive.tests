@@ -41,10 +41,10 @@ fn Archive.keep_at(edit self, seconds: [Int]) {
 
 // The first number of each run, from the last run back.
 fn Archive.run_starts(self) -> List<Int> {
-  var starts = List<Int>(), left = @numbers()
-  while left.start < left.end {
-    left.end = @last_run(left).start
-    starts.push(left.end)
+  var starts = List<Int>(), below = Int.max_value()
+  while @last_run(below) is some(run) {
+    starts.push(run.start)
+    below = run.start
   }
 
   starts
@@ -80,9 +80,9 @@ test "a survey finds the runs in what an earlier version stored" (times: List<u8
 test "a stretch of a run has every request from its first moment, and none from its last" {
   var archive = Archive()
   archive.keep_at([1, 3, 3, 3, 5, 5, 7])
-  run = archive.last_run(archive.numbers())
+  run = Numbers { start: 1, end: 8 }
 
-  expect archive.between(run, none, none) == Numbers { start: 1, end: 8 }
+  expect archive.between(run, none, none) == run
   expect archive.between(run, Moment.from_seconds(3), Moment.from_seconds(5))
     == Numbers { start: 2, end: 5 }
   expect archive.between(run, Moment.from_seconds(8), none) == Numbers { start: 8, end: 8 }

@@ -26,7 +26,11 @@ pub fn Tuning.memory_needed(self) -> Int {
   decisions = 350 * @max_requests  // with the longest ids
   fixed = 56 << 20                 // the store's cache and write buffers, and the endpoints' counts
 
+  // Three questions run at once. Each has up to 100 groups of 120 KB, and a snapshot, which was
+  // measured to hold on to 16 MB of write buffers at most.
+  questions = 3 * (28 << 20)
+
   // The store refuses new data once three quarters of memory is in use, and the indexes of a large
   // archive take a sixth (`stet doc DISK`). That leaves seven twelfths.
-  (saving + decisions + fixed) * 12 / 7
+  (saving + decisions + fixed + questions) * 12 / 7
 }

@@ -1,24 +1,23 @@
 // Tries the built server at its real sizes, on real sockets and a real disk.
 import codec
-import exec
 import net
-import settings
 import tasks
+import ./harness { check, check_refuses, field, talk, with_server }
 
 // The least memory that the server accepts with its default limits.
-const default_memory: Setting = "1437M"
+const default_memory: Setting = "1581M"
 
 fn main() {
   // With small limits, most of the memory goes to the store's own buffers.
   tiny = "--data tiny --grace 1h --hold 1h --memory-kb 1024 --max-requests 45000"
-  check_refuses(tiny, "133M")
-  with_server(tiny, "134M", port => fill_every_limit(port, 1_024, 45_000))
+  check_refuses(tiny, "277M")
+  with_server(tiny, "278M", port => fill_every_limit(port, 1_024, 45_000))
 
   roomy = "--data roomy --grace 1h --hold 1h --memory-kb 8192 --max-requests 12000"
-  check_refuses(roomy, "198M")
-  with_server(roomy, "199M", port => fill_every_limit(port, 8_192, 12_000))
+  check_refuses(roomy, "342M")
+  with_server(roomy, "343M", port => fill_every_limit(port, 8_192, 12_000))
 
-  check_refuses("", "1436M")
+  check_refuses("", "1580M")
   with_server("", default_memory, port => many_services(port))
   with_server("", default_memory, port => largest_request(port))
   with_server("", default_memory, port => fill_with_failures(port))
@@ -30,11 +29,11 @@ fn main() {
 
   // With these limits, the decisions can't borrow the room that's meant for a large request.
   small = "--data small --grace 1h --memory-kb 1024 --max-requests 150000"
-  check_refuses(small, "193M")
-  with_server(small, "194M", port => fill_with_decisions(port, 150_000))
+  check_refuses(small, "337M")
+  with_server(small, "338M", port => fill_with_decisions(port, 150_000))
 
   hung = "--data hung --grace 1ms --memory-kb 1024 --max-requests 150000"
-  with_server(hung, "194M", port => overfill_with_open_requests(port, 150_000))
+  with_server(hung, "338M", port => overfill_with_open_requests(port, 150_000))
 }
 
 // Twenty services stream 20,000 requests of five records, and one in a hundred fails.
@@ -120,63 +119,3 @@ fn fill_archive(port: net.Port, count: Size) {
 }
 
 fn random_word(size: Size) -> Text { codec.hex(Random.bytes(size / 2)) }
-
-fn server_port() -> net.Port { settings.port("PORT") else panic("PORT isn't set") }
-
-fn command(options: Str) -> exec.Command {
-  program = Env.get("PROGRAM") else panic("PROGRAM isn't set")
-  arguments = "--listen 127.0.0.1:{server_port()} {options}".words().map(word => Text(word))
-  exec.any_program(program, arguments)
-}
-
-fn with_memory(limit: Setting) -> exec.Start {
-  exec.Start {
-    output: :pipe,
-    error: :inherit,
-    settings: [exec.EnvVar { name: "STET_MEMORY", value: limit }],
-  }
-}
-
-fn check_refuses(options: Str, memory: Setting) {
-  refused = exec.run(command(options), with_memory(memory), 10s).code() == 2
-  check(refused, "it ran in too little memory")
-}
-
-// Each server has the least memory that it accepts, and starts on any data that's in its folder.
-fn with_server<E>(options: Str, memory: Setting, scenario: fn(net.Port) fails E) {
-  :started(server) =
-    exec.start(command(options), with_memory(memory)) else panic("the server didn't start")
-  if Exec.stream(server, :output)?.next() is none { panic("the server didn't start") }
-
-  scenario(server_port())
-  check(exec.stop(server, :term, 60s) is :exited(0), "the server didn't stop cleanly")
-}
-
-// Sends the lines on a new connection while it reads the replies.
-fn talk(port: net.Port, lines: Str, reply_lines: Int? = none) -> List<Text> {
-  socket = net.connect("127.0.0.1", port)
-  (_, replies) = tasks.all(
-    () => socket.add(lines.bytes),
-    () => {
-      var received = List<u8>(), missing = reply_lines else lines.count("\n")
-      while missing > 0 {
-        part = socket.next() else panic("the server closed the connection")
-        missing -= part.count(byte => byte == '\n')
-        received.extend(part)
-      }
-
-      received.utf8_lossy()
-    },
-  )
-
-  replies.lines().map(line => Text(line))
-}
-
-fn field(reply: Str, name: Str) -> Int {
-  (_, rest) = reply.cut_text(" {name}=")
-  (rest else panic("a field is missing")).cut(' ').0.to_int() else panic("a field isn't a number")
-}
-
-fn check(holds: Bool, problem: Literal) {
-  if not holds { panic(problem) }
-}
