@@ -1,7 +1,9 @@
 // These tests run the real main on a simulated network, disk and clock.
+import random
 import tasks
 import time
 import server/scenarios { power_loss, send_sigterm, set_disk_fault, start, wait, write_bytes }
+import ./question_model { Model }
 
 with scenarios
 
@@ -691,5 +693,124 @@ test "questions go by the requests' times, even if the clock was set back" {
     expect search("from=2027-01-06T06:00:00Z") == [3, 2, 1]
     expect search("from=2027-01-06T07:00:00Z") == [2, 1]
     expect search("to=2027-01-06T07:00:00Z") == [3]
+  })
+}
+
+// Returns the items of all of a listing's pages.
+fn all_pages(command: Str, after_prefix: Str) -> List<Text> {
+  var items = List<Text>(), line = Text(command)
+  loop {
+    reply = send("reader", line).lines().map(each => Text(each))
+    expect reply[0] == "OK {reply.size - 1}" and reply.size <= 101
+    items.extend(reply[1..])
+    if reply.size < 101 { return items }
+    line = "{command} {after_prefix}{reply[100].cut(' ').0}"
+  }
+}
+
+// Sends bursts of requests, some of which are sampled, hang or get late records. Between them, the
+// clock goes on by up to three minutes, or now and then back by up to half an hour.
+fn send_random_traffic(edit rng: random.Rng) {
+  for burst in 0..250 {
+    var lines = List<Text>()
+    for _ in 0..if burst % 50 == 49 { 200 } else { 1 + rng.below(3) } {
+      id = "r{rng.below(2_000)}"
+      status = if rng.below(3) == 0 { "error" } else { "ok" }
+      endpoint = ["-", "/a=b", "/B", "/{rng.below(400)}", "/{rng.below(400)}"][rng.below(5)]
+      ms = rng.below(10.pow(1 + rng.below(6)))
+      lines.push(
+        if rng.below(6) == 0 { "LOG {id} info x" } else { "END {id} {endpoint} {status} {ms}" }
+      )
+    }
+
+    _ = send("service", lines.join("\n"))
+    scenarios.move_clock(if rng.below(40) == 0 { rng.below(30) * -1m } else { rng.below(180) * 1s })
+  }
+}
+
+fn random_filters(edit rng: random.Rng, lines: [Text]) -> List<(Text, Text)> {
+  var filters = List<(Text, Text)>()
+  for (name, field) in [
+    ("from", "at"),
+    ("to", "at"),
+    ("endpoint", "endpoint"),
+    ("failed", "failed"),
+    ("reason", "reason"),
+    ("min_ms", "ms"),
+  ] {
+    odds = if field == "at" { 2 } else { 5 }
+    value = question_model.value(lines[rng.below(lines.size)], field)
+    if rng.below(odds) == 0 and value is some(text) { filters.push((name, text)) }
+  }
+
+  rng.shuffle(edit filters)
+  filters
+}
+
+test "the answers agree with the model, and the questions change nothing" {
+  set_time_limit(120s)
+  var rng = random.new(each(0..4))
+  with_server("--budget 2 --rare 1 --retention 4h", () => {
+    send_random_traffic(edit rng)
+    scenarios.main_host().set_clock_speed(0)
+    wait(1s)  // for housekeeping to finish
+    (lines, stats) = (all_pages("LIST", ""), counts())
+
+    // There's more than a page of each.
+    expect ["endpoint", "minute"].all(by => Model { lines, filters: [] }.breakdown(by).size > 100)
+
+    for round in 0..12 {
+      model = Model {
+        lines,
+        filters: if round == 0 { [] } else { random_filters(edit rng, lines) },
+      }
+
+      words = model.filters.map(((name, value)) => " {name}={value}").join("")
+      expect all_pages("SEARCH{words}", "after=") == model.search()
+      expect send("reader", "ESTIMATE{words}") == model.estimate()
+      for by in ["endpoint", "minute", "hour"] {
+        expect all_pages("BREAKDOWN {by}{words}", "after=") == model.breakdown(by)
+      }
+    }
+
+    expect send("reader", "ESTIMATE").starts_with(send("reader", "TOTALS") + " p50=")
+    expect all_pages("LIST", "") == lines and counts() == stats
+  })
+}
+
+fn fail_many(prefix: Str, count: Size) {
+  _ = send("a", List.filled_by(count, i => "END {prefix}{i} /a error 1").join("\n"))
+}
+
+test "paging gives each lasting match once, while requests arrive, change and expire" {
+  with_server("--retention 1m --grace 50s", () => {
+    fail_many("old", 150)
+    wait(40s)
+    expect send("a", "END fine /a ok 1\nEND late /a ok 1") == "OK kept 151\nOK kept 152"
+    fail_many("r", 150)
+    expect search("failed=true") == down_from(302, 100)
+
+    fail_many("new", 5)
+    expect send("a", "LOG late error oops") == "OK kept 152"
+    expect search("failed=true after=203") == down_from(202, 51) + down_from(150, 49)
+
+    wait(25s)
+    expect search("failed=true after=102") == [] and search("after=153") == [152, 151]
+  })
+}
+
+test "questions that race a late record each see all of it or none of it" {
+  with_five_requests(() => {
+    questions: List<Text> = [
+      "ESTIMATE", "BREAKDOWN endpoint", "BREAKDOWN hour", "SEARCH failed=true",
+    ]
+    before = questions.map(line => send("a", line))
+    lines = questions + ["END e /pay error 5000"]
+    replies = simulate(only: [], () => tasks.map_index(5, i => send("caller-{i}", lines[i])))
+
+    expect replies[4] == "OK kept 5"
+    for i, line in questions {
+      expect replies[i] == before[i] or replies[i] == send("a", line)
+    }
   })
 }
