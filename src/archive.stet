@@ -130,6 +130,26 @@ spec fn Kept.share(self, endpoint: Text?, amount: Int) -> Int {
   if endpoint is some(name) and name != (@summary.outcome?.endpoint else "-") { 0 } else { amount }
 }
 
+// **Runs.** As far as the survey has gone, no request is missing, and each one that's earlier than
+// the one before it is a setback.
+pub spec fn Archive.runs_are_in_order(self) -> Bool {
+  opaque
+  @surveyed_through <= @last_number and every number in @first_number..=@surveyed_through {
+    @time_of(number) is some(time)
+      and (number < @surveyed_through or time == @surveyed_time)
+      and (number == @first_number
+        or @setbacks.row(number) is not none
+        or (@time_of(number - 1) is some(previous) and previous <= time))
+  }
+}
+
+spec fn Archive.time_of(self, number: Int) -> Moment? { @request(number)?.decided_at }
+
+spec fn Archive.is_run(self, run: Numbers) -> Bool {
+  @first_number <= run.start <= run.end <= @surveyed_through + 1
+    and every number in run.start + 1..run.end { @setbacks.row(number) is none }
+}
+
 // ## Keeping
 
 // Returns the request's number.
@@ -142,6 +162,7 @@ pub fn Archive.keep(edit self, take kept: Kept, take records: List<Record>) -> I
   claim if (old self).is_valid() { @is_valid() and @holds(result, kept.id) }
   claim @preserves(old self) and @extends(old self)
   claim if (old self).totals_add_up() { @totals_add_up() }
+  claim if (old self).runs_are_in_order() { @runs_are_in_order() }
 
   if @surveyed_through == @last_number { @survey_next(kept.decided_at) }
   @last_number += 1
@@ -159,6 +180,7 @@ pub fn Archive.append(edit self, number: Int, take record: Record) {
     and @records.row((number, kept.summary.records)) == record
   claim @preserves(old self)
   claim if (old self).totals_add_up() { @totals_add_up() }
+  claim if (old self).runs_are_in_order() { @runs_are_in_order() }
 
   var kept = @requests.get(number) else panic("a request is kept throughout its grace period")
   @add_to_totals(kept.endpoint(), kept.estimate().negated())
@@ -181,9 +203,16 @@ fn Archive.add_to_totals(edit self, endpoint: Str, change: Estimate) {
 pub fn Archive.survey(edit self, limit: Size) -> Bool {
   claim @preserves(old self)
   claim if (old self).totals_add_up() { @totals_add_up() }
+  claim if (old self).is_valid() and (old self).runs_are_in_order() { @runs_are_in_order() }
 
   @surveyed_through = max(@surveyed_through, @first_number - 1)
-  for (_, kept) in @list(@surveyed_through, limit) { @survey_next(kept.decided_at) }
+  end = min(@surveyed_through + limit, @last_number) + 1
+  for (number, kept) in @requests_among(Numbers { start: @surveyed_through + 1, end }) {
+    if number != @surveyed_through + 1 { panic("the stored requests' numbers have no gaps") }
+    @survey_next(kept.decided_at)
+  }
+
+  if @surveyed_through + 1 != end { panic("the stored requests' numbers have no gaps") }
   @surveyed_through < @last_number
 }
 
@@ -197,6 +226,13 @@ fn Archive.survey_next(edit self, time: Moment) {
 pub fn Archive.last_run(self, below: Int) -> Numbers? {
   require @surveyed_through == @last_number
 
+  // So taking one run after another leaves no request out.
+  claim if result is some(run) {
+    @is_run(run) and run.start < run.end and run.end == min(below, @last_number + 1)
+  } else {
+    min(below, @last_number + 1) <= @first_number
+  }
+
   end = min(below, @last_number + 1)
   if end <= @first_number { return none }
 
@@ -206,6 +242,17 @@ pub fn Archive.last_run(self, below: Int) -> Numbers? {
 
 // Returns the part of a run that was decided at or after `from`, and before `to`.
 pub fn Archive.between(self, run: Numbers, from: Moment?, to: Moment?) -> Numbers {
+  // **Stretches.** It has just the run's requests that are within those times.
+  claim if @runs_are_in_order() and @is_run(run) {
+    every number: Int {
+      (result.start <= number < result.end)
+        == (run.start <= number < run.end
+          and @time_of(number) is some(time)
+          and time >= (from else time)
+          and if to is some(end) { time < end })
+    }
+  }
+
   Numbers {
     start: if from is some(time) { @first_from(run, time) } else { run.start },
     end: if to is some(time) { @first_from(run, time) } else { run.end },
@@ -214,14 +261,51 @@ pub fn Archive.between(self, run: Numbers, from: Moment?, to: Moment?) -> Number
 
 // Returns the run's first request that's not before this time, or its end if there's none.
 fn Archive.first_from(self, run: Numbers, time: Moment) -> Int {
+  spec is_in_order = @runs_are_in_order() and @is_run(run)
+  claim if is_in_order {
+    run.start <= result <= run.end and every number in run.start..run.end {
+      @time_of(number) is some(at) and (at < time) == (number < result)
+    }
+  }
+
+  prove if is_in_order {
+    every a in run.start..run.end {
+      every b in a..run.end {
+        @time_of(a) is some(first) and @time_of(b) is some(last) and first <= last
+      }
+    }
+  } by {
+    whole_run_in_order(self, run)
+  }
+
   var low = run.start, high = run.end
   while low < high {
+    invariant if is_in_order {
+      run.start <= low <= high <= run.end
+        and every number in run.start..low { @time_of(number) is some(at) and at < time }
+        and every number in high..run.end { @time_of(number) is some(at) and at >= time }
+    }
+
     middle = low + (high - low) / 2
     kept = @requests.get(middle) else panic("the stored requests' numbers have no gaps")
     if kept.decided_at < time { low = middle + 1 } else { high = middle }
   }
 
   low
+}
+
+proof fn whole_run_in_order(archive: Archive, run: Numbers) {
+  require archive.runs_are_in_order() and archive.is_run(run)
+  decreases run.end - run.start
+  claim every a in run.start..run.end {
+    every b in a..run.end {
+      archive.time_of(a) is some(first) and archive.time_of(b) is some(last) and first <= last
+    }
+  }
+
+  if run.start < run.end {
+    whole_run_in_order(archive, Numbers { ..run, end: run.end - 1 })
+  }
 }
 
 // ## Expiry
@@ -235,6 +319,7 @@ pub fn Archive.oldest(self) -> Kept? {
 pub fn Archive.remove_oldest(edit self) {
   claim @preserves(old self)
   claim if (old self).totals_add_up() { @totals_add_up() }
+  claim if (old self).runs_are_in_order() { @runs_are_in_order() }
 
   kept = @oldest() else panic("the archive isn't empty")
   @add_to_totals(kept.endpoint(), kept.estimate().negated())
@@ -247,6 +332,7 @@ pub fn Archive.remove_oldest(edit self) {
 pub fn Archive.sweep(edit self, limit: Size) -> Bool {
   claim @preserves(old self)
   claim if (old self).totals_add_up() { @totals_add_up() }
+  claim if (old self).runs_are_in_order() { @runs_are_in_order() }
 
   if @swept_before == @first_number { return false }
 
@@ -275,6 +361,14 @@ pub fn Archive.list(self, after: Int, limit: Int) -> List<(Int, Kept)> {
 }
 
 pub fn Archive.requests_among(self, numbers: Numbers) -> List<(Int, Kept)> {
+  claim every (number, kept) in result {
+    numbers.start <= number < numbers.end and @request(number) == kept
+  }
+
+  claim every number in numbers.start..numbers.end {
+    if @request(number) is some(kept) { result.has((number, kept)) }
+  }
+
   @requests.all().from(numbers.start).before(numbers.end).to_list()
 }
 

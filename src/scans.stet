@@ -112,6 +112,19 @@ fn matches_among(
   filter: Filter,
   now: Moment,
 ) -> List<(Int, Kept)> {
+  // It has just the stored requests among these numbers that match.
+  claim every (number, kept) in result {
+    numbers.start <= number < numbers.end
+      and archive.request(number) == kept
+      and filter.matches(kept, now)
+  }
+
+  claim every number in numbers.start..numbers.end {
+    if archive.request(number) is some(kept) and filter.matches(kept, now) {
+      result.has((number, kept))
+    }
+  }
+
   var requests = archive.requests_among(numbers)
   requests.retain(((_, kept)) => filter.matches(kept, now))
   requests

@@ -36,12 +36,16 @@ pub spec fn State.kept_as(self, id: Text) -> Kept? {
 // No request is both waiting and decided, so none can be decided twice. And while a decision to
 // keep one is remembered, it's in the archive, so its late records have somewhere to go.
 pub spec fn State.is_valid(self) -> Bool {
-  @archive.is_valid() and @archive.totals_add_up() and @decisions.is_valid() and every id: Text {
-    if @decisions.by_id.row(id) is some(decision) {
-      @waiting.summary(id) is none
-        and if decision.fate is :kept(number) { @archive.holds(number, id) }
+  @archive.is_valid()
+    and @archive.totals_add_up()
+    and @archive.runs_are_in_order()
+    and @decisions.is_valid()
+    and every id: Text {
+      if @decisions.by_id.row(id) is some(decision) {
+        @waiting.summary(id) is none
+          and if decision.fate is :kept(number) { @archive.holds(number, id) }
+      }
     }
-  }
 }
 
 pub proof fn new_state_is_valid() { claim State {}.is_valid() and State {}.waiting.has_no_ends() }

@@ -2,6 +2,7 @@
 import net
 import server/listener
 import server/rules
+import server/saved_state
 import server/store
 import ./collector { Receipt }
 import ./protocol { Query, Question }
@@ -107,6 +108,9 @@ fn answer(query: Query) -> Text {
 }
 
 fn answer_question(question: Question) -> Text {
+  // **Questions.** None changes what's stored.
+  claim never uses saved_state.Store except [saved_state.Database.state]
+
   queries.answer_question(question, Clock.now()) catch e {
     Log.line("can't answer a question: {e}")
     "ERR down\n"
