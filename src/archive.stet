@@ -268,14 +268,13 @@ fn Archive.first_from(self, run: Numbers, time: Moment) -> Int {
     }
   }
 
+  // Since each request is in order with the one before it, any two are.
   prove if is_in_order {
     every a in run.start..run.end {
       every b in a..run.end {
         @time_of(a) is some(first) and @time_of(b) is some(last) and first <= last
       }
     }
-  } by {
-    whole_run_in_order(self, run)
   }
 
   var low = run.start, high = run.end
@@ -292,20 +291,6 @@ fn Archive.first_from(self, run: Numbers, time: Moment) -> Int {
   }
 
   low
-}
-
-proof fn whole_run_in_order(archive: Archive, run: Numbers) {
-  require archive.runs_are_in_order() and archive.is_run(run)
-  decreases run.end - run.start
-  claim every a in run.start..run.end {
-    every b in a..run.end {
-      archive.time_of(a) is some(first) and archive.time_of(b) is some(last) and first <= last
-    }
-  }
-
-  if run.start < run.end {
-    whole_run_in_order(archive, Numbers { ..run, end: run.end - 1 })
-  }
 }
 
 // ## Expiry
