@@ -814,3 +814,19 @@ test "questions that race a late record each see all of it or none of it" {
     }
   })
 }
+
+// The store gives up on the read, just as it does when it ends a snapshot.
+test "a question starts again if its read is cut off, and counts nothing twice" {
+  with_server("", () => {
+    for batch in 0..5 { fail_many("r{batch}-", 1_000) }
+    wait(2m)  // The requests are moved to the store's files, and the restart empties its cache.
+    send_sigterm()
+    start([])
+
+    set_disk_fault(:stalled("data/store"))
+    expect write_bytes("reader", "ESTIMATE\n", 70s).bytes().is_empty()
+    set_disk_fault(:ok)
+    expect write_bytes("reader", "", 10s).bytes()
+      == "OK requests=5000 failures=5000 records=5000 samples=5000 p50=1 p95=1 p99=1\n"
+  })
+}

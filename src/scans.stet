@@ -1,4 +1,5 @@
 // Goes through the requests that match a filter, while the server goes on with its other work.
+import error
 import tasks
 import server/marks
 import server/slots
@@ -96,15 +97,17 @@ fn Scan.read<T: Copy + Owned>(self, f: pure fn(Archive) -> T allowing marks.Rows
 }
 
 fn take_turn<T, E>(queue: Str, f: fn() -> T fails E) -> T {
-  slots.run_when_free(queue, () => 1, forever, f) else fail NoAnswer {}
+  slots.run_when_free(queue, () => 1, forever, f) else fail canceled()
 }
 
 // This has only the archive, or the waiting records and decisions of its moment couldn't be freed.
 fn current_archive() -> Frozen<Archive> { Frozen.of(copy database.state().archive) }
 
 fn let_others_run() {
-  if not tasks.yield_now() { fail NoAnswer {} }
+  if not tasks.yield_now() { fail canceled() }
 }
+
+fn canceled() -> error.Error { error.new(503, "the server is stopping") }
 
 fn matches_among(
   archive: Archive,

@@ -1,4 +1,5 @@
 // Handles one connection. Each line gets one reply, in order.
+import backoff
 import net
 import server/listener
 import server/rules
@@ -111,7 +112,9 @@ fn answer_question(question: Question) -> Text {
   // **Questions.** None changes what's stored.
   claim never uses saved_state.Store except [saved_state.Database.state]
 
-  queries.answer_question(question, Clock.now()) catch e {
+  // The store ends old snapshots when it rewrites its files, so a long question may start again.
+  now = Clock.now()
+  backoff.retry(() => queries.answer_question(question, now)) catch e {
     Log.line("can't answer a question: {e}")
     "ERR down\n"
   }
