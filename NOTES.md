@@ -54,7 +54,15 @@
   early, and setting it back prolongs them.
 - A connection is closed after ten minutes of silence, or if a line takes over 30 seconds to arrive.
 - A question about a short stretch of time, or a `SEARCH` with no filter, doesn't get slower as the
-  archive grows. Records are answered while any question runs.
+  archive grows, apart from a few reads for each time that the clock was set back.
+- An `ESTIMATE` or a `BREAKDOWN` waits for earlier ones of its own size: those whose stretch of time
+  has up to 100,000 stored requests, up to 3,000,000, or more. Its moment is when its turn comes. It's
+  still worked out if its client has gone.
+- A question that's under way when the store rewrites its files, a minute after a start and every
+  eight hours, may have to start again. It gets `ERR down` if its reads are cut off four times.
+- A `SEARCH` judges each request as it reaches it, so a page needn't be from one moment.
+- If the clock is set back by up to a minute while the server runs, `at` stands still until the clock
+  has caught up.
 - A time in a question is in UTC, with a capital `T` and `Z`, and three digits of milliseconds or none.
   A time ago counts back from when the server takes up the line.
 - A number in a question is at most 2^56, as in the other commands.

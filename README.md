@@ -20,6 +20,44 @@ There's no sign-in, so listen only where every caller may read and write everyth
     OK requests=1 failures=1 records=2 samples=1
     OK received=2 kept=2 dropped=0 waiting=0 lost=0
 
+## Looking into an outage
+Say that you're paged at 07:20. First see **what's failing now**:
+
+    BREAKDOWN endpoint from=-5m failed=true
+    OK 2
+    /cart requests=3 failures=3 records=12 samples=3 p50=14 p95=31 p99=31
+    /pay requests=412 failures=412 records=2060 samples=412 p50=5010 p95=5030 p99=5090
+
+It's `/pay`. Find out **since when**, and use `hour` in place of `minute` to look further back:
+
+    BREAKDOWN minute endpoint=/pay from=-30m
+    OK 31
+    …
+    2027-01-06T07:11:00.000Z requests=604 failures=0 records=3020 samples=151 p50=82 p95=140 p99=210
+    2027-01-06T07:12:00.000Z requests=598 failures=77 records=2990 samples=208 p50=95 p95=5010 p99=5030
+    …
+
+See **how slow** the requests that still succeed have been since then:
+
+    ESTIMATE endpoint=/pay failed=false from=2027-01-06T07:12:00Z
+    OK requests=4170 failures=0 records=20850 samples=1050 p50=97 p95=2310 p99=4480
+
+Then list **the newest failures**, and read one's records with `GET 90412`:
+
+    SEARCH endpoint=/pay failed=true
+    OK 100
+    90412 id=r77 reason=error rate=1/1 records=5 failed=true endpoint=/pay ms=5012 at=2027-01-06T07:19:59.871Z
+    …
+
+Requests that hang have no endpoint or duration yet, so look for them with `SEARCH endpoint=-`.
+
+**`at` is when a request was decided,** and not when it began. That's usually when its `END` came.
+One that hangs only shows up after `--hold`, and keeps that `at` even if it ends much later.
+
+**An estimate from few samples is rough.** `samples` is how many stored requests it rests on. Five
+that were kept at 1/200 give `requests=1000`, which could be out by half, and their p99 is just the
+slowest of the five. A minute or an endpoint with light traffic may have no samples at all.
+
 ## What's kept
 A request is decided once, on the records that have arrived by then. The first reason that applies
 is the one that's shown.
@@ -61,7 +99,7 @@ and its id will start a new request.
 
 Kept requests stay in the folder `--data` (data) for `--retention` (168h). Past the grace period,
 being open doesn't put that off, and a request that expires is closed. With these defaults the server
-needs 1,437 MB of memory for the worst case, and won't start with less. It usually uses far less.
+needs 1,581 MB of memory for the worst case, and won't start with less. It usually uses far less.
 
 Keeping the largest request holds up every caller, for about 3 seconds at the defaults and 15 at the
 largest `--memory-kb`. A shutdown with memory full takes as long, so have a supervisor allow for it.
@@ -81,6 +119,9 @@ records a second on one connection. An id (up to 128 bytes) and an endpoint (256
 | `TOTALS` | The estimated traffic that the stored requests stand for, and how many those are. |
 | `ENDPOINTS [after]` | The same for each endpoint. `-` means that none is known, whether a request hasn't ended or its `END` said `-`. |
 | `STATS` | Exact counts of records. `lost` is the part of `dropped` that a crash took. |
+| `SEARCH [filters]` | The requests that match, as in `LIST`, but highest number first. |
+| `ESTIMATE [filters]` | `TOTALS` for the matches, and then `p50`, `p95` and `p99` if any has ended. |
+| `BREAKDOWN endpoint\|minute\|hour [filters]` | The same for each group that has a match, in order of its key. Minutes and hours go by `at`, in UTC. |
 
 A record gets `OK waiting`, `OK kept number` or `OK dropped`. What's kept is on disk by then, but
 waiting records are only in memory. A listing is `OK n` and then n lines, with at most 100 items.
@@ -96,6 +137,32 @@ since a message comes back as it was sent, with any carriage return or other con
 | `ERR invalid`, `ERR too_long` | The line was skipped, and marks nothing as failed. |
 | `ERR unknown` | The line isn't a command, and the connection is closed. |
 
+### Questions
+`SEARCH`, `ESTIMATE` and `BREAKDOWN` take these filters, in any order and each at most once. A request
+matches if its `LIST` line passes them all, so late records count.
+
+| Filter | The request |
+|-|-|
+| `from=TIME`, `to=TIME` | has an `at` that's at or after `from`, and before `to` |
+| `endpoint=E` | has just that endpoint, where `-` is as in `ENDPOINTS` |
+| `failed=true`, `failed=false` | has failed, or hasn't |
+| `reason=R` | was kept for that reason |
+| `min_ms=N` | has ended, and took at least N ms |
+
+A TIME is `2027-01-06T07:00:00Z`, with or without `.000`, or a time ago: `-90s`, `-15m` or `-2h`. For
+a listing's next page, add `after=` and the last item's first word, anywhere among the filters.
+
+A request that was kept at 1/n weighs n. p95 is the least duration such that the ended matches which
+took no longer have 95% of their weight, rounded up to three significant digits. All the estimates in
+one reply are from the same moment.
+
+A question reads only its stretch of time, at about two million requests a second on an idle server,
+and a `SEARCH` stops when its page is full. So on a large archive, give a `from=`. Other connections
+are answered meanwhile, but later lines on the same one wait, so don't ask on a service's connection.
+
+The first start on an earlier version's data reads its requests once before it listens, which takes
+about a second for each million. The earlier version won't start on that folder afterward.
+
 ## What's proved
 **Of every change to the data,** including any that's added later:
 - The count of records received equals those of kept, dropped and waiting records.
@@ -105,6 +172,8 @@ since a message comes back as it was sent, with any carriage return or other con
   altered, moved or removed.
 - The estimates, overall and for each endpoint, are the sums over the stored requests, each weighted
   by its rate.
+- The stored requests are in order of time, except where the archive has noted that the clock was set
+  back. An earlier version's requests are covered once they've been read at the first start.
 
 **Of each record:**
 - It's counted, unless it's refused as busy, which happens only when `--max-requests` are waiting or
@@ -139,6 +208,13 @@ since a message comes back as it was sent, with any carriage return or other con
 - The request that's chosen to give way is the earliest decided of those past their grace period, and
   none is chosen while there's a decision that's over, and could be forgotten instead.
 
+**Of each question:**
+- It makes no change to what's stored.
+- Between two times that the clock was set back, the binary search finds just the requests that are
+  within `from` and `to`.
+- Each batch that it reads gives just those of its requests that the filter accepts. What a filter
+  accepts, and putting the batches together, are only tested.
+
 **Where the proofs stop.** They start from a parsed record, and end at the stored tables. They're
 about changes that finish, since one that panics saves nothing. They assume that Stet's store works
 as it says, and that the data began as an empty folder and was only written by this program.
@@ -148,6 +224,8 @@ records in memory, and the kept count is the number in the archive plus those th
 
 **Only tested:**
 - Reading commands and options, and writing replies, including how a reader's pages are fetched.
+- A question's pages, sums, groups and percentiles, and that its estimates are from one moment.
+- That records are answered, and none is refused, while questions run.
 - Which of the sampled reasons a request gets, including `slow`, and which request is evicted.
 - That no more open requests give way than are needed, and that a server comes down to a lowered
   `--max-requests`.
@@ -158,11 +236,14 @@ records in memory, and the kept count is the number in the archive plus those th
 - What survives a crash, a power loss or a failing disk, and that records are only counted as `lost`
   after one.
 
-src/model.tests checks every decision and count against a plain model. test/run.stet fills every
-limit at once, at small settings, in the memory that the server asks for. The share of that for a
-week's archive comes from the store's manual, and wasn't measured.
+src/model.tests checks every decision and count against a plain model, and
+src/question_model.tests is one for the questions. test/run.stet fills every limit at once, at small
+settings, in the memory that the server asks for, and test/questions.stet asks 60 costly questions at
+once during traffic. The share of memory for a week's archive comes from the store's manual, and
+wasn't measured. Questions were timed by hand, on three million requests from the earlier version.
 
 ## The code
 Start at src/collector.stet, which takes a record through `waiting`, `sampler`, `decisions` and
 `archive`. `state` has the rules for every change. `talk`, `protocol` and `queries` serve the
-clients. NOTES.md has the open questions, the rules and the finer points.
+clients. `questions` works out its answers from `scans`, which read the archive a batch at a time.
+NOTES.md has the open questions, the rules and the finer points.
