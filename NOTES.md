@@ -53,6 +53,7 @@
 - Times are the machine's clock. Setting it forward ends holds, grace periods, lingers and retention
   early, and setting it back prolongs them.
 - A connection is closed after ten minutes of silence, or if a line takes over 30 seconds to arrive.
+- A new connection is served along with the others, and doesn't wait for a busy server to catch up.
 - A question about a short stretch of time, or a `SEARCH` with no filter, doesn't get slower as the
   archive grows, apart from a few reads for each time that the clock was set back.
 - An `ESTIMATE` or a `BREAKDOWN` waits for earlier ones of its own size: those whose stretch of time

@@ -20,6 +20,9 @@ pub const options: listener.Options = listener.Options {
   shutdown_timeout: 4s,
   files_per_connection: 0,
   memory_per_connection: 256 << 10,
+
+  // Questions keep the core busy, and a service that has just connected mustn't wait behind them.
+  queues_new_callers: false,
 }
 
 // Records that have arrived together are saved as one change, so they share one sync of the disk.

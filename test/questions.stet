@@ -51,10 +51,11 @@ fn check_one_moment(port: net.Port) -> Answered {
   Answered { at: Clock.monotonic(), records }
 }
 
-// Returns when they had been answered.
+// A new connection sends a record too. Returns when they had been answered.
 fn check_short_questions(port: net.Port, from: Str) -> MonotonicTime {
   _ = tasks.sleep(200ms)  // The long questions are all waiting by then.
-  replies = talk(port, "ESTIMATE from={from}\nSEARCH\n", reply_lines: 102)
-  check(field(replies[0], "samples") > 0 and replies[1] == "OK 100", "a short question went wrong")
+  replies = talk(port, "LOG new info x\nESTIMATE from={from}\nSEARCH\n", reply_lines: 103)
+  check(replies[0] == "OK waiting", "a record was refused")
+  check(field(replies[1], "samples") > 0 and replies[2] == "OK 100", "a short question went wrong")
   Clock.monotonic()
 }
