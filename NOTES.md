@@ -1,6 +1,11 @@
 # Notes
 
 ## Open questions
+- **What should a late record be told, once its request has been deleted?** The ticket's cases only
+  delete after the grace period. A `DELETE` works before that too, and on an open request, so a secret
+  needn't wait. The decision was to keep the request, so by rules 2 and 8 its late records get
+  `OK kept number` and count as kept. By rule 12 they're deleted with it, so they're never stored.
+  `OK dropped` would say that more plainly, but would change the decision, against rule 2.
 - **Should a request that was kept while the clock was fast hold up the expiry of all later ones?**
   It does, and the owner has left that as it is for now. REVIEWS.md has the trade-off.
 
@@ -10,7 +15,7 @@
    however full the server is.
 3. A request that's known to have failed, or to be rare, when it's decided is always kept.
 4. A kept request is whole: it has every record that was held for it, in order. Once I'm told that
-   it's kept, a crash doesn't lose it.
+   it's kept, a crash doesn't lose it. Only expiry or a `DELETE` removes it.
 5. Every kept request carries the rate at which it was sampled, and the estimated totals are the
    kept requests weighted by those rates.
 6. The server never holds more waiting records, or tracks more requests, than I allowed. It only
@@ -20,11 +25,15 @@
 8. A request whose `END` comes within `--linger` of its decision is decided once and counted once,
    unless it had to give way or has expired.
 9. Paging through a `SEARCH` gives no request that doesn't match, and gives exactly once each one that
-   matches throughout, whatever arrives or expires meanwhile.
+   matches throughout, whatever arrives, expires or is deleted meanwhile.
 10. Each reply's estimates are the weighted sums of just the requests that matched at one moment. So
     with no filter they equal `TOTALS`, and while nothing changes, a breakdown's four counts add up to
     `ESTIMATE`'s.
 11. No question changes what's stored, or causes a record to be refused.
+12. Once a `DELETE` has been answered `OK deleted`, no later command shows that request or any of its
+    records, even after a crash. Its number is never given again.
+13. A `DELETE` leaves every other stored request as it was. Each is still found by every command that
+    found it before, and still expires.
 
 ## Other rules
 - An `END` is a record, and is counted and kept like any other. A refused line isn't counted.
@@ -47,15 +56,22 @@
 - Only a request that ends before it's decided can be rare, or counts toward its endpoint's traffic
   for that purpose. While 10,000 endpoints have been seen in this minute and the last, a further one
   isn't rare, so endpoints should be routes and not contain ids.
-- The totals cover the stored requests, so they fall as those expire. `STATS` covers all time.
+- The totals cover the stored requests, so they fall as those expire or are deleted. `STATS` covers
+  all time.
 - Requests expire in order of their numbers, and never during a grace period. So one that's in a
-  fresh grace period, or was kept while the clock was fast, holds up all that came after it.
+  fresh grace period, or was kept while the clock was fast, holds up all that came after it, unless
+  it's deleted.
+- A deleted request still counts toward the budget and its endpoint's traffic. Until its grace period
+  and any linger are over, it counts toward `--max-requests` too.
+- A `DELETE` isn't refused just because the store has stopped taking new data for lack of room.
+- A question that's already under way when a request is deleted may still show it or count it.
 - Times are the machine's clock. Setting it forward ends holds, grace periods, lingers and retention
   early, and setting it back prolongs them.
 - A connection is closed after ten minutes of silence, or if a line takes over 30 seconds to arrive.
 - A new connection is served along with the others, and doesn't wait for a busy server to catch up.
 - A question about a short stretch of time, or a `SEARCH` with no filter, doesn't get slower as the
-  archive grows, apart from a few reads for each time that the clock was set back.
+  archive grows, apart from a few reads for each time that the clock was set back. A deleted request
+  still takes up its place in a stretch, here and in the sizes below.
 - An `ESTIMATE` or a `BREAKDOWN` waits for earlier ones of its own size: those whose stretch of time
   has up to 100,000 stored requests, up to 3,000,000, or more. Its moment is when its turn comes. It's
   still worked out if its client has gone.
