@@ -31,6 +31,10 @@ pub type Archive {
   swept_before: Int = 1,  // No records are left of the requests before this one.
   pub readonly expired_records: Int = 0,
 
+  // A deleted request leaves a gap in the numbers, and is listed here until its records have gone.
+  unswept: store.Table<Int, (), store.OnDisk> = store.Table(),
+  pub readonly deleted_records: Int = 0,
+
   by_endpoint: store.Table<Text, Estimate, store.OnDisk> = store.Table(),
   pub readonly total: Estimate = Estimate {},
 
@@ -293,14 +297,23 @@ fn Archive.first_from(self, run: Numbers, time: Moment) -> Int {
   low
 }
 
-// ## Expiry
+// ## Removing
+// Readers stop seeing a removed request at once. It may have too many records for one change to
+// remove, so those are left for `sweep`.
+
+// Returns the request, or none if no stored one has this number.
+pub fn Archive.delete(edit self, number: Int) -> Kept? {
+  kept = try @requests.get(number)
+  @add_to_totals(kept.endpoint(), kept.estimate().negated())
+  @requests.remove(number)
+  @unswept.put(number, ())
+  kept
+}
 
 pub fn Archive.oldest(self) -> Kept? {
   if @first_number > @last_number { none } else { @requests.get(@first_number) }
 }
 
-// Readers stop seeing the request at once. It may have too many records for one change to remove,
-// so those are left for `sweep`.
 pub fn Archive.remove_oldest(edit self) {
   claim @preserves(old self)
   claim if (old self).totals_add_up() { @totals_add_up() }
@@ -319,6 +332,25 @@ pub fn Archive.sweep(edit self, limit: Size) -> Bool {
   claim if (old self).totals_add_up() { @totals_add_up() }
   claim if (old self).runs_are_in_order() { @runs_are_in_order() }
 
+  @sweep_deleted(limit) or @sweep_expired(limit)
+}
+
+// Returns false if it had nothing to do.
+fn Archive.sweep_deleted(edit self, limit: Size) -> Bool {
+  numbers = @unswept.all().limit(limit).keys()
+  var left: Int = limit
+  for number in numbers {
+    removed = @records.remove_range(:under(number), left).size
+    @deleted_records += removed
+    if removed == left { break }
+    left -= removed
+    @unswept.remove(number)
+  }
+
+  not numbers.is_empty()
+}
+
+fn Archive.sweep_expired(edit self, limit: Size) -> Bool {
   if @swept_before == @first_number { return false }
 
   removed = @records.remove_range(:between(@swept_before, @first_number), limit).size

@@ -31,6 +31,35 @@ test "a late end moves a request's weight to its endpoint" {
   expect archive.total == expected and archive.endpoints("", 9) == [("/a", expected)]
 }
 
+test "a deleted request leaves the totals at once, and its number isn't given again" {
+  var archive = Archive()
+  _ = archive.keep_all(1, [failure])
+  _ = archive.keep_all(10, [note])
+
+  expect archive.delete(2)?.sample.rate == 10
+  expect [0, 2, 3].all(number => archive.delete(number) is none)
+  expected = Estimate { requests: 1, failures: 1, records: 1, samples: 1 }
+  expect archive.total == expected and archive.endpoints("", 9) == [("/a", expected)]
+  expect archive.keep_all(1, [note]) == 3
+}
+
+test "deleted requests' records go in batches, and no others go with them" {
+  var archive = Archive()
+  for size in [4, 2, 3, 1, 2] { _ = archive.keep_all(1, List.filled(size, note)) }
+  for number in [4, 1, 3] { _ = archive.delete(number) }
+
+  limit = each(1..10)
+  var batches = 0
+  while archive.sweep(limit) {
+    batches += 1
+    expect archive.deleted_records <= batches * limit
+  }
+
+  expect archive.deleted_records == 8 and archive.record_count() == 4
+  expect archive.unswept.size() == 0
+  expect [2, 5].all(number => archive.records_of(number, 0, 9).size == 2)
+}
+
 fn Archive.keep_at(edit self, seconds: [Int]) {
   for second in seconds {
     sample = Sample { reason: :ordinary, rate: 1 }
