@@ -212,11 +212,11 @@ pub fn Archive.survey(edit self, limit: Size) -> Bool {
   @surveyed_through = max(@surveyed_through, @first_number - 1)
   end = min(@surveyed_through + limit, @last_number) + 1
   for (number, kept) in @requests_among(Numbers { start: @surveyed_through + 1, end }) {
-    if number != @surveyed_through + 1 { panic("the stored requests' numbers have no gaps") }
+    if number != @surveyed_through + 1 { panic("an earlier version's numbers have no gaps") }
     @survey_next(kept.decided_at)
   }
 
-  if @surveyed_through + 1 != end { panic("the stored requests' numbers have no gaps") }
+  if @surveyed_through + 1 != end { panic("an earlier version's numbers have no gaps") }
   @surveyed_through < @last_number
 }
 
@@ -263,7 +263,8 @@ pub fn Archive.between(self, run: Numbers, from: Moment?, to: Moment?) -> Number
   }
 }
 
-// Returns the run's first request that's not before this time, or its end if there's none.
+// Returns the number that parts the run's requests from before this time from the rest. It may be
+// that of a deleted request, or the run's end.
 fn Archive.first_from(self, run: Numbers, time: Moment) -> Int {
   spec is_in_order = @runs_are_in_order() and @is_run(run)
   claim if is_in_order {
@@ -290,8 +291,12 @@ fn Archive.first_from(self, run: Numbers, time: Moment) -> Int {
     }
 
     middle = low + (high - low) / 2
-    kept = @requests.get(middle) else panic("the stored requests' numbers have no gaps")
-    if kept.decided_at < time { low = middle + 1 } else { high = middle }
+    next = @requests.all().from(middle).before(high).limit(1).to_list()
+    if next is [(number, kept)] and kept.decided_at < time {
+      low = number + 1
+    } else {
+      high = middle
+    }
   }
 
   low
@@ -303,27 +308,32 @@ fn Archive.first_from(self, run: Numbers, time: Moment) -> Int {
 
 // Returns the request, or none if no stored one has this number.
 pub fn Archive.delete(edit self, number: Int) -> Kept? {
-  kept = try @requests.get(number)
-  @add_to_totals(kept.endpoint(), kept.estimate().negated())
-  @requests.remove(number)
+  kept = try @remove_request(number)
   @unswept.put(number, ())
   kept
 }
 
-pub fn Archive.oldest(self) -> Kept? {
-  if @first_number > @last_number { none } else { @requests.get(@first_number) }
-}
+// Whether every number that has been given has expired.
+pub fn Archive.has_all_expired(self) -> Bool { @first_number > @last_number }
 
+// Expires `first_number`, whose request may have been deleted.
 pub fn Archive.remove_oldest(edit self) {
+  require not @has_all_expired()
+
   claim @preserves(old self)
   claim if (old self).totals_add_up() { @totals_add_up() }
   claim if (old self).runs_are_in_order() { @runs_are_in_order() }
 
-  kept = @oldest() else panic("the archive isn't empty")
-  @add_to_totals(kept.endpoint(), kept.estimate().negated())
-  @requests.remove(@first_number)
+  _ = @remove_request(@first_number)
   if @setbacks.has(@first_number) { @setbacks.remove(@first_number) }
   @first_number += 1
+}
+
+fn Archive.remove_request(edit self, number: Int) -> Kept? {
+  kept = try @requests.get(number)
+  @add_to_totals(kept.endpoint(), kept.estimate().negated())
+  @requests.remove(number)
+  kept
 }
 
 // Removes up to `limit` records of removed requests, and returns whether there may be more.

@@ -117,3 +117,34 @@ test "a stretch of a run has every request from its first moment, and none from 
   expect archive.between(run, Moment.from_seconds(8), none) == Numbers { start: 8, end: 8 }
   expect archive.between(run, none, Moment.from_seconds(1)) == Numbers { start: 1, end: 1 }
 }
+
+// The numbers of the requests that the runs give for a stretch of time, highest first.
+fn Archive.numbers_between(self, from: Moment, to: Moment) -> List<Int> {
+  var numbers = List<Int>(), below = Int.max_value()
+  while @last_run(below) is some(run) {
+    for (number, _) in reverse @requests_among(@between(run, from, to)) { numbers.push(number) }
+    below = run.start
+  }
+
+  numbers
+}
+
+test "whichever requests are deleted, a stretch of time has just the others that are within it" {
+  times = [1, 3, 3, 5, 2, 4, 6]
+  var archive = Archive(), left = List<Int>()
+  archive.keep_at(times)
+  for number in reverse 1..=times.size {
+    if each(true, false) { _ = archive.delete(number) } else { left.push(number) }
+  }
+
+  while not archive.has_all_expired() and archive.get(archive.first_number) is none {
+    archive.remove_oldest()
+  }
+
+  for from in 0..8 {
+    for to in 0..8 {
+      expect archive.numbers_between(Moment.from_seconds(from), Moment.from_seconds(to))
+        == left.filter(number => from <= times[number - 1] < to)
+    }
+  }
+}

@@ -323,14 +323,18 @@ fn expire_kept(edit state: State, tuning: Tuning, now: Moment) -> Bool {
   for _ in 0..batch_size {
     invariant state.may_follow(old state, now)
 
-    kept = state.archive.oldest() else return false
-    if now - kept.decided_at < tuning.retention { return false }
+    if state.archive.has_all_expired() { return false }
 
-    // It stays for its grace period. After that it's closed, so that no record is sent its way.
-    if state.decisions.by_id.get(kept.id) is some(decision)
-        and decision.fate == :kept(state.archive.first_number) {
-      if now <= decision.grace_ends { return false }
-      state.decisions.forget(kept.id)
+    // The gap that a deleted request has left is passed at once.
+    if state.archive.get(state.archive.first_number) is some(kept) {
+      if now - kept.decided_at < tuning.retention { return false }
+
+      // It stays for its grace period. After that it's closed, so that no record is sent its way.
+      if state.decisions.by_id.get(kept.id) is some(decision)
+          and decision.fate == :kept(state.archive.first_number) {
+        if now <= decision.grace_ends { return false }
+        state.decisions.forget(kept.id)
+      }
     }
 
     state.archive.remove_oldest()

@@ -229,3 +229,15 @@ test "far over a lowered limit, a record closes one request, and the rest are cl
   expect expire(edit state, tuning, at(1m)) and state.tracked_requests() == batch_size
   expect not expire(edit state, tuning, at(1m)) and state.tracked_requests() == 2
 }
+
+test "expiry goes on past deleted requests, even one that was kept while the clock was fast" {
+  var state = State {}
+  tuning = Tuning { retention: 1h }
+  for i, time in [0s, 9_000h, 0s, 0s, 1m] {
+    _ = receive(edit state, tuning, "r{i}", end(:error), at(time))
+  }
+
+  for number in [2, 3] { _ = state.archive.delete(number) }
+  while expire(edit state, tuning, at(1h)) {}
+  expect state.archive.list(0, 9).map(row => row.0) == [5] and state.archive.record_count() == 1
+}
