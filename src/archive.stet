@@ -313,6 +313,9 @@ pub fn Archive.delete(edit self, number: Int) -> Kept? {
   kept
 }
 
+// A deleted request's late record is deleted as it arrives, so its text never reaches the disk.
+pub fn Archive.delete_late_record(edit self) { @deleted_records += 1 }
+
 // Whether every number that has been given has expired.
 pub fn Archive.has_all_expired(self) -> Bool { @first_number > @last_number }
 

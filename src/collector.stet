@@ -190,6 +190,10 @@ fn follow(edit state: State, fate: Fate, take record: Record) {
       state.counts.keep(1)
       state.archive.append(number, record)
     }
+    :deleted(_) => {
+      state.counts.keep(1)
+      state.archive.delete_late_record()
+    }
     :dropped => state.counts.drop(1)
   }
 }
@@ -271,6 +275,13 @@ fn decide(edit state: State, tuning: Tuning, id: RequestId, trigger: Trigger, no
 
   linger_ends: Moment? = if summary.outcome is none { now + tuning.linger } else { none }
   state.decisions.remember(id, fate, reason.priority, now + tuning.grace, linger_ends)
+}
+
+// Returns false if no stored request has this number.
+pub fn delete(edit state: State, number: Int) -> Bool {
+  kept = state.archive.delete(number) else return false
+  state.decisions.note_deletion(kept.id, number)
+  true
 }
 
 // The counts are saved and the waiting records aren't, so after a crash they have to be squared.

@@ -237,7 +237,32 @@ test "expiry goes on past deleted requests, even one that was kept while the clo
     _ = receive(edit state, tuning, "r{i}", end(:error), at(time))
   }
 
-  for number in [2, 3] { _ = state.archive.delete(number) }
+  for number in [2, 3] { expect delete(edit state, number) }
   while expire(edit state, tuning, at(1h)) {}
   expect state.archive.list(0, 9).map(row => row.0) == [5] and state.archive.record_count() == 1
+}
+
+test "a deleted request's late records follow its decision, and none of them is stored" {
+  var state = State {}
+  tuning = Tuning { grace: 30s }
+  keep_open(edit state, tuning, "r", at(0s))
+  expect delete(edit state, 1)
+
+  for (time, record) in [(1s, note), (10m, end(:error)), (10m + 30s, note)] {
+    while expire(edit state, tuning, at(time)) {}
+    expect receive(edit state, tuning, "r", record, at(time)) == :decided(:deleted(1))
+    expect state.archive.record_count() == 0 and state.archive.total.samples == 0
+  }
+
+  expect state.counts.kept == 4
+  expect receive(edit state, tuning, "r", end(:error), at(11m)) == :decided(:kept(2))
+}
+
+test "deleting a request leaves a later one with its id alone" {
+  var state = State {}
+  _ = receive(edit state, Tuning {}, "r", end(:error), at(0s))
+  _ = receive(edit state, Tuning {}, "r", end(:error), at(1m))
+  expect delete(edit state, 1)
+  expect receive(edit state, Tuning {}, "r", note, at(1m)) == :decided(:kept(2))
+  expect state.archive.records_of(2, 0, 9).size == 2
 }

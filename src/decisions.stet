@@ -4,8 +4,8 @@ import server/store
 import ./records { RequestId }
 import ./sampler { Priority }
 
-// A kept request has its number in the archive.
-pub type Fate = kept(number: Int) | dropped
+// A kept request has its number in the archive. A deleted one was kept, and has been taken out.
+pub type Fate = kept(number: Int) | dropped | deleted(number: Int)
 
 // A request that's decided before its end has `open` until that arrives.
 pub data Decision { fate: Fate, priority: Priority, grace_ends: Moment, open: Open? = none }
@@ -172,6 +172,16 @@ pub fn Decisions.note_end(edit self, id: RequestId, grace_ends: Moment) {
     grace_ends: max(decision.grace_ends, grace_ends),
     open: none,
   })
+}
+
+// The decision goes on standing, or the rest of the request would start a new one and be stored. By
+// now the id may have no decision, or that of a later request.
+pub fn Decisions.note_deletion(edit self, id: RequestId, number: Int) {
+  claim if (old self).is_valid() { @is_valid() }
+
+  if @by_id.get(id) is some(decision) and decision.fate == :kept(number) {
+    @by_id.put(id, Decision { ..decision, fate: :deleted(number) })
+  }
 }
 
 pub fn Decisions.forget(edit self, id: RequestId) {

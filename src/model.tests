@@ -38,6 +38,8 @@ type Model {
   decided: List<Decided> = [],  // earliest first
   kept: List<Stored> = [],
   expired: Size = 0,  // how many of `kept` are past their retention
+  deleted: Set<Int> = Set(),
+  swept: Set<Int> = Set(),  // those that were deleted before housekeeping last ran
   ends: List<(Text, Moment)> = [],  // the endpoint of each request that ended while it waited
   charges: List<(Priority, Moment)> = [],  // one for each record that was kept or dropped
   draws: Size = 0,
@@ -76,6 +78,13 @@ fn Model.standing(self, id: RequestId) -> Decided? {
 
 fn Model.live_requests(self) -> Int { @waiting.size + @decided.count(each => each.is_live(@now)) }
 
+fn Model.is_stored(self, number: Int) -> Bool {
+  @expired < number <= @kept.size and not @deleted.has(number)
+}
+
+// Returns whether the request was there. Nothing else changes, not even its decision.
+fn Model.delete(edit self, number: Int) -> Bool { @is_stored(number) and @deleted.add(number) }
+
 // Returns the reply that the record should get.
 fn Model.receive(edit self, id: RequestId, record: Record) -> Receipt {
   if @standing(id) is some(decided) {
@@ -94,6 +103,7 @@ fn Model.receive(edit self, id: RequestId, record: Record) -> Receipt {
       }
     }
 
+    if decided.fate is :kept(number) and @deleted.has(number) { return :decided(:deleted(number)) }
     return :decided(decided.fate)
   }
 
@@ -187,12 +197,15 @@ fn Model.time_out(edit self) {
 }
 
 fn Model.expire(edit self) {
+  @swept = @deleted
   @decided.retain(each => each.is_live(@now))
-  while @kept.get(@expired) is some(stored) and @now - stored.at >= 1m {
-    fate = Fate.kept(@expired + 1)
+  for number in 1..=@kept.size {
+    if not @is_stored(number) { continue }
+    if @now - @kept[number - 1].at < 1m { return }
+    fate = Fate.kept(number)
     if @decided.any(each => each.fate == fate and @now <= each.grace_ends) { return }
     @decided.retain(each => each.fate != fate)
-    @expired += 1
+    @expired = number
   }
 }
 
@@ -212,7 +225,10 @@ fn Model.check_counts(self, state: State) {
   expect state.waiting.bytes == @bytes() <= 4_096
   expect @live_requests() <= state.tracked_requests() <= @waiting.size + @decided.size
   expect state.tracked_requests() <= tight.max_requests
-  expect state.archive.total.samples == @kept.size - @expired
+  expect state.archive.total.samples
+    == @kept.size - @expired - @deleted.count(number => number > @expired)
+  expect state.counts.kept
+    == state.archive.record_count() + state.archive.expired_records + state.archive.deleted_records
   expect Random.below.calls.size == @draws
 }
 
@@ -220,8 +236,9 @@ fn Model.check_archive(self, state: State) {
   var totals = Map<Text, Estimate>()
   for index, stored in @kept {
     records = state.archive.records_of(index + 1, 0, 1_000).map(row => row.1)
-    if index < @expired {
-      expect state.archive.get(index + 1) is none and records.is_empty()
+    if not @is_stored(index + 1) {
+      expect state.archive.get(index + 1) is none
+      expect records.is_empty() or @deleted.difference(@swept).has(index + 1)
       continue
     }
 
@@ -290,8 +307,12 @@ test "the collector agrees with the model" (seed: u32) {
         }
       }
       13..=20 => {
-        _ = collector.expire(edit state, model.tuning, model.now)
+        while collector.expire(edit state, model.tuning, model.now) {}
         model.expire()
+      }
+      21..=24 => {
+        number = model.kept.size + 1 - rng.below(8)
+        expect collector.delete(edit state, number) == model.delete(number)
       }
       else => {
         id: RequestId = "r".repeat(1 + 10 * rng.below(12))

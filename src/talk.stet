@@ -98,7 +98,7 @@ fn save(tuning: Tuning, batch: [(RequestId, Record)]) -> Text {
 fn receipt_line(receipt: Receipt) -> Text {
   match receipt {
     :waiting => "OK waiting\n"
-    :decided(:kept(number)) => "OK kept {number}\n"
+    :decided(:kept(number) | :deleted(number)) => "OK kept {number}\n"
     :decided(:dropped) => "OK dropped\n"
     :busy => "ERR busy\n"
   }
