@@ -544,10 +544,12 @@ fn with_five_requests(scenario: fn()) {
   })
 }
 
-// The numbers of the requests that a search gives.
-fn search(filters: Str) -> List<Int> {
-  listing("SEARCH {filters}".trim()).map(line => line.cut(' ').0.to_int() else panic("no number"))
+// The numbers of the requests that a listing gives.
+fn numbers(query: Str) -> List<Int> {
+  listing(query).map(line => line.cut(' ').0.to_int() else panic("no number"))
 }
+
+fn search(filters: Str) -> List<Int> { numbers("SEARCH {filters}".trim()) }
 
 fn down_from(highest: Int, count: Size) -> List<Int> { List.filled_by(count, i => highest - i) }
 
@@ -828,5 +830,139 @@ test "a question starts again if its read is cut off, and counts nothing twice" 
     set_disk_fault(:ok)
     expect write_bytes("reader", "", 10s).bytes()
       == "OK requests=5000 failures=5000 records=5000 samples=5000 p50=1 p95=1 p99=1\n"
+  })
+}
+
+// ## Deleting
+
+const brief_grace = "--rare 0 --grace 100ms"
+
+// Runs a scenario on a server that has kept four requests, of which the second logged a secret.
+fn with_secret(scenario: fn()) {
+  with_server("{brief_grace} --budget 1000000", () => {
+    for line in [
+      "END a /cart ok 10",
+      "LOG b debug password=hunter2",
+      "END b /login error 30",
+      "END c /cart ok 20",
+      "END d /pay error 40",
+    ] {
+      _ = send("a", line)
+      wait(50ms)
+    }
+
+    wait(1s)
+    scenario()
+  })
+}
+
+fn delete_all(wanted: [Int]) {
+  replies = send("owner", wanted.map(number => "DELETE {number}").join("\n"))
+  expect replies == List.filled(wanted.size, "OK deleted").join("\n")
+}
+
+test "a deleted request is gone from the listings, and the others are as they were" {
+  with_secret(() => {
+    lines = all_pages("LIST", "")
+    at = question_model.value(lines[1], "at") else panic("no time")
+    expect send("owner", "DELETE 2") == "OK deleted"
+
+    expect send("reader", "GET 2") == "ERR missing" and send("reader", "FIND b") == "OK 0"
+    expect all_pages("LIST", "") == [lines[0], lines[2], lines[3]]
+    expect search("from={at}") == [4, 3] and search("to={at}") == [1]
+  })
+}
+
+test "a deleted request leaves the estimates, but not the counts" {
+  with_secret(() => {
+    delete_all([2])
+    totals = "OK requests=3 failures=1 records=3 samples=3"
+    expect send("reader", "TOTALS") == totals
+    expect send("reader", "ESTIMATE") == "{totals} p50=20 p95=40 p99=40"
+    for query in ["ENDPOINTS", "BREAKDOWN endpoint"] {
+      expect listing(query).map(line => Text(line.cut(' ').0)) == ["/cart", "/pay"]
+    }
+
+    expect counts() == "received=5 kept=5 dropped=0 waiting=0 lost=0"
+  })
+}
+
+test "a deletion that's refused removes nothing, and leaves the connection open" {
+  with_secret(() => {
+    delete_all([2])
+    expect send("a", "DELETE 2\nDELETE 0\nDELETE 5") == "ERR missing\nERR missing\nERR missing"
+
+    // Each is its connection's first line, where it mustn't be taken for HTTP.
+    for line in ["DELETE", "DELETE a", "DELETE -1", "DELETE 1 3"] {
+      expect send(line, "{line}\nFIND z") == "ERR invalid\nOK 0"
+    }
+
+    expect numbers("LIST") == [1, 3, 4]
+  })
+}
+
+test "a deletion survives a crash, and the number isn't given again" {
+  with_secret(() => {
+    delete_all([2, 4])
+    if each(true, false) { scenarios.kill() } else { power_loss() }
+    start([])
+
+    expect numbers("LIST") == [1, 3]
+    expect send("b", "END b /login error 5") == "OK kept 5" and numbers("FIND b") == [5]
+  })
+}
+
+test "pages are full across deleted requests, and may be asked for after one" {
+  with_server(brief_grace, () => {
+    _ = send("a", List.filled_by(1_000, i => "END r{i + 1} /e{i + 1} error {i + 1}").join("\n"))
+    wait(1s)
+    delete_all(down_from(400, 300).reversed())
+
+    expect numbers("LIST 50").reversed() == down_from(450, 50) + down_from(100, 50)
+    expect numbers("LIST 200").reversed() == down_from(500, 100)
+    expect search("after=451") == down_from(450, 50) + down_from(100, 50)
+    expect search("after=200") == down_from(100, 100)
+    for n in 1..=1_000 {
+      expect search("endpoint=/e{n}") == if 101 <= n <= 400 { [] } else { [n] }
+    }
+
+    expect send("reader", "ESTIMATE")
+      == "OK requests=700 failures=700 records=700 samples=700 p50=650 p95=965 p99=993"
+  })
+}
+
+test "a deleted request takes its whole weight out of the totals" {
+  with_server("{brief_grace} --budget 10", () => {
+    _ = send("a", List.filled_by(5_000, i => "END r{i} /a ok 10").join("\n"))
+    wait(1s)
+    rates = all_pages("LIST", "").map(line => {
+      question_model.value(line, "rate")?.trim_prefix("1/").to_int() else panic("no rate")
+    })
+
+    (count, weight, rate) = (rates.size, rates.sum(), rates[rates.size - 1])
+    expect rate > 1
+    expect send("reader", "TOTALS")
+      == "OK requests={weight} failures=0 records={weight} samples={count}"
+
+    delete_all([count])
+    expect send("reader", "TOTALS")
+      == "OK requests={weight - rate} failures=0 records={weight - rate} samples={count - 1}"
+
+    delete_all(down_from(count - 1, count - 1))
+    expect send("reader", "TOTALS") == "OK requests=0 failures=0 records=0 samples=0"
+    expect listing("ENDPOINTS") == [] and search("from=-1h") == []
+  })
+}
+
+test "the requests around deleted ones still expire" {
+  with_server("{brief_grace} --retention 3s", () => {
+    fail_many("r", 4)
+    wait(1s)
+    delete_all([1, 3])
+    expect numbers("LIST") == [2, 4]
+
+    wait(4s)
+    expect listing("LIST") == [] and send("owner", "DELETE 2") == "ERR missing"
+    expect counts() == "received=4 kept=4 dropped=0 waiting=0 lost=0"
   })
 }

@@ -10,7 +10,7 @@ pub const max_line_size = 16_384
 
 const commands: List<Text> = [
   "LOG", "END", "STATS", "TOTALS", "ENDPOINTS", "LIST", "FIND", "GET", "SEARCH", "ESTIMATE",
-  "BREAKDOWN",
+  "BREAKDOWN", "DELETE",
 ]
 
 // A listing comes in pages, and `after` is the first word of the previous page's last line.
@@ -35,6 +35,7 @@ pub type Line =
   | record(RequestId, Record)
   | query(Query)
   | question(Question)
+  | delete(number: Size)
   | invalid   // a command with the wrong arguments
   | too_long  // a command of over `max_line_size` bytes
   | unknown   // not a command at all
@@ -63,6 +64,7 @@ fn parse_command(line: Str) -> Line? {
 
       :record(try RequestId.of(id), :end(outcome))
     }
+    ["DELETE", number] => :delete(try parse_size(number))
     ["STATS"] => :query(:stats)
     ["TOTALS"] => :query(:totals)
     ["ENDPOINTS"] => :query(:endpoints(""))

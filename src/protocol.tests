@@ -7,6 +7,7 @@ expect parse("END r1 /cart error 12")
 
 expect parse("FIND r1 7") == :query(:find("r1", 7))
 expect parse("GET 7 100") == :query(:get(7, 100))
+expect parse("DELETE 7") == :delete(7)
 
 test "a command with the wrong arguments is invalid" {
   expect parse(each("LOG", "LOG r1", "LOG r1 loud x", "LOG  info x", "LOG é info x", "STATS x"))
@@ -14,6 +15,7 @@ test "a command with the wrong arguments is invalid" {
   expect parse(each("END r1 /a ok", "END r1 /a fine 1", "END r1 /a ok -1", "END r1 /a ok 1 2"))
     == :invalid
   expect parse(each("GET", "GET r1", "LIST 99999999999999999999", "FIND")) == :invalid
+  expect parse(each("DELETE 7 ", "DELETE +7", "DELETE 99999999999999999999")) == :invalid
 }
 
 test "an id has at most 128 bytes, and a message has to be UTF-8" {

@@ -1,5 +1,6 @@
 // Handles one connection. Each line gets one reply, in order.
 import backoff
+import error
 import net
 import server/listener
 import server/rules
@@ -53,6 +54,10 @@ pub fn handle_connection(edit connection: listener.Connection, tuning: Tuning) {
         connection.flush()  // Earlier replies shouldn't wait for this one.
         connection.send(answer_question(question))
       }
+      :delete(number) => {
+        connection.flush()
+        connection.send(delete(number))
+      }
       :invalid => connection.send("ERR invalid\n")
       :too_long => connection.send("ERR too_long\n")
 
@@ -89,7 +94,7 @@ fn save(tuning: Tuning, batch: [(RequestId, Record)]) -> Text {
     receipts_so_far
   }) catch e {
     Log.line("can't save records: {e}")
-    return (if e.had_no_effect() { "ERR down\n" } else { "ERR unsure\n" }).repeat(batch.size)
+    return failure_line(e).repeat(batch.size)
   }
 
   receipts.map(receipt_line).join("")
@@ -102,6 +107,23 @@ fn receipt_line(receipt: Receipt) -> Text {
     :decided(:dropped) => "OK dropped\n"
     :busy => "ERR busy\n"
   }
+}
+
+// Returns the reply, once the deletion is on disk.
+fn delete(number: Size) -> Text {
+  was_stored = database.change(rules.no_caller(), (state, tx) => {
+    tx.allow_when_full()  // A secret shouldn't stay readable for lack of room.
+    collector.delete(edit state, number)
+  }) catch e {
+    Log.line("can't delete request {number}: {e}")
+    return failure_line(e)
+  }
+
+  if was_stored { "OK deleted\n" } else { "ERR missing\n" }
+}
+
+fn failure_line(failure: error.Error) -> Text {
+  if failure.had_no_effect() { "ERR down\n" } else { "ERR unsure\n" }
 }
 
 fn answer(query: Query) -> Text {
