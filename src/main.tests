@@ -749,14 +749,34 @@ fn random_filters(edit rng: random.Rng, lines: [Text]) -> List<(Text, Text)> {
   filters
 }
 
+// Deletes a long stretch of the requests, and a tenth of the others. Returns the lines that are
+// left.
+fn delete_at_random(edit rng: random.Rng, lines: [Text]) -> List<Text> {
+  first = rng.below(lines.size)
+  var left = List<Text>(), deleted = List<Int>()
+  for i, line in lines {
+    if first <= i < first + 40 or rng.below(10) == 0 {
+      deleted.push(line.cut(' ').0.to_int() else panic("no number"))
+    } else {
+      left.push(line)
+    }
+  }
+
+  rng.shuffle(edit deleted)
+  delete_all(deleted)
+  left
+}
+
 test "the answers agree with the model, and the questions change nothing" {
   set_time_limit(120s)
   var rng = random.new(each(0..4))
+  has_deletions = each(false, true)
   with_server("--budget 2 --rare 1 --retention 4h", () => {
     send_random_traffic(edit rng)
     scenarios.main_host().set_clock_speed(0)
     wait(1s)  // for housekeeping to finish
-    (lines, stats) = (all_pages("LIST", ""), counts())
+    (stored, stats) = (all_pages("LIST", ""), counts())
+    lines = if has_deletions { delete_at_random(edit rng, stored) } else { stored }
 
     // There's more than a page of each.
     expect ["endpoint", "minute"].all(by => Model { lines, filters: [] }.breakdown(by).size > 100)
@@ -764,7 +784,7 @@ test "the answers agree with the model, and the questions change nothing" {
     for round in 0..12 {
       model = Model {
         lines,
-        filters: if round == 0 { [] } else { random_filters(edit rng, lines) },
+        filters: if round == 0 { [] } else { random_filters(edit rng, stored) },
       }
 
       words = model.filters.map(((name, value)) => " {name}={value}").join("")
@@ -964,5 +984,85 @@ test "the requests around deleted ones still expire" {
     wait(4s)
     expect listing("LIST") == [] and send("owner", "DELETE 2") == "ERR missing"
     expect counts() == "received=4 kept=4 dropped=0 waiting=0 lost=0"
+  })
+}
+
+test "a request can be deleted in its grace period or while it's open, and doesn't come back" {
+  with_server("--hold 1s --grace 1m", () => {
+    _ = send("a", "END ended /a error 1\nLOG open error password=hunter2")
+    wait(2s)
+    delete_all([1, 2])
+    expect send("a", "LOG ended info late\nEND other /a error 1") == "OK kept 1\nOK kept 3"
+
+    power_loss()
+    start([])
+    wait(2m)
+    expect send("b", "LOG open info password=hunter2\nEND open /a ok 1") == "OK kept 2\nOK kept 2"
+    expect numbers("LIST") == [3] and send("reader", "GET 1\nGET 2") == "ERR missing\nERR missing"
+    expect send("reader", "TOTALS") == "OK requests=1 failures=1 records=1 samples=1"
+    expect counts() == "received=6 kept=6 dropped=0 waiting=0 lost=0"
+  })
+}
+
+test "when deletions race each other, a late record and a question, just one of them succeeds" {
+  with_five_requests(() => {
+    before = send("a", "ESTIMATE endpoint=/cart")
+    lines = ["DELETE 2\nGET 2", "DELETE 2\nGET 2", "LOG b info x", "ESTIMATE endpoint=/cart"]
+    replies = simulate(only: [], () => tasks.map_index(4, i => send("caller-{i}", lines[i])))
+
+    expect replies[..2].sorted() == ["ERR missing\nERR missing", "OK deleted\nERR missing"]
+    expect replies[2] == "OK kept 2"
+    after = "OK requests=1 failures=0 records=1 samples=1 p50=10 p95=10 p99=10"
+    expect [before, before.replace("records=2", "records=3"), after].has(replies[3])
+    expect send("a", "ESTIMATE endpoint=/cart") == after and numbers("LIST") == [1, 3, 4, 5]
+    expect counts() == "received=6 kept=6 dropped=0 waiting=0 lost=0"
+  })
+}
+
+// This runs many times, with a crash, a power loss, a full disk or a failed sync at each step.
+test "whatever fails, a request is deleted or whole as the reply said, and the others are whole" {
+  with_secret(() => {
+    before = List.filled_by(4, i => send("a", "GET {i + 1}"))
+    reply = simulate(() => {
+      answer = send("owner", "DELETE 2")
+      wait(300ms)  // for its records to be swept away
+      answer
+    })
+
+    wait(2s)  // On a slow disk, a deletion that has had no reply may still be on its way.
+    is_deleted = listing("FIND b").is_empty()
+    expect ["", "ERR unsure", if is_deleted { "OK deleted" } else { "ERR down" }].has(reply)
+
+    power_loss()
+    start([])
+    for i, page in before {
+      expect send("b", "GET {i + 1}") == if is_deleted and i == 1 { "ERR missing" } else { page }
+    }
+
+    expect send("b", "TOTALS").ends_with(if is_deleted { " samples=3" } else { " samples=4" })
+    expect counts() == "received=5 kept=5 dropped=0 waiting=0 lost=0"
+  })
+}
+
+test "a deletion that can't be written is refused, and one whose sync fails may have been saved" {
+  with_secret(() => {
+    set_disk_fault(:full)
+    expect send("owner", "DELETE 2") == "ERR down" and numbers("LIST") == [1, 2, 3, 4]
+
+    set_disk_fault(:ok)
+    wait(10s)
+    set_disk_fault(:error)
+    expect send("owner", "DELETE 2") == "ERR unsure"
+  })
+}
+
+test "a day after a deletion, no file has its text" {
+  with_secret(() => {
+    wait(each(0s, 2m))  // In that time, the requests are moved to the store's files.
+    expect scenarios.count_files_containing("hunter2") > 0
+    delete_all([2])
+    wait(24h)
+    expect scenarios.count_files_containing("hunter2") == 0
+    expect scenarios.count_files_containing("/login") == 0
   })
 }
