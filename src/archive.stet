@@ -57,8 +57,19 @@ pub spec fn Archive.record(self, number: Int, position: Int) -> Record? {
   @records.row((number, position))
 }
 
-// The next request's number isn't one that has already expired.
-pub spec fn Archive.is_valid(self) -> Bool { @first_number <= @last_number + 1 }
+// The next request's number isn't one that has already expired. Expiry has passed no stored
+// request, and `sweep` will take none's records.
+pub spec fn Archive.is_valid(self) -> Bool {
+  @first_number <= @last_number + 1 and every number: Int {
+    (@request(number) is none or @first_number <= number <= @last_number)
+      and (@unswept.row(number) is none or @is_gone(number))
+  }
+}
+
+// Whether no request is stored under the number, which is one that won't be given from now on.
+pub spec fn Archive.is_gone(self, number: Int) -> Bool {
+  number <= @last_number and @request(number) is none
+}
 
 // Whether a request with this id is stored under the number, and hasn't expired.
 pub spec fn Archive.holds(self, number: Int, id: Text) -> Bool {
@@ -67,8 +78,12 @@ pub spec fn Archive.holds(self, number: Int, id: Text) -> Bool {
 
 // Whether all that was stored in `before` is still there, unless it has expired. A request may have
 // gained records, but it has the same reason and rate, and its earlier records are where they were.
+// What was gone stays gone.
 pub spec fn Archive.preserves(self, before: Archive) -> Bool {
   @first_number >= before.first_number
+    and every number: Int {
+      if before.is_gone(number) { @is_gone(number) }
+    }
     and every number: Int {
       if number >= @first_number and before.request(number) is some(was) {
         @request(number) is some(kept)
@@ -77,7 +92,9 @@ pub spec fn Archive.preserves(self, before: Archive) -> Bool {
       }
     }
     and every key: (Int, Int) {
-      if key.0 >= @first_number and before.records.row(key) is some(record) {
+      if key.0 >= @first_number
+          and before.request(key.0) is not none
+          and before.records.row(key) is some(record) {
         @records.row(key) == record
       }
     }
@@ -93,6 +110,19 @@ pub spec fn Archive.extends(self, before: Archive) -> Bool {
     }
 }
 
+pub spec fn Archive.has_same_rows(self, before: Archive) -> Bool {
+  identical(@requests, before.requests) and identical(@records, before.records)
+}
+
+// Whether this request has gone since `before`, and every other is just as it was.
+pub spec fn Archive.lacks_only(self, before: Archive, number: Int) -> Bool {
+  before.request(number) is not none
+    and @request(number) is none
+    and @requests.differs_only_at(before.requests, number)
+    and identical(@records, before.records)
+    and (@first_number, @last_number) == (before.first_number, before.last_number)
+}
+
 // Whether the requests that have expired since `before` were old enough, and the rest are
 // untouched.
 pub spec fn Archive.has_only_expired(
@@ -103,7 +133,7 @@ pub spec fn Archive.has_only_expired(
 ) -> Bool {
   every number: Int {
     if before.first_number <= number < @first_number {
-      before.request(number) is some(kept) and now - kept.decided_at >= retention
+      if before.request(number) is some(kept) { now - kept.decided_at >= retention }
     } else {
       @request(number) == before.request(number)
     }
@@ -134,17 +164,22 @@ spec fn Kept.share(self, endpoint: Text?, amount: Int) -> Int {
   if endpoint is some(name) and name != (@summary.outcome?.endpoint else "-") { 0 } else { amount }
 }
 
-// **Runs.** As far as the survey has gone, no request is missing, and each one that's earlier than
-// the one before it is a setback.
+// **Runs.** As far as the survey has gone, no request is earlier than one before it in the same
+// run. That holds across the gaps that deleted requests leave, since their setbacks stay.
 pub spec fn Archive.runs_are_in_order(self) -> Bool {
   opaque
   @surveyed_through <= @last_number and every number in @first_number..=@surveyed_through {
-    @time_of(number) is some(time)
-      and (number < @surveyed_through or time == @surveyed_time)
-      and (number == @first_number
-        or @setbacks.row(number) is not none
-        or (@time_of(number - 1) is some(previous) and previous <= time))
+    if @time_of(number) is some(time) {
+      (time <= @surveyed_time or @has_setback(number, @surveyed_through))
+        and every later in number..=@surveyed_through {
+          time <= (@time_of(later) else time) or @has_setback(number, later)
+        }
+    }
   }
+}
+
+spec fn Archive.has_setback(self, after: Int, through: Int) -> Bool {
+  any number in after + 1..=through { @setbacks.row(number) is not none }
 }
 
 spec fn Archive.time_of(self, number: Int) -> Moment? { @request(number)?.decided_at }
@@ -183,6 +218,7 @@ pub fn Archive.append(edit self, number: Int, take record: Record) {
     and kept.summary.records == ((old @requests).row(number)?.summary.records else 0) + 1
     and @records.row((number, kept.summary.records)) == record
   claim @preserves(old self)
+  claim if (old self).is_valid() { @is_valid() }
   claim if (old self).totals_add_up() { @totals_add_up() }
   claim if (old self).runs_are_in_order() { @runs_are_in_order() }
 
@@ -248,12 +284,11 @@ pub fn Archive.last_run(self, below: Int) -> Numbers? {
 pub fn Archive.between(self, run: Numbers, from: Moment?, to: Moment?) -> Numbers {
   // **Stretches.** It has just the run's requests that are within those times.
   claim if @runs_are_in_order() and @is_run(run) {
-    every number: Int {
-      (result.start <= number < result.end)
-        == (run.start <= number < run.end
-          and @time_of(number) is some(time)
-          and time >= (from else time)
-          and if to is some(end) { time < end })
+    run.start <= result.start and result.end <= run.end and every number in run.start..run.end {
+      if @time_of(number) is some(time) {
+        (result.start <= number < result.end)
+          == (time >= (from else time) and if to is some(end) { time < end })
+      }
     }
   }
 
@@ -269,15 +304,14 @@ fn Archive.first_from(self, run: Numbers, time: Moment) -> Int {
   spec is_in_order = @runs_are_in_order() and @is_run(run)
   claim if is_in_order {
     run.start <= result <= run.end and every number in run.start..run.end {
-      @time_of(number) is some(at) and (at < time) == (number < result)
+      if @time_of(number) is some(at) { (at < time) == (number < result) }
     }
   }
 
-  // Since each request is in order with the one before it, any two are.
   prove if is_in_order {
     every a in run.start..run.end {
       every b in a..run.end {
-        @time_of(a) is some(first) and @time_of(b) is some(last) and first <= last
+        if @time_of(a) is some(first) and @time_of(b) is some(last) { first <= last }
       }
     }
   }
@@ -286,13 +320,17 @@ fn Archive.first_from(self, run: Numbers, time: Moment) -> Int {
   while low < high {
     invariant if is_in_order {
       run.start <= low <= high <= run.end
-        and every number in run.start..low { @time_of(number) is some(at) and at < time }
-        and every number in high..run.end { @time_of(number) is some(at) and at >= time }
+        and every number in run.start..low {
+          if @time_of(number) is some(at) { at < time }
+        }
+        and every number in high..run.end {
+          if @time_of(number) is some(at) { at >= time }
+        }
     }
 
     middle = low + (high - low) / 2
-    next = @requests.all().from(middle).before(high).limit(1).to_list()
-    if next is [(number, kept)] and kept.decided_at < time {
+    next = @first_among(Numbers { start: middle, end: high })
+    if next is some((number, kept)) and kept.decided_at < time {
       low = number + 1
     } else {
       high = middle
@@ -302,19 +340,43 @@ fn Archive.first_from(self, run: Numbers, time: Moment) -> Int {
   low
 }
 
+fn Archive.first_among(self, numbers: Numbers) -> (Int, Kept)? {
+  claim if result is some((first, kept)) {
+    numbers.start <= first < numbers.end
+      and @request(first) == kept
+      and every number in numbers.start..first { @request(number) is none }
+  } else {
+    every number in numbers.start..numbers.end { @request(number) is none }
+  }
+
+  first = try @requests.all().from(numbers.start).before(numbers.end).limit(1).keys().first()
+  (first, @requests.get(first) else panic("a walk only has the table's rows"))
+}
+
 // ## Removing
 // Readers stop seeing a removed request at once. It may have too many records for one change to
 // remove, so those are left for `sweep`.
 
 // Returns the request, or none if no stored one has this number.
 pub fn Archive.delete(edit self, number: Int) -> Kept? {
+  claim result == (old self).request(number)
+  claim if result is none { identical(self, old self) } else { @lacks_only(old self, number) }
+  claim if (old self).is_valid() { @is_valid() }
+  claim if (old self).totals_add_up() { @totals_add_up() }
+  claim if (old self).runs_are_in_order() { @runs_are_in_order() }
+
   kept = try @remove_request(number)
   @unswept.put(number, ())
   kept
 }
 
 // A deleted request's late record is deleted as it arrives, so its text never reaches the disk.
-pub fn Archive.delete_late_record(edit self) { @deleted_records += 1 }
+pub fn Archive.delete_late_record(edit self) {
+  claim if (old self).totals_add_up() { @totals_add_up() }
+  claim if (old self).runs_are_in_order() { @runs_are_in_order() }
+
+  @deleted_records += 1
+}
 
 // Whether every number that has been given has expired.
 pub fn Archive.has_all_expired(self) -> Bool { @first_number > @last_number }
@@ -324,6 +386,7 @@ pub fn Archive.remove_oldest(edit self) {
   require not @has_all_expired()
 
   claim @preserves(old self)
+  claim if (old self).is_valid() { @is_valid() }
   claim if (old self).totals_add_up() { @totals_add_up() }
   claim if (old self).runs_are_in_order() { @runs_are_in_order() }
 
@@ -341,7 +404,7 @@ fn Archive.remove_request(edit self, number: Int) -> Kept? {
 
 // Removes up to `limit` records of removed requests, and returns whether there may be more.
 pub fn Archive.sweep(edit self, limit: Size) -> Bool {
-  claim @preserves(old self)
+  claim if (old self).is_valid() { @is_valid() and @preserves(old self) }
   claim if (old self).totals_add_up() { @totals_add_up() }
   claim if (old self).runs_are_in_order() { @runs_are_in_order() }
 

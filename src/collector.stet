@@ -29,7 +29,14 @@ pub fn receive(
       and identical(state.waiting, old state.waiting)
       and state.archive.total.requests == old state.archive.total.requests
       and state.counts.waiting == old state.counts.waiting
-      and state.counts.kept == old state.counts.kept + if decision.fate is :kept(_) { 1 } else { 0 }
+      and state.counts.kept == old state.counts.kept + if decision.fate is :dropped { 0 } else { 1 }
+  }
+
+  // **Deletion.** A record only goes the way of a deleted request if it's that request's, and then
+  // it isn't stored.
+  claim if result is :decided(:deleted(number)) {
+    (old state).decisions.standing(id, now)?.fate == :deleted(number)
+      and state.archive.has_same_rows(old state.archive)
   }
 
   // An open request's end closes it, and starts a fresh grace period. Nothing else moves a
@@ -279,6 +286,10 @@ fn decide(edit state: State, tuning: Tuning, id: RequestId, trigger: Trigger, no
 
 // Returns false if no stored request has this number.
 pub fn delete(edit state: State, number: Int) -> Bool {
+  // **Deletion.** Any stored request can be deleted, and nothing else goes with it.
+  claim result == ((old state).archive.request(number) is not none)
+  claim if result { state.has_deleted(old state, number) } else { identical(state, old state) }
+
   kept = state.archive.delete(number) else return false
   state.decisions.note_deletion(kept.id, number)
   true
@@ -330,6 +341,15 @@ fn expire_kept(edit state: State, tuning: Tuning, now: Moment) -> Bool {
   // **Retention.** No request expires early.
   claim state.archive.has_only_expired(old state.archive, tuning.retention, now)
   claim only_closes_expired(state, old state, now)
+
+  // No gap holds it up. It only stops at a stored request that's too young, or in its grace period.
+  claim if not result and not state.archive.has_all_expired() {
+    state.archive.request(state.archive.first_number) is some(kept)
+      and (now - kept.decided_at < tuning.retention
+        or (state.decisions.by_id.row(kept.id) is some(decision)
+          and decision.fate == :kept(state.archive.first_number)
+          and now <= decision.grace_ends))
+  }
 
   for _ in 0..batch_size {
     invariant state.may_follow(old state, now)
@@ -410,7 +430,7 @@ spec fn has_decided(state: State, room: WaitingRoom, id: RequestId, grace_ends: 
   if decision.grace_ends != grace_ends or state.waiting.summary(id) is not none { return false }
 
   // **Failures.** One that was known to have failed is kept, and stands for itself alone.
-  :kept(number) = decision.fate else return not room.has_failed(id)
+  :kept(number) = decision.fate else return decision.fate is :dropped and not room.has_failed(id)
   kept = state.archive.request(number) else return false
   if room.has_failed(id) and kept.sample != Sample { reason: :error, rate: 1 } { return false }
 

@@ -3,7 +3,7 @@ import server/saved_state
 import server/store
 import ./archive { Archive, Kept }
 import ./counts { Counts }
-import ./decisions { Decisions }
+import ./decisions { Decision, Decisions }
 import ./rarity { Rarity }
 import ./sampler { Sampler }
 import ./waiting { WaitingRoom }
@@ -34,7 +34,8 @@ pub spec fn State.kept_as(self, id: Text) -> Kept? {
 }
 
 // No request is both waiting and decided, so none can be decided twice. And while a decision to
-// keep one is remembered, it's in the archive, so its late records have somewhere to go.
+// keep one is remembered, it's in the archive, so its late records have somewhere to go. It's only
+// marked as deleted if it has gone.
 pub spec fn State.is_valid(self) -> Bool {
   @archive.is_valid()
     and @archive.totals_add_up()
@@ -44,18 +45,35 @@ pub spec fn State.is_valid(self) -> Bool {
       if @decisions.by_id.row(id) is some(decision) {
         @waiting.summary(id) is none
           and if decision.fate is :kept(number) { @archive.holds(number, id) }
+          and if decision.fate is :deleted(number) { @archive.is_gone(number) }
       }
     }
 }
 
 pub proof fn new_state_is_valid() { claim State {}.is_valid() and State {}.waiting.has_no_ends() }
 
-// What every change has to preserve.
+// What every change has to preserve, unless it's a deletion.
 pub spec fn State.may_follow(self, before: State, now: Moment) -> Bool {
   if before.waiting.has_no_ends() and not @waiting.has_no_ends() { return false }
   if before.is_valid() {
     @is_valid() and @decisions.uphold(before.decisions, now) and @archive.preserves(before.archive)
   }
+}
+
+// Whether all that has happened since `before` is that this request has been deleted. A decision
+// to keep it says so, and lasts just as long.
+pub spec fn State.has_deleted(self, before: State, number: Int) -> Bool {
+  identical(self, State { ..before, archive: @archive, decisions: @decisions })
+    and @archive.lacks_only(before.archive, number)
+    and if before.is_valid() {
+      @is_valid() and @archive.is_gone(number) and every id: Text {
+        if before.decisions.by_id.row(id) is some(decision) and decision.fate == :kept(number) {
+          @decisions.by_id.row(id) == Decision { ..decision, fate: :deleted(number) }
+        } else {
+          @decisions.by_id.row(id) == before.decisions.by_id.row(id)
+        }
+      }
+    }
 }
 
 pub State is saved_state.Stored {
@@ -73,6 +91,7 @@ pub State is saved_state.Stored {
     // This never runs. It's proved of every change, including any that's added later.
     if not tx.skips_proof {
       proved require after.may_follow(before, tx.now)
+        or any number: Int { after.has_deleted(before, number) }
     }
   }
 }

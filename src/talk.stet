@@ -112,7 +112,10 @@ fn receipt_line(receipt: Receipt) -> Text {
 // Returns the reply, once the deletion is on disk.
 fn delete(number: Size) -> Text {
   was_stored = database.change(rules.no_caller(), (state, tx) => {
-    tx.allow_when_full()  // A secret shouldn't stay readable for lack of room.
+    // A secret shouldn't stay readable for lack of room.
+    claim saved_state.Tx.allow_when_full called
+
+    tx.allow_when_full()
     collector.delete(edit state, number)
   }) catch e {
     Log.line("can't delete request {number}: {e}")
