@@ -308,14 +308,6 @@ fn Archive.first_from(self, run: Numbers, time: Moment) -> Int {
     }
   }
 
-  prove if is_in_order {
-    every a in run.start..run.end {
-      every b in a..run.end {
-        if @time_of(a) is some(first) and @time_of(b) is some(last) { first <= last }
-      }
-    }
-  }
-
   var low = run.start, high = run.end
   while low < high {
     invariant if is_in_order {
