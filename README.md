@@ -8,7 +8,7 @@ says why it was kept and at what rate, so the traffic's totals can be estimated.
     stet build
     tmp/main --listen 127.0.0.1:7411
 
-There's no sign-in, so listen only where every caller may read and write everything.
+There's no sign-in, so listen only where every caller may read, write and delete everything.
 
     $ printf 'LOG r1 debug opening cart\nEND r1 /cart error 12\nGET 1\nTOTALS\nSTATS\n' | nc -N 127.0.0.1 7411
     OK waiting
@@ -57,6 +57,28 @@ One that hangs only shows up after `--hold`, and keeps that `at` even if it ends
 **An estimate from few samples is rough.** `samples` is how many stored requests it rests on. Five
 that were kept at 1/200 give `requests=1000`, which could be out by half, and their p99 is just the
 slowest of the five. A minute or an endpoint with light traffic may have no samples at all.
+
+## Deleting a request that logged a secret
+
+    DELETE 90412
+    OK deleted
+
+From then on, even after a crash, readers see it as they would a request that has expired. `STATS`
+doesn't change, and the number isn't given again. If the id has been used for other requests, `FIND`
+lists those, and each takes a `DELETE` of its own. After `ERR unsure`, send it again.
+
+You needn't wait for the request to end, or for its grace period. Its late records still get
+`OK kept number` and count as kept, but they're deleted as they arrive, and never stored.
+
+**The deleted text can stay in the data folder's files for up to a day,** if the server keeps running
+and its disk has room. The records are removed in the background, at about 300,000 a second, and are
+erased when the store next rewrites its files: every eight hours, and a minute after a start. So to
+erase them sooner, give the removal a few seconds and restart the server. For the request's id, that
+day starts once its grace period and any linger are over. Nothing is erased from a stopped server's
+folder, from your backups, or from disk blocks that the files no longer use.
+
+Once a request has been deleted, an earlier version may refuse to start on that folder. Don't force
+it to, since its expiry would stop at the gap in the numbers.
 
 ## What's kept
 A request is decided once, on the records that have arrived by then. The first reason that applies
@@ -119,20 +141,22 @@ records a second on one connection. An id (up to 128 bytes) and an endpoint (256
 | `TOTALS` | The estimated traffic that the stored requests stand for, and how many those are. |
 | `ENDPOINTS [after]` | The same for each endpoint. `-` means that none is known, whether a request hasn't ended or its `END` said `-`. |
 | `STATS` | Exact counts of records. `lost` is the part of `dropped` that a crash took. |
+| `DELETE number` | Removes a kept request and all of its records. The reply is `OK deleted`. |
 | `SEARCH [filters]` | The requests that match, as in `LIST`, but highest number first. |
 | `ESTIMATE [filters]` | `TOTALS` for the matches, and then `p50`, `p95` and `p99` if any has ended. |
 | `BREAKDOWN endpoint\|minute\|hour [filters]` | The same for each group that has a match, in order of its key. Minutes and hours go by `at`, in UTC. |
 
-A record gets `OK waiting`, `OK kept number` or `OK dropped`. What's kept is on disk by then, but
-waiting records are only in memory. A listing is `OK n` and then n lines, with at most 100 items.
-For the next page, pass the first word of the last item as `after`. Split replies only at `\n`,
-since a message comes back as it was sent, with any carriage return or other control character.
+A record gets `OK waiting`, `OK kept number` or `OK dropped`. What's kept is on disk by then,
+unless its request has been deleted, but waiting records are only in memory. A listing is `OK n` and
+then n lines, with at most 100 items. For the next page, pass the first word of the last item as
+`after`, even if that has since gone. Split replies only at `\n`, since a message comes back as it
+was sent, with any carriage return or other control character.
 
 | Error | Meaning |
 |-|-|
 | `ERR busy` | There are too many requests to start another. Send the record again later. |
 | `ERR down` | The disk or memory is full or failing, and nothing was saved. |
-| `ERR unsure` | The record may have been saved. The same goes for one that gets no reply. |
+| `ERR unsure` | The record or the deletion may have been saved. The same goes for one that gets no reply. |
 | `ERR missing` | No stored request has that number. |
 | `ERR invalid`, `ERR too_long` | The line was skipped, and marks nothing as failed. |
 | `ERR unknown` | The line isn't a command, and the connection is closed. |
@@ -167,9 +191,10 @@ about a second for each million. The earlier version won't start on that folder 
 **Of every change to the data,** including any that's added later:
 - The count of records received equals those of kept, dropped and waiting records.
 - A decision is neither forgotten nor replaced until its grace period is over, and that period is
-  never shortened. For that long, and while it's open, a request that was kept stays in the archive.
-- Until it expires, a kept request has the same id, time, reason and rate, and none of its records is
-  altered, moved or removed.
+  never shortened. For that long, and while it's open, a request that was kept stays in the archive,
+  unless it's deleted.
+- Until it expires or is deleted, a kept request has the same id, time, reason and rate, and none of
+  its records is altered, moved or removed. After that, no request is ever stored under its number.
 - The estimates, overall and for each endpoint, are the sums over the stored requests, each weighted
   by its rate.
 - The stored requests are in order of time, except where the archive has noted that the clock was set
@@ -180,6 +205,7 @@ about a second for each million. The earlier version won't start on that folder 
   in their grace period.
 - It only has a request decided by ending it, or by taking the waiting records over `--memory-kb`.
 - If it's said to be waiting or kept, it's there, after the records that were held for its request.
+  The exception is a late record of a deleted request, which isn't stored.
 - Within a grace period, or while its request is open, it follows the decision, adds no request to
   the totals, and is charged to the budget at its request's priority.
 - An open request's `END` closes it and starts a fresh grace period. No other late record moves a
@@ -202,16 +228,23 @@ about a second for each million. The earlier version won't start on that folder 
 - For a given forecast of traffic, nothing is dropped if it all fits the budget. Otherwise the
   samples' expected cost fits their share, and no chance is much under half of what sampling them
   all alike would give. A favored request's chance is never worse than an ordinary one's.
-- A kept request doesn't expire before `--retention` is over.
+- A kept request doesn't expire before `--retention` is over. Expiry only stops at a stored request
+  that's younger than that or in its grace period, and never at a deleted one.
 - Expiry only closes an open request that has left the archive, unless the server is over a lowered
   `--max-requests`.
 - The request that's chosen to give way is the earliest decided of those past their grace period, and
   none is chosen while there's a decision that's over, and could be forgotten instead.
 
+**Of each deletion:**
+- Only `DELETE` makes one, and it succeeds just when a stored request has that number.
+- That request leaves the archive, and every other request and its records are as they were.
+- The counts, the waiting records and the other decisions don't change. Its own decision is marked as
+  deleted, and keeps its deadlines.
+
 **Of each question:**
 - It makes no change to what's stored.
-- Between two times that the clock was set back, the binary search finds just the requests that are
-  within `from` and `to`.
+- Between two times that the clock was set back, the binary search finds just the stored requests
+  that are within `from` and `to`, whichever have been deleted.
 - Each batch that it reads gives just those of its requests that the filter accepts. What a filter
   accepts, and putting the batches together, are only tested.
 
@@ -220,11 +253,14 @@ about changes that finish, since one that panics saves nothing. They assume that
 as it says, and that the data began as an empty folder and was only written by this program.
 
 **Checked on every change,** which isn't saved if it fails: the waiting count is the number of
-records in memory, and the kept count is the number in the archive plus those that have expired.
+records in memory, and the kept count is the number in the archive plus those that have expired or been
+deleted.
 
 **Only tested:**
 - Reading commands and options, and writing replies, including how a reader's pages are fetched.
 - A question's pages, sums, groups and percentiles, and that its estimates are from one moment.
+- That no reply shows a deleted request, that `FIND` still finds the others, and that the deleted
+  records are removed, and then erased from the files.
 - That records are answered, and none is refused, while questions run.
 - Which of the sampled reasons a request gets, including `slow`, and which request is evicted.
 - That no more open requests give way than are needed, and that a server comes down to a lowered
@@ -239,7 +275,8 @@ records in memory, and the kept count is the number in the archive plus those th
 src/model.tests checks every decision and count against a plain model, and
 src/question_model.tests is one for the questions. test/run.stet fills every limit at once, at small
 settings, in the memory that the server asks for, and test/questions.stet asks 60 costly questions at
-once during traffic. The share of memory for a week's archive comes from the store's manual, and
+once during traffic. test/deletes.stet deletes a request of 200,001 records, and 10,000 small ones
+from 50 connections. The share of memory for a week's archive comes from the store's manual, and
 wasn't measured. Questions were timed by hand, on three million requests from the earlier version.
 
 ## The code
