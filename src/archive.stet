@@ -57,8 +57,8 @@ pub spec fn Archive.record(self, number: Int, position: Int) -> Record? {
   @records.row((number, position))
 }
 
-// The next request's number isn't one that has already expired. Expiry has passed no stored
-// request, and `sweep` will take none's records.
+// The next request's number isn't one that has already expired. Nor is any stored request's, and
+// only those that have gone are listed for `sweep`.
 pub spec fn Archive.is_valid(self) -> Bool {
   @first_number <= @last_number + 1 and every number: Int {
     (@request(number) is none or @first_number <= number <= @last_number)
@@ -298,8 +298,8 @@ pub fn Archive.between(self, run: Numbers, from: Moment?, to: Moment?) -> Number
   }
 }
 
-// Returns the number that parts the run's requests from before this time from the rest. It may be
-// that of a deleted request, or the run's end.
+// The run's requests from before this time have numbers below the result, and the others don't. It
+// may be a deleted request's number, or the run's end.
 fn Archive.first_from(self, run: Numbers, time: Moment) -> Int {
   spec is_in_order = @runs_are_in_order() and @is_run(run)
   claim if is_in_order {
