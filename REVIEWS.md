@@ -47,3 +47,40 @@ has since had the first mended, left the eighth for now, and settled the rest as
 9. **Large limits mean long pauses.** Keeping one request of 260,000 records held up every caller for
    3 seconds, and for 15 at the largest `--memory-kb`. A shutdown with memory full of failures took
    as long, so a supervisor has to allow for that.
+
+## 2027-01-07: a review after the questions and `DELETE`
+Read the spec, the code and the claims, and ran the built server with:
+- Odd text, the largest numbers and times, a `DELETE` that was cut short, and a request of a million
+  records.
+- 9,000 random questions against a separate model, among deletions, restarts and kills.
+- 24 services that wrote, deleted and read at once, through 20 kills.
+- A million requests, of which 300,000 were deleted and the rest then expired all at once.
+- 1.5 million of the longest ids and endpoints in the least memory that it accepts, and then a
+  shutdown with 100 questions queued and a client that didn't read.
+- Deleting what the previous version had stored, and searching the files for the text.
+
+A full disk, a change of the clock and the rewrite after eight hours weren't tried.
+
+### Bugs
+1. **A restart doesn't always erase a deleted request's endpoint.** This is minor, since no reply shows
+   it. With the defaults, five seconds into a minute, send `END r1 /login?pw=EPSECRETk3 error 3` and
+   then `DELETE 1`. Wait 40 seconds, restart the server, and search the data folder three minutes
+   later. No file should have `EPSECRETk3`: README.md says that a restart erases a deleted request's
+   records a minute later, and makes an exception only for its id. It was still in `state.1`, though
+   the request's `LOG` message had gone. In another run it was there after five minutes, and went
+   after a second restart. With a wait of 70 seconds, the first restart erased it.
+
+### For the owner to decide
+Each of these was tried, and follows README.md or NOTES.md.
+1. **A failure can be told `OK kept`, and not be stored.** After `END b /login error 3` and `DELETE 1`,
+   a retry under the same id sent `END b /login error 9` within the grace period. It got `OK kept 1`,
+   and `FIND b` and `TOTALS` showed nothing. If the deleted request was open, that can last for all of
+   `--linger`, even beyond `--retention`, which would otherwise have closed it. This is the first open
+   question in NOTES.md. Storing such records could bring the secret back.
+2. **A secret can't be deleted while its request is waiting.** After `LOG w error password=x`, `FIND w`
+   gave nothing, since there's no number yet. The request was kept later, with the secret. So
+   README.md's "You needn't wait for the request to end" only holds once it has been decided, which
+   can take all of `--hold`. Deleting by id would cover that, but would be another command.
+3. **The rest of a deleted request can be stored under a new number.** With `--linger 1s`, an open
+   request was deleted, and logged again once that was over. That was kept as request 2, which takes a
+   `DELETE` of its own. At the defaults, it takes a request that runs for over an hour.
