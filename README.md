@@ -191,26 +191,27 @@ about a second for each million. The earlier version won't start on that folder 
 **Of every change to the data,** including any that's added later:
 - The count of records received equals those of kept, dropped and waiting records.
 - A decision is neither forgotten nor replaced until its grace period is over, and that period is
-  never shortened. For that long, and while it's open, a request that was kept stays in the archive,
-  unless it's deleted.
+  never shortened. For that long, a request that was kept stays in the archive, unless it's deleted.
+  After that it can expire even if it's open, and is then closed.
 - Until it expires or is deleted, a kept request has the same id, time, reason and rate, and none of
   its records is altered, moved or removed. After that, no request is ever stored under its number.
-- The estimates, overall and for each endpoint, are the sums over the stored requests, each weighted
-  by its rate.
+- The totals that `TOTALS` and `ENDPOINTS` read are the sums over the stored requests, each weighted
+  by its rate. The sums in `ESTIMATE` and `BREAKDOWN` are only tested.
 - The stored requests are in order of time, except where the archive has noted that the clock was set
   back. An earlier version's requests are covered once they've been read at the first start.
 
 **Of each record:**
 - It's counted, unless it's refused as busy, which happens only when `--max-requests` are waiting or
   in their grace period.
-- It only has a request decided by ending it, or by taking the waiting records over `--memory-kb`.
+- It only causes a request to be decided if it's that request's `END`, or if it takes the waiting
+  records over `--memory-kb`.
 - If it's said to be waiting or kept, it's there, after the records that were held for its request.
   The exception is a late record of a deleted request, which isn't stored.
 - Within a grace period, or while its request is open, it follows the decision, adds no request to
   the totals, and is charged to the budget at its request's priority.
 - An open request's `END` closes it and starts a fresh grace period. No other late record moves a
   deadline.
-- It only closes another request if it's for a new one, and the server is full.
+- It only closes another open request if it starts a new request, and the server is full.
 - If it's accepted, and ends an undecided request that has failed or is rare, that request is kept at
   the rate 1/1. An error that's accepted before the decision marks its request as failed.
 - It doesn't take the server over `--max-requests`, or the bytes charged for waiting records over
@@ -219,9 +220,10 @@ about a second for each million. The earlier version won't start on that folder 
 **Of each decision:**
 - A crash aside, a request only leaves memory by being decided, with the full grace period. If it's
   marked as failed it's kept, and if it's kept the archive has all its waiting records, in order.
-- A request that hasn't ended is left open for just `--linger`, and one that has ended isn't open.
-- There's one draw, and a request that wins is stored with the odds of that draw. Those are the rate
-  for its reason's priority in the table above, given the budget and the records lately charged.
+- A request that hasn't ended is left open, with `--linger` as its deadline. It can be closed sooner,
+  by its `END`, by expiry or to make room. One that has ended isn't open.
+- The rate that a kept request shows is the chance that it really had, in a single random draw. That
+  chance comes from its reason in the table above, the budget and the recent traffic.
 - A request that has outlasted `--hold` is never sampled as an ordinary one.
 - A request that ends in time counts toward its endpoint's traffic, even if it failed, and is kept
   if that count is within `--rare`. Both depend on the limit of 10,000 endpoints in NOTES.md.
@@ -232,42 +234,47 @@ about a second for each million. The earlier version won't start on that folder 
   that's younger than that or in its grace period, and never at a deleted one.
 - Expiry only closes an open request that has left the archive, unless the server is over a lowered
   `--max-requests`.
-- The request that's chosen to give way is the earliest decided of those past their grace period, and
-  none is chosen while there's a decision that's over, and could be forgotten instead.
+- When an open request is closed to make room, it's the earliest decided of those past their grace
+  period. None is closed if forgetting a decision that's already over would make room.
 
 **Of each deletion:**
-- Only `DELETE` makes one, and it succeeds just when a stored request has that number.
-- That request leaves the archive, and every other request and its records are as they were.
-- The counts, the waiting records and the other decisions don't change. Its own decision is marked as
-  deleted, and keeps its deadlines.
+- Only the code for `DELETE` makes one, and it succeeds just when a stored request has that number.
+- That request leaves the archive and the totals. Its records are removed later, and it's only tested
+  that they go, and that no reply shows them meanwhile.
+- Every other request and its records are as they were.
+- The counts in `STATS`, the waiting records and the other decisions don't change. The deleted
+  request's grace period and linger run on as before.
 
 **Of each question:**
 - It makes no change to what's stored.
-- Between two times that the clock was set back, the binary search finds just the stored requests
-  that are within `from` and `to`, whichever have been deleted.
-- Each batch that it reads gives just those of its requests that the filter accepts. What a filter
-  accepts, and putting the batches together, are only tested.
+- Looking up `from` and `to` finds just the stored requests between them, whichever have been deleted.
+  If the clock has been set back, that's proved for each part of the archive that's in order of time.
+- It reads those requests in batches, and takes from each just the ones that the filter accepts. What
+  a filter accepts, and putting the parts and the batches together, are only tested.
 
-**Where the proofs stop.** They start from a parsed record, and end at the stored tables. They're
-about changes that finish, since one that panics saves nothing. They assume that Stet's store works
-as it says, and that the data began as an empty folder and was only written by this program.
+**Where the proofs stop.** They start once a command has been read and handed on, and end at the
+stored tables, so they say nothing of the replies or the files. They're about changes that finish,
+since one that panics saves nothing. They assume that Stet's store works as it says, and that the data
+began as an empty folder and was only written by this program.
 
 **Checked on every change,** which isn't saved if it fails: the waiting count is the number of
-records in memory, and the kept count is the number in the archive plus those that have expired or been
-deleted.
+records in memory, and the kept count is the number of records in the archive plus those that have
+expired or been deleted.
 
 **Only tested:**
-- Reading commands and options, and writing replies, including how a reader's pages are fetched.
+- Reading commands and options, handing them to the proved code, and writing replies, including how a
+  reader's pages are fetched.
 - A question's pages, sums, groups and percentiles, and that its estimates are from one moment.
 - That no reply shows a deleted request, that `FIND` still finds the others, and that the deleted
   records are removed, and then erased from the files.
 - That records are answered, and none is refused, while questions run.
 - Which of the sampled reasons a request gets, including `slow`, and which request is evicted.
-- That no more open requests give way than are needed, and that a server comes down to a lowered
-  `--max-requests`.
+- That no more open requests are closed to make room than are needed, and that a server comes down to
+  a lowered `--max-requests`.
 - That no request times out early, and that timeouts, expiry and the forgetting of quiet endpoints
   happen when they're due. On a busy server they can be late.
-- That a stored request's `failed` and endpoint, which the estimates use, match all of its records.
+- That a stored request's `failed`, endpoint and duration, which the estimates use, match all of its
+  records.
 - That the estimates come close to the real traffic, and what's kept close to the budget.
 - What survives a crash, a power loss or a failing disk, and that records are only counted as `lost`
   after one.
