@@ -84,3 +84,51 @@ Each of these was tried, and follows README.md or NOTES.md.
 3. **The rest of a deleted request can be stored under a new number.** With `--linger 1s`, an open
    request was deleted, and logged again once that was over. That was kept as request 2, which takes a
    `DELETE` of its own. At the defaults, it takes a request that runs for over an hour.
+
+## 2027-01-07: a second review, of the disk, the clock and the files
+This looked where the one above didn't. The built server ran under a tracer that gave it a disk of a
+set size and a clock that could be moved. It was tried with:
+- A disk that filled up, and then deletions, timeouts, expiry, a shutdown and a restart.
+- The clock set back and forward, and moved on by 26 hours while questions ran. The store's periodic
+  rewrite erased a deleted request's message, endpoint and id.
+- Each file removed, cut short or with a bit flipped, and the folder linked, moved or replaced while
+  in use. It gave the right answer or an error, or refused to start.
+- The least and greatest times in the options, signals, a shutdown during expiry, and a restart with
+  990,000 open requests in the memory for 1,000.
+- 3,000 busy services in the least memory that it accepts, a client that floods it with queries, and
+  5.9 million requests that arrived while earlier ones expired.
+- Two minutes of mixed traffic at 20 times the budget. After the first 20 seconds it kept close to the
+  budget, and the estimates were within 3% of the truth.
+
+A real file system wasn't filled, and the archive was never over 5 GB.
+
+### Bugs
+1. **A shutdown on a nearly full disk loses the waiting failures.** On a disk of 500 MB, with
+   `--hold 1h`, send `LOG wN error` and 200 bytes for N from 1 to 100. Have other failures kept until
+   records get `ERR down`, send SIGTERM, and start the server again. The 100 should be stored: they
+   were accepted, README.md says that a request which has logged an error is always kept, and that
+   `lost` is what a crash took. They need about 20 KB, and 58 MB was free. The server printed
+   `error: it can't be saved now: full` and exited with 1. `STATS` then gave `dropped=100 lost=100`,
+   though the restarted server kept a new failure at once, on the same disk. It lost all of 5,000 in
+   the same way, while a single short one survived. A scenario test loses the 100 too, if it sets the
+   disk's `free_bytes` to 0 and sends records until one is refused.
+
+### For the owner to decide
+Each of these was tried, and follows README.md, NOTES.md or the server library's manual.
+1. **A clock that's briefly wrong can erase the whole archive.** It was set eight days ahead for one
+   second, and every stored request expired for good, with no warning beforehand. NOTES.md says that
+   setting it forward ends retention early. Distrusting a jump would delay expiry after a real one.
+2. **Records are refused while the disk still has room,** and README.md doesn't say how much to leave
+   free. With 1.4 GB stored and 600 MB free, failures got `ERR down` for about half a second, a minute
+   after a start. With 3 GB and 1 GB free, none did. After a disk of 127 MB had once been full, every
+   record got `ERR down` with 104 MB free, until a restart three minutes later. The store holds space
+   in reserve (`stet doc DISK`).
+3. **A message can't have a line break,** so a stack trace can't be sent as it is. After
+   `LOG m error Traceback:`, the line `  File x` got `ERR unknown`, and the connection was closed with
+   the records behind it unread. A second line that reads `DELETE 1` would be a command. README.md
+   doesn't tell services to escape line breaks, or how.
+4. **A service that closes without reading its replies loses records, and no count shows it.** Of
+   1,000 failures that were sent just before a close, 319 were received. README.md does say to read
+   the replies, and that a record without one only may have been saved.
+5. **SIGHUP counts as a crash,** so closing the server's terminal loses what's waiting. A waiting
+   failure was `lost` after SIGHUP, and kept after SIGTERM or Ctrl-C.
