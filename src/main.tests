@@ -1,4 +1,5 @@
 // These tests run the real main on a simulated network, disk and clock.
+import codec
 import random
 import tasks
 import time
@@ -1064,5 +1065,51 @@ test "a day after a deletion, no file has its text" {
     wait(24h)
     expect scenarios.count_files_containing("hunter2") == 0
     expect scenarios.count_files_containing("/login") == 0
+  })
+}
+
+// ## A nearly full disk
+
+fn set_free_bytes(bytes: Size) {
+  scenarios.main_host().edit_disk(disk => disk.free_bytes = bytes)
+}
+
+// Has failures of 8 KB kept until the store stops taking them, on a disk that's quick to fill.
+fn fill_disk() {
+  set_free_bytes(30_000_000)
+  text = codec.hex(Random.bytes(4_000))
+  var batch = 0
+  loop {
+    batch += 1
+    lines = List.filled_by(50, i => "LOG f{batch}-{i} error {text}\nEND f{batch}-{i} /f error 1")
+    if send("filler", lines.join("\n")).contains("ERR down") {
+      wait(2s)  // The store may find more room, once it has merged its files.
+      if send("filler", "END f{batch} /f error 1") == "ERR down" { return }
+    }
+  }
+}
+
+// Stops the server, and returns its exit code.
+fn stop() -> Int {
+  since = scenarios.checkpoint()
+  send_sigterm()
+  since.exit_codes()[0]
+}
+
+test "a shutdown on a nearly full disk stores the waiting failures" {
+  count = each(100, 5_000)
+  with_server("--hold 1h", () => {
+    for first in 0..count by 100 {
+      lines = List.filled_by(100, i => "LOG w{first + i} error {"x".repeat(200)}")
+      expect send("a", lines.join("\n")).lines().all(reply => reply == "OK waiting")
+    }
+
+    fill_disk()
+    expect stop() == 0
+
+    start([])
+    expect send("reader", "ESTIMATE endpoint=-")
+      == "OK requests={count} failures={count} records={count} samples={count}"
+    expect counts().ends_with(" dropped=0 waiting=0 lost=0")
   })
 }
