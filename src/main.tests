@@ -1074,10 +1074,12 @@ fn set_free_bytes(bytes: Size) {
   scenarios.main_host().edit_disk(disk => disk.free_bytes = bytes)
 }
 
+fn random_text(size: Size) -> Text { codec.hex(Random.bytes(size)).first_bytes(size) }
+
 // Has failures of 8 KB kept until the store stops taking them, on a disk that's quick to fill.
 fn fill_disk() {
   set_free_bytes(30_000_000)
-  text = codec.hex(Random.bytes(4_000))
+  text = random_text(8_000)
   var batch = 0
   loop {
     batch += 1
@@ -1111,5 +1113,80 @@ test "a shutdown on a nearly full disk stores the waiting failures" {
     expect send("reader", "ESTIMATE endpoint=-")
       == "OK requests={count} failures={count} records={count} samples={count}"
     expect counts().ends_with(" dropped=0 waiting=0 lost=0")
+  })
+}
+
+// Has failures wait, with up to this many records of up to this size, and returns their messages.
+fn hold_random_failures(
+  count: Size,
+  id_size: Size,
+  records: Size,
+  size: Size,
+) -> Map<Text, List<Text>> {
+  var rng = random.new(count), sent = Map<Text, List<Text>>()
+  for i in 0..count {
+    id = "{i}".pad_end(id_size, 'w')
+    sent[id] = List.filled_by(1 + rng.below(records), _ => random_text(1 + rng.below(size)))
+  }
+
+  lines = sent.map((id, messages) => messages.map(text => "LOG {id} error {text}")).join([])
+  for batch in lines.chunks(100) {
+    expect send("a", batch.join("\n")).lines().all(reply => reply == "OK waiting")
+  }
+
+  sent
+}
+
+// Checks that each request is either whole or missing, and returns how many records are missing.
+fn count_missing(sent: Map<Text, List<Text>>) -> Int {
+  var missing = 0
+  for id, messages in sent {
+    records = stored_records(id)
+    if records.is_empty() {
+      missing += messages.size
+    } else {
+      expect records == List.filled_by(messages.size, i => "{i + 1} LOG error {messages[i]}")
+    }
+  }
+
+  missing
+}
+
+test "while the disk has room for them, a shutdown stores the waiting failures, of any size" {
+  (id_size, records, size) = each((1, 1, 16_000), (1, 99, 1), (1, 99, 500), (128, 1, 1))
+  with_server("--hold 1h", () => {
+    sent = hold_random_failures(100, id_size, records, size)
+    fill_disk()
+    expect stop() == 0
+
+    start([])
+    expect count_missing(sent) == 0 and counts().ends_with(" dropped=0 waiting=0 lost=0")
+  })
+}
+
+// All that's left is the store's own reserve, and the oldest request is too large for that.
+test "without room for all that's waiting, a shutdown stores what it can, and counts the rest" {
+  count = each(10, 400)
+  with_server("--hold 1h --retention 1h", () => {
+    for _ in 0..5 {
+      _ = send("a", "LOG huge error {random_text(16_000)}\n".repeat(100).trim_end())
+    }
+
+    sent = hold_random_failures(count, 1, 4, 16_000)
+    set_free_bytes(0)
+    since = scenarios.checkpoint()
+    expect stop() == 1
+
+    start([])
+    missing = count_missing(sent)
+    expect missing < sent.values().sum(messages => messages.size) and (missing > 0) == (count > 10)
+    lost = 500 + missing
+    expect since.was_logged("couldn't store {lost} waiting records")
+    expect counts().ends_with(" dropped={lost} waiting=0 lost={lost}")
+
+    // It has left enough room for expiry to free the disk.
+    wait(2h)
+    expect send("b", "TOTALS").ends_with(" samples=0")
+    expect send("b", "END r /a error 1").starts_with("OK kept ")
   })
 }
