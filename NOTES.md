@@ -1,11 +1,9 @@
 # Notes
 
 ## Open questions
-- **What should a late record be told, once its request has been deleted?** The ticket's cases only
-  delete after the grace period. A `DELETE` works before that too, and on an open request, so a secret
-  needn't wait. The decision was to keep the request, so by rules 2 and 8 its late records get
-  `OK kept number` and count as kept. By rule 12 they're deleted with it, so they're never stored.
-  `OK dropped` would say that more plainly, but would change the decision, against rule 2.
+- **May a shutdown use the very last of the disk?** It's to store what it can, but when it filled a
+  disk completely, the server couldn't start or expire anything until it was given more space. So it
+  stops a little short, at the limit in README.md, and rule 14's "no room" means that limit.
 - **Should a request that was kept while the clock was fast hold up the expiry of all later ones?**
   It does, and the owner has left that as it is for now. REVIEWS.md has the trade-off.
 
@@ -34,6 +32,8 @@
     records, even after a crash. Its number is never given again.
 13. A `DELETE` leaves every other stored request as it was. Each is still found by every command that
     found it before, and still expires.
+14. No record that was accepted is counted as `lost`, unless the server crashed, or the disk failed or
+    had no room for it.
 
 ## Other rules
 - An `END` is a record, and is counted and kept like any other. A refused line isn't counted.
@@ -61,6 +61,7 @@
 - Requests expire in order of their numbers, and never during a grace period. So one that's in a
   fresh grace period, or was kept while the clock was fast, holds up all that came after it, unless
   it's deleted.
+- A deleted request's late records get `OK kept number`, since the decision to keep it stands.
 - A deleted request still counts toward the budget and its endpoint's traffic. Until its grace period
   and any linger are over, it counts toward `--max-requests` too.
 - A `DELETE` isn't refused just because the store has stopped taking new data for lack of room.

@@ -126,6 +126,19 @@ needs 1,581 MB of memory for the worst case, and won't start with less. It usual
 Keeping the largest request holds up every caller, for about 3 seconds at the defaults and 15 at the
 largest `--memory-kb`. A shutdown with memory full takes as long, so have a supervisor allow for it.
 
+## Stopping
+SIGTERM or Ctrl-C decides the waiting requests, and stores those that are kept. That works on a nearly
+full disk too, where records get `ERR down`. It then saves one request at a time, which can take a
+minute with memory full of small ones.
+
+**A shutdown leaves the last 24 MB of the disk's room, or half of it if that's less,** so that the
+server can start again and expire what's stored. The room is the free space and the store's reserve
+in `store/room`. Requests go oldest first, and each has to fit by its charge against `--memory-kb`:
+its text, about 256 bytes for each record, and 512 more. The first 512 KB are always tried. One that
+doesn't fit is passed over, and is never stored in part. If any are left, the server says
+`couldn't store N waiting records` on standard error and exits with 1, and the next start counts
+them as `lost`.
+
 ## The protocol
 A command is a line of UTF-8, of up to 16,384 bytes, with one space between words. Each gets one
 reply, in order. Send many without waiting, and read the replies as they come: that reached 170,000
@@ -140,7 +153,7 @@ records a second on one connection. An id (up to 128 bytes) and an endpoint (256
 | `GET number [after]` | A kept request, and then its records. |
 | `TOTALS` | The estimated traffic that the stored requests stand for, and how many those are. |
 | `ENDPOINTS [after]` | The same for each endpoint. `-` means that none is known, whether a request hasn't ended or its `END` said `-`. |
-| `STATS` | Exact counts of records. `lost` is the part of `dropped` that a crash took. |
+| `STATS` | Exact counts of records. `lost` is the part of `dropped` that a crash took, or that a shutdown couldn't save. |
 | `DELETE number` | Removes a kept request and all of its records. The reply is `OK deleted`. |
 | `SEARCH [filters]` | The requests that match, as in `LIST`, but highest number first. |
 | `ESTIMATE [filters]` | `TOTALS` for the matches, and then `p50`, `p95` and `p99` if any has ended. |
@@ -276,8 +289,8 @@ expired or been deleted.
 - That a stored request's `failed`, endpoint and duration, which the estimates use, match all of its
   records.
 - That the estimates come close to the real traffic, and what's kept close to the budget.
-- What survives a crash, a power loss or a failing disk, and that records are only counted as `lost`
-  after one.
+- What survives a crash, a power loss or a full or failing disk, and that records are only counted as
+  `lost` after one.
 
 src/model.tests checks every decision and count against a plain model, and
 src/question_model.tests is one for the questions. test/run.stet fills every limit at once, at small
@@ -290,4 +303,5 @@ wasn't measured. Questions were timed by hand, on three million requests from th
 Start at src/collector.stet, which takes a record through `waiting`, `sampler`, `decisions` and
 `archive`. `state` has the rules for every change. `talk`, `protocol` and `queries` serve the
 clients. `questions` works out its answers from `scans`, which read the archive a batch at a time.
+`housekeeping` runs timeouts, expiry and the shutdown.
 NOTES.md has the open questions, the rules and the finer points.

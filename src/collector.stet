@@ -383,6 +383,14 @@ pub fn wind_down(edit state: State, tuning: Tuning, now: Moment) -> Bool {
   decide_oldest(edit state, tuning, :shutdown, now)
 }
 
+// Decides just this waiting request.
+pub fn wind_down_one(edit state: State, tuning: Tuning, id: RequestId, now: Moment) {
+  claim only_decides(state, old state, now + tuning.grace) and state.may_follow(old state, now)
+  claim state.waiting.summary(id) is none
+
+  if state.waiting.has(id) { decide(edit state, tuning, id, :shutdown, now) }
+}
+
 fn decide_oldest(edit state: State, tuning: Tuning, trigger: Trigger, now: Moment) -> Bool {
   claim only_decides(state, old state, now + tuning.grace) and state.may_follow(old state, now)
 

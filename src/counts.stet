@@ -6,7 +6,7 @@ pub type Counts {
   pub readonly kept: Int = 0,
   pub readonly dropped: Int = 0,
   pub readonly waiting: Int = 0,
-  pub readonly lost: Int = 0,  // the part of `dropped` that was waiting when the server crashed
+  pub readonly lost: Int = 0,  // the part of `dropped` that was still waiting when the server ended
 }
   // **Conservation.** Records received always equal those kept, dropped and still waiting.
   claim @received == @kept + @dropped + @waiting

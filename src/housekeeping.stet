@@ -2,6 +2,7 @@
 import tasks
 import server/rules
 import server/saved_state
+import ./allowance { Allowance }
 import ./collector
 import ./state { database, State }
 import ./tuning { Tuning }
@@ -9,6 +10,7 @@ import ./tuning { Tuning }
 const interval = 250ms
 const pause_after_failure = 5s
 const survey_batch_size = 5_000
+const changes_per_sync = 100
 
 pub fn write_off_lost_records() {
   database.change(rules.no_caller(), (state, tx) => {
@@ -35,8 +37,32 @@ pub fn run(tuning: Tuning) {
   )
 }
 
-pub fn wind_down(tuning: Tuning) {
-  in_batches((state, now) => collector.wind_down(edit state, tuning, now))
+// Decides the waiting requests, and returns how many of their records couldn't be saved.
+pub fn wind_down(tuning: Tuning, data: Path) -> Int {
+  room = Allowance(data)
+  if database.state().waiting.bytes <= room.at_first() {
+    in_batches((state, now) => collector.wind_down(edit state, tuning, now)) catch e {
+      Log.line("can't save the waiting requests in batches, so trying one at a time: {e}")
+    }
+  }
+
+  // A request takes less of the disk than it's charged, so a round may leave room for another.
+  var bytes = room.at_first()
+  while wind_down_singly(tuning, bytes) { bytes = room.left() }
+  database.state().counts.waiting
+}
+
+// On a nearly full disk, the store refuses a batch but takes a single request of any size. Returns
+// whether any was saved.
+fn wind_down_singly(tuning: Tuning, bytes: Int) -> Bool {
+  waiting_at_start = database.state().counts.waiting
+  ids = database.state().waiting.oldest_that_fit(bytes)
+  tasks.each_index(ids.size, max_tasks: changes_per_sync, i => {
+    // One that fails is still counted as waiting.
+    change((state, now) => collector.wind_down_one(edit state, tuning, ids[i], now)) catch _ {}
+  })
+
+  database.state().counts.waiting < waiting_at_start
 }
 
 fn repeat(job: Literal, step: fn(edit State, Moment) -> Bool) {
@@ -51,15 +77,15 @@ fn repeat(job: Literal, step: fn(edit State, Moment) -> Bool) {
 
 // Runs `step` until it returns false, each time as a change of its own.
 fn in_batches(step: fn(edit State, Moment) -> Bool) {
-  loop {
-    has_more = database.change(rules.no_caller(), (state, tx) => {
-      // These steps are what frees memory and the disk, so the store mustn't refuse them for that.
-      claim saved_state.Tx.allow_when_full called
+  while change(step) {}
+}
 
-      tx.allow_when_full()
-      step(edit state, tx.now)
-    })
+fn change<T: Copy + Owned>(step: fn(edit State, Moment) -> T) -> T {
+  database.change(rules.no_caller(), (state, tx) => {
+    // These steps are what frees memory and the disk, so the store mustn't refuse them for that.
+    claim saved_state.Tx.allow_when_full called
 
-    if not has_more { return }
-  }
+    tx.allow_when_full()
+    step(edit state, tx.now)
+  })
 }

@@ -1,5 +1,6 @@
 // A sampling collector. README.md describes its protocol and its options.
 import cli
+import error
 import net
 import runtime
 import system
@@ -44,7 +45,10 @@ fn main() {
       housekeeping.write_off_lost_records()
       housekeeping.survey_archive()
       serve(options.listen, options.tuning)
-      housekeeping.wind_down(options.tuning)
+      unsaved = housekeeping.wind_down(options.tuning, data)
+      if unsaved > 0 {
+        fail error.new(507, "couldn't store {unsaved} waiting records")
+      }
     })
   }
 }

@@ -10,6 +10,11 @@ const request_overhead = 512
 // Requests that arrive in one batch have the same `since`, and `arrival` puts them in order.
 data Waiting { since: Moment, arrival: Int, bytes: Size = 0, summary: Summary = Summary {} }
 
+// On a nearly full disk, the store refuses a change that adds much more than it removes. It counts
+// a row on disk as about 85 bytes more than the same row here, so the padding lets a request of any
+// length move to the archive.
+data Held { record: Record, padding: [u8; 96] = [0; 96] }
+
 data WaitingIndexes { age: store.Index<(Moment, Int)> }
 
 WaitingIndexes is store.Indexes<Text, Waiting> {
@@ -20,7 +25,7 @@ pub type WaitingRoom {
   requests: store.Table<Text, Waiting, store.Unsaved, WaitingIndexes> = store.Table(),
 
   // Each record is a row, so that adding one doesn't copy its request's earlier ones.
-  records: store.Table<(RequestId, Int), Record, store.Unsaved> = store.Table(),
+  records: store.Table<(RequestId, Int), Held, store.Unsaved> = store.Table(),
   arrivals: Int = 0,
   pub readonly bytes: Size = 0,
 }
@@ -43,7 +48,7 @@ pub spec fn WaitingRoom.since(self, id: Text) -> Moment? { @requests.row(id)?.si
 pub spec fn WaitingRoom.count(self, id: Text) -> Int { @summary(id)?.records else 0 }
 
 pub spec fn WaitingRoom.record(self, id: RequestId, position: Int) -> Record? {
-  @records.row((id, position))
+  @records.row((id, position))?.record
 }
 
 // A request is decided as soon as it ends, so this is true between any two records.
@@ -78,6 +83,19 @@ pub fn WaitingRoom.oldest(self) -> (RequestId, Moment)? {
   (row.key(), row.value().since)
 }
 
+// Returns the oldest requests whose charges add up to no more than `bytes`. One that's too large
+// for what's left is passed over.
+pub fn WaitingRoom.oldest_that_fit(self, bytes: Int) -> List<Text> {
+  var ids = List<Text>(), left = bytes
+  for row in @requests.all_by(it => it.age) {
+    if row.value().bytes > left { continue }
+    left -= row.value().bytes
+    ids.push(row.key())
+  }
+
+  ids
+}
+
 pub fn WaitingRoom.hold(edit self, id: RequestId, take record: Record, now: Moment) {
   // The record goes after the request's earlier ones.
   claim @differs_only_in(old self, id) and @count(id) == (old self).count(id) + 1
@@ -104,7 +122,7 @@ pub fn WaitingRoom.hold(edit self, id: RequestId, take record: Record, now: Mome
   request.bytes += bytes
   @bytes += bytes
   request.summary.add(record)
-  @records.insert((id, request.summary.records), record)
+  @records.insert((id, request.summary.records), Held { record })
   @requests.put(id, request)
 }
 
@@ -130,7 +148,8 @@ pub fn WaitingRoom.release(edit self, id: RequestId) -> (Summary, List<Record>, 
       (key.0 == id and key.1 <= index) or @records.row(key) == (old @records).row(key)
     }
 
-    records.push(@records.get((id, index + 1)) else panic("a waiting request has all its records"))
+    held = @records.get((id, index + 1)) else panic("a waiting request has all its records")
+    records.push(held.record)
     @records.remove((id, index + 1))
   }
 
