@@ -1190,3 +1190,49 @@ test "without room for all that's waiting, a shutdown stores what it can, and co
     expect send("b", "END r /a error 1").starts_with("OK kept ")
   })
 }
+
+// ## A wrong clock
+
+const thousand_failures = "OK requests=1000 failures=1000 records=1000 samples=1000"
+
+test "a clock that's eight days ahead for a second expires nothing" {
+  with_server("", () => {
+    fail_many("r", 1_000)
+    since = scenarios.checkpoint()
+    scenarios.move_clock(192h)
+    wait(1s)
+    scenarios.move_clock(-192h)
+    expect send("a", "TOTALS") == thousand_failures
+
+    wait(11m)
+    expect send("b", "TOTALS") == thousand_failures
+    expect since.log_lines().count(line => line.contains("the clock jumped forward")) == 1
+  })
+}
+
+test "ten minutes after a jump, expiry goes by the clock as it then stands" {
+  with_server("", () => {
+    fail_many("r", 1_000)
+    scenarios.move_clock(192h)
+    wait(9m)
+    expect send("b", "TOTALS\nDELETE 1") == "{thousand_failures}\nOK deleted"
+    wait(55s)
+    expect send("b", "TOTALS").ends_with(" samples=999")
+    wait(10s)
+    expect listing("LIST") == []
+  })
+}
+
+test "a jump of up to an hour doesn't hold up expiry, and nor does any before a start" {
+  with_server("--retention 10m", () => {
+    fail_many("r", 1)
+    since = scenarios.checkpoint()
+    is_running = each(true, false)
+    if not is_running { send_sigterm() }
+    scenarios.move_clock(if is_running { each(30m, 1h) } else { 192h })
+    if not is_running { start([]) }
+
+    wait(2s)
+    expect listing("LIST") == [] and not since.was_logged("jumped")
+  })
+}
