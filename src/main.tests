@@ -1236,3 +1236,30 @@ test "a jump of up to an hour doesn't hold up expiry, and nor does any before a 
     expect listing("LIST") == [] and not since.was_logged("jumped")
   })
 }
+
+// Each request is to stay for two hours, by its retention or else by its grace period.
+test "jumps that are put right within ten minutes remove nothing, and expiry then goes on" {
+  var rng = random.new(each(0..4))
+  with_server(each("--retention 2h", "--retention 1s --grace 2h"), () => {
+    for round in 1..=4 {
+      fail_many("r{round}-", 3)
+      wait(rng.below(2_000) * 1ms)
+
+      // The clock may go on by a smaller step before it's put right.
+      jump = [1h + 1s, 3h, 192h, 900_000h][rng.below(4)]
+      step = rng.below(2) * 59m
+      scenarios.move_clock(jump)
+      wait([0s, 100ms, 1s, 4m][rng.below(4)])
+      scenarios.move_clock(step)
+      wait([0s, 1s, 5m + 59s][rng.below(3)])
+      scenarios.move_clock(-jump - step)
+
+      scenarios.close("a")
+      wait([0s, 1s, 11m][rng.below(3)])
+      expect send("a", "TOTALS").ends_with(" samples={3 * round}")
+    }
+
+    wait(2h + 1m)
+    expect listing("LIST") == []
+  })
+}
