@@ -4,6 +4,10 @@
 - **May a shutdown use the very last of the disk?** It's to store what it can, but when it filled a
   disk completely, the server couldn't start or expire anything until it was given more space. So it
   stops a little short, at the limit in README.md, and rule 14's "no room" means that limit.
+- **Should a fresh grace period outlast a jump of the clock?** A jump ends grace periods, as it always
+  has, but by rule 15 it mustn't remove a request that was only staying for one. So after a jump,
+  requests stay until they're `--grace` old. That doesn't cover one that's past `--retention` and
+  has over ten minutes left of the fresh grace period from a late `END`, which goes that much sooner.
 - **Should a request that was kept while the clock was fast hold up the expiry of all later ones?**
   It does, and the owner has left that as it is for now. REVIEWS.md has the trade-off.
 
@@ -34,6 +38,8 @@
     found it before, and still expires.
 14. No record that was accepted is counted as `lost`, unless the server crashed, or the disk failed or
     had no room for it.
+15. No request expires early, and a forward jump of over an hour that's put right within ten minutes,
+    on a running server, removes no request that would otherwise have stayed.
 
 ## Other rules
 - An `END` is a record, and is counted and kept like any other. A refused line isn't counted.
@@ -68,6 +74,8 @@
 - A question that's already under way when a request is deleted may still show it or count it.
 - Times are the machine's clock. Setting it forward ends holds, grace periods, lingers and retention
   early, and setting it back prolongs them.
+- Each forward jump of over an hour starts the ten minutes without expiry again, even one that puts a
+  slow clock right. From then until a restart, no request expires before it's `--grace` old.
 - A connection is closed after ten minutes of silence, or if a line takes over 30 seconds to arrive.
 - A new connection is served along with the others, and doesn't wait for a busy server to catch up.
 - A question about a short stretch of time, or a `SEARCH` with no filter, doesn't get slower as the

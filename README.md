@@ -126,6 +126,13 @@ needs 1,581 MB of memory for the worst case, and won't start with less. It usual
 Keeping the largest request holds up every caller, for about 3 seconds at the defaults and 15 at the
 largest `--memory-kb`. A shutdown with memory full takes as long, so have a supervisor allow for it.
 
+## A wrong clock
+**When the clock jumps forward by more than an hour while the server runs, no stored request expires
+for the next ten minutes of real time,** and the server says so on standard error. After that, expiry
+goes by the clock as it then stands. Holds, grace periods, lingers and `DELETE` aren't held up.
+
+**The clock is trusted at a start,** so put it right before you restart the server.
+
 ## Stopping
 SIGTERM or Ctrl-C decides the waiting requests, and stores those that are kept. That works on a nearly
 full disk too, where records get `ERR down`. It then saves one request at a time, which can take a
@@ -284,6 +291,7 @@ expired or been deleted.
 - Which of the sampled reasons a request gets, including `slow`, and which request is evicted.
 - That no more open requests are closed to make room than are needed, and that a server comes down to
   a lowered `--max-requests`.
+- That a jump of the clock is noticed, and holds up expiry for ten minutes.
 - That no request times out early, and that timeouts, expiry and the forgetting of quiet endpoints
   happen when they're due. On a busy server they can be late.
 - That a stored request's `failed`, endpoint and duration, which the estimates use, match all of its

@@ -1,8 +1,10 @@
 // The changes that time causes, and not a client.
+import error
 import tasks
 import server/rules
 import server/saved_state
 import ./allowance { Allowance }
+import ./clock_watch { ClockWatch, Reading }
 import ./collector
 import ./state { database, State }
 import ./tuning { Tuning }
@@ -30,11 +32,28 @@ pub fn survey_archive() {
 }
 
 // Expiry has changes of its own, so that it frees the disk even if no request can be kept.
-pub fn run(tuning: Tuning) {
+pub fn run(tuning: Tuning, started: Reading) {
   tasks.all(
-    () => repeat("expire old data", (state, now) => collector.expire(edit state, tuning, now)),
-    () => repeat("time out requests", (state, now) => collector.time_out(edit state, tuning, now)),
+    () => {
+      var watch = ClockWatch(started)
+      repeat("expire old data", () => expire(tuning, edit watch))
+    },
+    () => repeat("time out requests", () => {
+      in_batches((state, now) => collector.time_out(edit state, tuning, now))
+    }),
   )
+}
+
+fn expire(tuning: Tuning, edit watch: ClockWatch) {
+  if watch.observe(Reading.now()) is some(jump) {
+    Log.line("the clock jumped forward by {jump}, so no request will expire for ten minutes")
+  }
+
+  in_batches((state, now) => {
+    // The clock can jump at any point, so this judges the very time that the change goes by.
+    retention = watch.retention(tuning, Reading { time: now, steady: Clock.monotonic() })
+    collector.expire(edit state, Tuning { ..tuning, retention }, now)
+  })
 }
 
 // Decides the waiting requests, and returns how many of their records couldn't be saved.
@@ -65,9 +84,9 @@ fn wind_down_singly(tuning: Tuning, bytes: Int) -> Bool {
   database.state().counts.waiting < waiting_at_start
 }
 
-fn repeat(job: Literal, step: fn(edit State, Moment) -> Bool) {
+fn repeat(job: Literal, work: fn() fails error.Error) {
   while tasks.sleep(interval) is :woke {
-    in_batches(step) catch e {
+    work() catch e {
       if tasks.is_canceled() { return }
       Log.line("can't {job}: {e}")
       _ = tasks.sleep(pause_after_failure)

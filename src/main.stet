@@ -9,6 +9,7 @@ import server/listener
 import server/saved_state
 import server/saved_state_disk
 import ./archive
+import ./clock_watch { Reading }
 import ./collector
 import ./housekeeping
 import ./state { database }
@@ -62,6 +63,7 @@ fn check_memory(tuning: Tuning) {
 }
 
 fn serve(address: net.Address, tuning: Tuning) {
+  started = Reading.now()
   has_listened = listener.serve(
     address.host,
     address.port,
@@ -69,7 +71,7 @@ fn serve(address: net.Address, tuning: Tuning) {
     port => Console.line("listening on {address.line_with_port(port)}"),
     connection => talk.handle_connection(edit connection, tuning),
     talk.send_goodbye,
-    background: () => housekeeping.run(tuning),
+    background: () => housekeeping.run(tuning, started),
   )
   if not has_listened { tasks.quit(1) }
 }
