@@ -1263,3 +1263,29 @@ test "jumps that are put right within ten minutes remove nothing, and expiry the
     expect listing("LIST") == []
   })
 }
+
+// ## Hanging up
+
+test "the server carries on after SIGHUP, even if that comes during its shutdown" {
+  scenarios.run(main, autostart: false, () => {
+    server = scenarios.start_command("--listen 127.0.0.1:8090")
+    wait(1s)
+    expect send("a", "LOG w error boom") == "OK waiting"
+    for _ in 0..2 { server.signal(:hup) }
+    wait(1s)
+    expect send("a", "END w /a ok 5") == "OK kept 1"
+    expect listing("GET 1")[1..] == ["1 LOG error boom", "2 END /a ok 5"]
+
+    expect send("a", "LOG v error boom") == "OK waiting"
+    set_disk_fault(:slow(1s))
+    server.signal(each(:term, :int))
+    wait(500ms)
+    server.signal(:hup)
+    expect server.wait_for_exit(30s) == 0
+
+    set_disk_fault(:ok)
+    _ = scenarios.start_command("--listen 127.0.0.1:8090")
+    wait(1s)
+    expect counts() == "received=3 kept=3 dropped=0 waiting=0 lost=0"
+  })
+}
