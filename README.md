@@ -136,7 +136,7 @@ goes by the clock as it then stands. Holds, grace periods, lingers and `DELETE` 
 ## Stopping
 SIGTERM or Ctrl-C decides the waiting requests, and stores those that are kept. That works on a nearly
 full disk too, where records get `ERR down`. It then saves one request at a time, which can take a
-minute with memory full of small ones.
+minute with memory full of small ones. SIGHUP is ignored, so the server outlives its terminal.
 
 **A shutdown leaves the last 24 MB of the disk's room, or half of it if that's less,** so that the
 server can start again and expire what's stored. The room is the free space and the store's reserve

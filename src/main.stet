@@ -3,6 +3,7 @@ import cli
 import error
 import net
 import runtime
+import sockets
 import system
 import tasks
 import server/listener
@@ -37,6 +38,12 @@ fn main() {
   system.private_file_modes()  // so that this machine's other users can't read what it saves
   options = cli.read<Options>("collector")
   check_memory(options.tuning)
+
+  // Closing the terminal mustn't lose what's waiting, even partway through a shutdown.
+  sockets.ignore_signals([:hup], () => run(options))
+}
+
+fn run(options: Options) {
   data: Path = options.data?.path() else "data"
 
   // One change has to be able to keep all that's waiting, which --memory-kb already limits.
