@@ -1264,6 +1264,38 @@ test "jumps that are put right within ten minutes remove nothing, and expiry the
   })
 }
 
+test "a request from the future stays for its own time, and the later ones expire in theirs" {
+  with_server("--retention 3s --grace 100ms", () => {
+    send_sigterm()
+    scenarios.move_clock(8_760h)
+    start([])
+    expect send("a", "END a /a error 1") == "OK kept 1"
+    send_sigterm()
+    scenarios.move_clock(-8_760h)
+    start([])
+    expect send("b", "END b /b error 2\nEND c /c error 3") == "OK kept 2\nOK kept 3"
+
+    wait(5s)
+    expect numbers("LIST") == [1] and search("") == [1]
+    expect send("b", "GET 2\nDELETE 2\nFIND c") == "ERR missing\nERR missing\nOK 0"
+    expect send("b", "TOTALS") == "OK requests=1 failures=1 records=1 samples=1"
+    expect counts() == "received=3 kept=3 dropped=0 waiting=0 lost=0"
+
+    expect send("b", "END d /d error 4") == "OK kept 4"
+    scenarios.kill()
+    scenarios.close("reader")
+    start([])
+    wait(5s)
+    expect numbers("LIST") == [1]
+
+    send_sigterm()
+    scenarios.move_clock(8_760h)
+    start([])
+    wait(1s)
+    expect send("c", "LIST\nEND e /e error 5") == "OK 0\nOK kept 5"
+  })
+}
+
 // ## Hanging up
 
 test "the server carries on after SIGHUP, even if that comes during its shutdown" {
