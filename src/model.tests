@@ -37,7 +37,7 @@ type Model {
   waiting: List<Request> = [],  // oldest first
   decided: List<Decided> = [],  // earliest first
   kept: List<Stored> = [],
-  expired: Size = 0,  // how many of `kept` are past their retention
+  expired: Set<Int> = Set(),
   deleted: Set<Int> = Set(),
   swept: Set<Int> = Set(),  // those that were deleted before housekeeping last ran
   ends: List<(Text, Moment)> = [],  // the endpoint of each request that ended while it waited
@@ -79,7 +79,7 @@ fn Model.standing(self, id: RequestId) -> Decided? {
 fn Model.live_requests(self) -> Int { @waiting.size + @decided.count(each => each.is_live(@now)) }
 
 fn Model.is_stored(self, number: Int) -> Bool {
-  @expired < number <= @kept.size and not @deleted.has(number)
+  1 <= number <= @kept.size and not @expired.has(number) and not @deleted.has(number)
 }
 
 // Returns whether the request was there. Nothing else changes, not even its decision.
@@ -201,11 +201,11 @@ fn Model.expire(edit self) {
   @decided.retain(each => each.is_live(@now))
   for number in 1..=@kept.size {
     if not @is_stored(number) { continue }
-    if @now - @kept[number - 1].at < 1m { return }
+    if @now - @kept[number - 1].at < 1m { continue }
     fate = Fate.kept(number)
-    if @decided.any(each => each.fate == fate and @now <= each.grace_ends) { return }
+    if @decided.any(each => each.fate == fate and @now <= each.grace_ends) { continue }
     @decided.retain(each => each.fate != fate)
-    @expired = number
+    _ = @expired.add(number)
   }
 }
 
@@ -225,8 +225,7 @@ fn Model.check_counts(self, state: State) {
   expect state.waiting.bytes == @bytes() <= 4_096
   expect @live_requests() <= state.tracked_requests() <= @waiting.size + @decided.size
   expect state.tracked_requests() <= tight.max_requests
-  expect state.archive.total.samples
-    == @kept.size - @expired - @deleted.count(number => number > @expired)
+  expect state.archive.total.samples == @kept.size - @expired.size - @deleted.size
   expect state.counts.kept
     == state.archive.record_count() + state.archive.expired_records + state.archive.deleted_records
   expect Random.below.calls.size == @draws
@@ -355,6 +354,56 @@ test "however its requests are decided or held up, the archive has just what was
   for (number, kept) in state.archive.list(0, 100) {
     expect state.archive.records_of(number, 0, 100).map(row => row.1) == sent[kept.id]
   }
+}
+
+// The clock wanders, in steps that are as long as the settings or far longer.
+test "whatever the clock has said, each request expires in its own time" (seed: u32) {
+  var rng = random.new(seed), state = State {}, now = Moment.from_seconds(1_800_000_000)
+  for step in 0..150 {
+    tuning = Tuning { ..random_tuning(edit rng), retention: [5s, 20s][rng.below(2)], budget: 999 }
+    match rng.below(12) {
+      0 | 1 => now += rng.below(8) * 1s
+      2 => now += (rng.below(9) - 4) * [5s, 9_000h][rng.below(2)]
+      3 => _ = collector.wind_down(edit state, tuning, now)
+      4 => _ = collector.delete(edit state, rng.below(step + 1))
+      5 | 6 => check_expiry(edit state, tuning, now)
+      else => {
+        record = random_record(edit rng, step)
+        _ = collector.receive(edit state, tuning, "r{rng.below(8)}", record, now)
+      }
+    }
+  }
+
+  check_expiry(edit state, tight, now + 9_000_000h)
+  expect state.archive.total.samples == 0
+}
+
+fn check_expiry(edit state: State, tuning: Tuning, now: Moment) {
+  before = copy state
+  while collector.expire(edit state, tuning, now) {}
+
+  for (number, kept) in before.archive.list(0, 999) {
+    is_in_grace = before.decisions.by_id.get(kept.id) is some(decision)
+      and decision.fate == :kept(number)
+      and now <= decision.grace_ends
+    if is_in_grace or now - kept.decided_at < tuning.retention {
+      expect state.archive.get(number) == kept
+      expect state.archive.records_of(number, 0, 999) == before.archive.records_of(number, 0, 999)
+    } else if now - kept.decided_at > tuning.grace {
+      expect state.archive.get(number) is none
+    }
+  }
+
+  // No other records are left, and a question would still find every request.
+  left = state.archive.list(0, 999)
+  expect state.archive.record_count() == left.sum(row => row.1.summary.records)
+  var found = List<Int>(), below = Int.max_value()
+  while state.archive.last_run(below) is some(run) {
+    found.extend(state.archive.requests_among(run).map(row => row.0).reversed())
+    below = run.start
+  }
+
+  expect found.reversed() == left.map(row => row.0)
 }
 
 // Each request starts 20 steps before it ends, and memory holds about 10, so all are decided before
