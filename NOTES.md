@@ -8,8 +8,6 @@
   has, but by rule 15 it mustn't remove a request that was only staying for one. So after a jump,
   requests stay until they're `--grace` old. That doesn't cover one that's past `--retention` and
   has over ten minutes left of the fresh grace period from a late `END`, which goes that much sooner.
-- **Should a request that was kept while the clock was fast hold up the expiry of all later ones?**
-  It does, and the owner has left that as it is for now. REVIEWS.md has the trade-off.
 
 ## Rules that must always hold
 1. Records received always equal those kept, dropped and still waiting.
@@ -40,6 +38,7 @@
     had no room for it.
 15. No request expires early, and a forward jump of over an hour that's put right within ten minutes,
     on a running server, removes no request that would otherwise have stayed.
+16. Every stored request expires in its own time, whatever the clock said when the others were kept.
 
 ## Other rules
 - An `END` is a record, and is counted and kept like any other. A refused line isn't counted.
@@ -64,9 +63,8 @@
   isn't rare, so endpoints should be routes and not contain ids.
 - The totals cover the stored requests, so they fall as those expire or are deleted. `STATS` covers
   all time.
-- Requests expire in order of their numbers, and never during a grace period. So one that's in a
-  fresh grace period, or was kept while the clock was fast, holds up all that came after it, unless
-  it's deleted.
+- A request never expires during its grace period. After a restart with a `--grace` that's longer than
+  before and than `--retention`, one may stay until it's `--grace` old.
 - A deleted request's late records get `OK kept number`, since the decision to keep it stands.
 - A deleted request still counts toward the budget and its endpoint's traffic. Until its grace period
   and any linger are over, it counts toward `--max-requests` too.
@@ -80,7 +78,7 @@
 - A new connection is served along with the others, and doesn't wait for a busy server to catch up.
 - A question about a short stretch of time, or a `SEARCH` with no filter, doesn't get slower as the
   archive grows, apart from a few reads for each time that the clock was set back. A deleted request
-  still takes up its place in a stretch, here and in the sizes below.
+  still takes up its place in a stretch, here and in the sizes below. An expired one doesn't.
 - An `ESTIMATE` or a `BREAKDOWN` waits for earlier ones of its own size: those whose stretch of time
   has up to 100,000 stored requests, up to 3,000,000, or more. Its moment is when its turn comes. It's
   still worked out if its client has gone.

@@ -133,6 +133,9 @@ goes by the clock as it then stands. Holds, grace periods, lingers and `DELETE` 
 
 **The clock is trusted at a start,** so put it right before you restart the server.
 
+A request that was kept while the clock was fast stays until its own `at` is `--retention` old, or
+until you delete it. The others still expire in their own time.
+
 ## Stopping
 SIGTERM or Ctrl-C decides the waiting requests, and stores those that are kept. That works on a nearly
 full disk too, where records get `ERR down`. It then saves one request at a time, which can take a
@@ -250,8 +253,9 @@ about a second for each million. The earlier version won't start on that folder 
 - For a given forecast of traffic, nothing is dropped if it all fits the budget. Otherwise the
   samples' expected cost fits their share, and no chance is much under half of what sampling them
   all alike would give. A favored request's chance is never worse than an ordinary one's.
-- A kept request doesn't expire before `--retention` is over. Expiry only stops at a stored request
-  that's younger than that or in its grace period, and never at a deleted one.
+- A kept request doesn't expire before it's `--retention` old. A pass of expiry leaves none that's
+  older than both that and `--grace`, unless it's in its grace period, whatever the times of the
+  others, and whichever have been deleted.
 - Expiry only closes an open request that has left the archive, unless the server is over a lowered
   `--max-requests`.
 - When an open request is closed to make room, it's the earliest decided of those past their grace

@@ -31,7 +31,14 @@ pub type Archive {
   swept_before: Int = 1,  // No records are left of the requests before this one.
   pub readonly expired_records: Int = 0,
 
+  // A hole is a stretch of numbers that has expired ahead of an earlier request. It goes from its
+  // key up to its value, so expiry and questions can pass it in one step.
+  holes: store.Table<Int, Int, store.OnDisk> = store.Table(),
+  // how far expiry has got, if it's partway through the archive
+  pub readonly expiry_resumes_at: Int = 0,
+
   // A deleted request leaves a gap in the numbers, and is listed here until its records have gone.
+  // So is a long one in a hole, whose remaining records then count as deleted.
   unswept: store.Table<Int, (), store.OnDisk> = store.Table(),
   pub readonly deleted_records: Int = 0,
 
@@ -39,7 +46,7 @@ pub type Archive {
   pub readonly total: Estimate = Estimate {},
 
   // A setback is a request whose time is before the previous one's, as the clock had been set back.
-  // From one setback up to the next is a run, in which the times are in order.
+  // From one setback or hole up to the next is a run, in which the times are in order.
   setbacks: store.Table<Int, (), store.OnDisk> = store.Table(),
   surveyed_through: Int = 0,               // The setbacks are known up to this request,
   surveyed_time: Moment = Moment.epoch(),  // and this is its time.
@@ -71,30 +78,27 @@ pub spec fn Archive.is_gone(self, number: Int) -> Bool {
   number <= @last_number and @request(number) is none
 }
 
-// Whether a request with this id is stored under the number, and hasn't expired.
+// Whether a request with this id is stored under the number.
 pub spec fn Archive.holds(self, number: Int, id: Text) -> Bool {
-  number >= @first_number and @request(number) is some(kept) and kept.id == id
+  @request(number) is some(kept) and kept.id == id
 }
 
-// Whether all that was stored in `before` is still there, unless it has expired. A request may have
-// gained records, but it has the same reason and rate, and its earlier records are where they were.
-// What was gone stays gone.
+// Whether all that was stored in `before` is still there. A request may have gained records, but it
+// has the same reason and rate, and its earlier records are where they were. What was gone stays
+// gone.
 pub spec fn Archive.preserves(self, before: Archive) -> Bool {
-  @first_number >= before.first_number
+  every number: Int {
+    if before.is_gone(number) { @is_gone(number) }
+  }
     and every number: Int {
-      if before.is_gone(number) { @is_gone(number) }
-    }
-    and every number: Int {
-      if number >= @first_number and before.request(number) is some(was) {
+      if before.request(number) is some(was) {
         @request(number) is some(kept)
           and (kept.id, kept.decided_at, kept.sample) == (was.id, was.decided_at, was.sample)
           and kept.summary.records >= was.summary.records
       }
     }
     and every key: (Int, Int) {
-      if key.0 >= @first_number
-          and before.request(key.0) is not none
-          and before.records.row(key) is some(record) {
+      if before.request(key.0) is not none and before.records.row(key) is some(record) {
         @records.row(key) == record
       }
     }
@@ -123,21 +127,25 @@ pub spec fn Archive.lacks_only(self, before: Archive, number: Int) -> Bool {
     and (@first_number, @last_number) == (before.first_number, before.last_number)
 }
 
-// Whether the requests that have expired since `before` were old enough, and the rest are
-// untouched.
+// Whether the requests that have gone since `before` were old enough, and the rest and their
+// records are untouched.
 pub spec fn Archive.has_only_expired(
   self,
   before: Archive,
   retention: Duration,
   now: Moment,
 ) -> Bool {
-  every number: Int {
-    if before.first_number <= number < @first_number {
-      if before.request(number) is some(kept) { now - kept.decided_at >= retention }
-    } else {
-      @request(number) == before.request(number)
+  @last_number == before.last_number
+    and every number: Int {
+      if @request(number) is none and before.request(number) is some(kept) {
+        now - kept.decided_at >= retention
+      } else {
+        @request(number) == before.request(number)
+      }
     }
-  }
+    and every key: (Int, Int) {
+      @request(key.0) is none or @records.row(key) == before.records.row(key)
+    }
 }
 
 // **Totals.** The estimates, overall and for each endpoint, are the sums over the stored requests,
@@ -165,15 +173,26 @@ spec fn Kept.share(self, endpoint: Text?, amount: Int) -> Int {
 }
 
 // **Runs.** As far as the survey has gone, no request is earlier than one before it in the same
-// run. That holds across the gaps that deleted requests leave, since their setbacks stay.
+// run. That holds across the gaps that deleted requests leave, since their setbacks stay. No
+// request is stored in a hole.
 pub spec fn Archive.runs_are_in_order(self) -> Bool {
   opaque
-  @surveyed_through <= @last_number and every number in @first_number..=@surveyed_through {
-    if @time_of(number) is some(time) {
-      (time <= @surveyed_time or @has_setback(number, @surveyed_through))
-        and every later in number..=@surveyed_through {
-          time <= (@time_of(later) else time) or @has_setback(number, later)
-        }
+  @holes_are_empty()
+    and @surveyed_through <= @last_number
+    and every number in @first_number..=@surveyed_through {
+      if @time_of(number) is some(time) {
+        (time <= @surveyed_time or @has_setback(number, @surveyed_through))
+          and every later in number..=@surveyed_through {
+            time <= (@time_of(later) else time) or @has_setback(number, later)
+          }
+      }
+    }
+}
+
+spec fn Archive.holes_are_empty(self) -> Bool {
+  every start: Int {
+    if @holes.row(start) is some(end) {
+      start < end <= @last_number + 1 and every number in start..end { @request(number) is none }
     }
   }
 }
@@ -267,17 +286,48 @@ pub fn Archive.last_run(self, below: Int) -> Numbers? {
   require @surveyed_through == @last_number
 
   // So taking one run after another leaves no request out.
-  claim if result is some(run) {
-    @is_run(run) and run.start < run.end and run.end == min(below, @last_number + 1)
-  } else {
-    min(below, @last_number + 1) <= @first_number
+  claim if result is some(run) { @is_run(run) and run.start < run.end <= below }
+  claim if @is_valid() and @runs_are_in_order() {
+    every number: Int {
+      if (result?.end else @first_number) <= number < below { @request(number) is none }
+    }
   }
 
-  end = min(below, @last_number + 1)
-  if end <= @first_number { return none }
+  var start = @first_number, end = min(below, @last_number + 1)
+  while @last_hole(end) is some(hole) {
+    if hole.end < end {
+      start = max(start, hole.end)
+      break
+    }
 
-  setbacks = @setbacks.all().from(@first_number).before(end).reversed().limit(1).keys()
-  Numbers { start: setbacks.first() else @first_number, end }
+    end = hole.start
+  }
+
+  if end <= start { return none }
+
+  setbacks = @setbacks.all().from(start).before(end).reversed().limit(1).keys()
+  Numbers { start: setbacks.first() else start, end }
+}
+
+// Returns the last hole that starts below this number.
+fn Archive.last_hole(self, below: Int) -> Numbers? {
+  claim if result is some(hole) { hole.start < below and @holes.row(hole.start) == hole.end }
+
+  (start, end) = try @holes.all().before(below).reversed().limit(1).to_list().first()
+  Numbers { start, end }
+}
+
+// Returns the first number after this request's whose request could be older than it.
+pub fn Archive.next_setback(self, after: Int) -> Int {
+  require @surveyed_through == @last_number
+
+  claim if @is_valid() and @runs_are_in_order() and @request(after) is some(first) {
+    result > after and every number in after..result {
+      if @request(number) is some(kept) { kept.decided_at >= first.decided_at }
+    }
+  }
+
+  @setbacks.all().after(after).limit(1).keys().first() else @last_number + 1
 }
 
 // Returns the part of a run that was decided at or after `from`, and before `to`.
@@ -370,21 +420,67 @@ pub fn Archive.delete_late_record(edit self) {
   @deleted_records += 1
 }
 
-// Whether every number that has been given has expired.
-pub fn Archive.has_all_expired(self) -> Bool { @first_number > @last_number }
+// Returns the first number, from this one on, that has been given and hasn't expired.
+pub fn Archive.next_unexpired(self, from: Int) -> Int? {
+  claim if result is some(next) { next >= from and @is_unexpired(next) }
+  claim if @is_valid() and @runs_are_in_order() {
+    every number: Int {
+      if from <= number and number < (result else number + 1) { @request(number) is none }
+    }
+  }
 
-// Expires `first_number`, whose request may have been deleted.
-pub fn Archive.remove_oldest(edit self) {
-  require not @has_all_expired()
+  var next = max(from, @first_number)
+  if next > @first_number and @last_hole(next + 1) is some(hole) { next = max(next, hole.end) }
+  if next <= @last_number { next } else { none }
+}
 
-  claim @preserves(old self)
-  claim if (old self).is_valid() { @is_valid() }
+pub spec fn Archive.is_unexpired(self, number: Int) -> Bool {
+  @first_number <= number <= @last_number
+}
+
+// Expires a number, whose request may have been deleted. Returns how many of its records went with
+// it, which is at most `limit`.
+pub fn Archive.expire(edit self, number: Int, limit: Size) -> Size {
+  require @first_number <= number <= @last_number
+
+  claim @request(number) is none and @requests.differs_only_at(old @requests, number)
+  claim every key: (Int, Int) {
+    key.0 == number or @records.row(key) == (old @records).row(key)
+  }
+
+  claim @last_number == old @last_number
+  claim if (old self).is_valid() and (old self).runs_are_in_order() { @is_valid() }
   claim if (old self).totals_add_up() { @totals_add_up() }
   claim if (old self).runs_are_in_order() { @runs_are_in_order() }
 
-  _ = @remove_request(@first_number)
-  if @setbacks.has(@first_number) { @setbacks.remove(@first_number) }
-  @first_number += 1
+  _ = @remove_request(number)
+  var end = number + 1
+  if @holes.get(number + 1) is some(later_end) {
+    @holes.remove(number + 1)
+    end = later_end
+  }
+
+  if number == @first_number {
+    _ = @setbacks.remove_range(:between(number, end))
+    @first_number = end
+    return 0
+  }
+
+  start = if @last_hole(number) is some(hole) and hole.end == number { hole.start } else { number }
+  @holes.put(start, end)
+
+  // `sweep_expired` won't get this far until the earlier requests have gone.
+  removed = @records.remove_range(:under(number), limit).size
+  @expired_records += removed
+  if removed == limit { @unswept.put(number, ()) }
+  removed
+}
+
+pub fn Archive.resume_expiry_at(edit self, number: Int) {
+  claim if (old self).totals_add_up() { @totals_add_up() }
+  claim if (old self).runs_are_in_order() { @runs_are_in_order() }
+
+  @expiry_resumes_at = number
 }
 
 fn Archive.remove_request(edit self, number: Int) -> Kept? {
@@ -396,7 +492,13 @@ fn Archive.remove_request(edit self, number: Int) -> Kept? {
 
 // Removes up to `limit` records of removed requests, and returns whether there may be more.
 pub fn Archive.sweep(edit self, limit: Size) -> Bool {
-  claim if (old self).is_valid() { @is_valid() and @preserves(old self) }
+  claim identical(@requests, old @requests) and @last_number == old @last_number
+  claim if (old self).is_valid() {
+    @is_valid() and every key: (Int, Int) {
+      @request(key.0) is none or @records.row(key) == (old @records).row(key)
+    }
+  }
+
   claim if (old self).totals_add_up() { @totals_add_up() }
   claim if (old self).runs_are_in_order() { @runs_are_in_order() }
 

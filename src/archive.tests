@@ -84,14 +84,14 @@ test "a run starts wherever the time goes back, and its setback expires with its
   archive.keep_at([5, 5, 9, 2, 1, 1, 7])
   expect archive.run_starts() == [5, 4, 1]
 
-  for _ in 0..5 { archive.remove_oldest() }
+  for number in 1..=5 { _ = archive.expire(number, 9) }
   expect archive.run_starts() == [6] and archive.setbacks.size() == 0
 }
 
 test "a survey finds the runs in what an earlier version stored" (times: List<u8>, expired: u8) {
   var archive = Archive()
   archive.keep_at(times.map(time => Int(time)))
-  for _ in 0..min(times.size, expired % 8) { archive.remove_oldest() }
+  for number in 1..=min(times.size, expired % 8) { _ = archive.expire(number, 9) }
 
   var upgraded = Archive {
     ..copy archive,
@@ -137,8 +137,9 @@ test "whichever requests are deleted, a stretch of time has just the others that
     if each(true, false) { _ = archive.delete(number) } else { left.push(number) }
   }
 
-  while not archive.has_all_expired() and archive.get(archive.first_number) is none {
-    archive.remove_oldest()
+  // Expiry may have passed the gaps that they've left, from any number on.
+  for number in each(1, 2, 4)..=times.size {
+    if archive.get(number) is none { _ = archive.expire(number, 9) }
   }
 
   for from in 0..8 {
@@ -147,4 +148,15 @@ test "whichever requests are deleted, a stretch of time has just the others that
         == left.filter(number => from <= times[number - 1] < to)
     }
   }
+}
+
+test "in whatever order numbers expire, their holes join up, and go once the earliest has" {
+  var archive = Archive(), left: List<Int> = [2, 3, 4, 5]
+  archive.keep_at([9, 1, 2, 1, 2, 3])
+  while not left.is_empty() { _ = archive.expire(left.remove(each(0..left.size)), 9) }
+  expect archive.holes.all().to_list() == [(2, 6)] and archive.record_count() == 2
+  expect archive.run_starts() == [6, 1] and archive.next_unexpired(each(2..=6)) == 6
+
+  _ = archive.expire(1, 9)
+  expect archive.first_number == 6 and archive.holes.size() == 0 and archive.setbacks.size() == 0
 }

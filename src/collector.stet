@@ -306,7 +306,7 @@ pub fn write_off_waiting(edit state: State) {
 
 // This only removes data, so it can work when the disk is full.
 pub fn expire(edit state: State, tuning: Tuning, now: Moment) -> Bool {
-  claim state.may_follow(old state, now)
+  claim state.has_only_expired(old state, now)
 
   // **One request.** An open request is only closed if it has expired from the archive, or the
   // server is over its limit.
@@ -335,42 +335,64 @@ fn close_excess(edit state: State, tuning: Tuning, now: Moment) -> Bool {
   true
 }
 
+// Goes on through the archive from where it last stopped, and starts again once it's at the end.
 fn expire_kept(edit state: State, tuning: Tuning, now: Moment) -> Bool {
-  claim state.may_follow(old state, now)
+  claim state.has_only_expired(old state, now)
 
   // **Retention.** No request expires early.
   claim state.archive.has_only_expired(old state.archive, tuning.retention, now)
   claim only_closes_expired(state, old state, now)
 
-  // No gap holds it up. It only stops at a stored request that's too young, or in its grace period.
-  claim if not result and not state.archive.has_all_expired() {
-    state.archive.request(state.archive.first_number) is some(kept)
-      and (now - kept.decided_at < tuning.retention
-        or (state.decisions.by_id.row(kept.id) is some(decision)
-          and decision.fate == :kept(state.archive.first_number)
-          and now <= decision.grace_ends))
+  // **Own time.** No other request holds one up. None that's overdue is left behind.
+  claim if (old state).is_valid() {
+    every number: Int {
+      if number >= old state.archive.expiry_resumes_at
+          and (not result or number < state.archive.expiry_resumes_at) {
+        not is_overdue(state, tuning, number, now)
+      }
+    }
   }
 
-  for _ in 0..batch_size {
-    invariant state.may_follow(old state, now)
+  var number = state.archive.expiry_resumes_at, work = 0
+  while work < batch_size {
+    invariant state.has_only_expired(old state, now)
+    invariant if (old state).is_valid() {
+      every passed in old state.archive.expiry_resumes_at..number {
+        not is_overdue(state, tuning, passed, now)
+      }
+    }
 
-    if state.archive.has_all_expired() { return false }
+    work += 1
+    number = state.archive.next_unexpired(number) else {
+      state.archive.resume_expiry_at(0)
+      return false
+    }
 
     // The gap that a deleted request has left is passed at once.
-    if state.archive.get(state.archive.first_number) is some(kept) {
-      if now - kept.decided_at < tuning.retention { return false }
+    if state.archive.get(number) is some(kept) {
+      age = now - kept.decided_at
+      if age < tuning.retention {
+        number = state.archive.next_setback(number)
+        continue
+      }
 
       // It stays for its grace period. After that it's closed, so that no record is sent its way.
-      if state.decisions.by_id.get(kept.id) is some(decision)
-          and decision.fate == :kept(state.archive.first_number) {
-        if now <= decision.grace_ends { return false }
+      if state.decisions.by_id.get(kept.id) is some(decision) and decision.fate == :kept(number) {
+        if now <= decision.grace_ends {
+          // If this is its first grace period, the rest of its run are in theirs.
+          number = if age <= tuning.grace { state.archive.next_setback(number) } else { number + 1 }
+          continue
+        }
+
         state.decisions.forget(kept.id)
       }
     }
 
-    state.archive.remove_oldest()
+    work += state.archive.expire(number, batch_size)
+    number += 1
   }
 
+  state.archive.resume_expiry_at(number)
   true
 }
 
@@ -406,13 +428,24 @@ fn decide_oldest(edit state: State, tuning: Tuning, trigger: Trigger, now: Momen
 
 // ## Terms for the claims
 
+// Whether a stored request has outlived --retention and its grace period. Until it's --grace old
+// too, it may wait for an earlier one.
+spec fn is_overdue(state: State, tuning: Tuning, number: Int, now: Moment) -> Bool {
+  kept = state.archive.request(number) else return false
+  if now - kept.decided_at < tuning.retention { return false }
+  if now - kept.decided_at <= tuning.grace and number > state.archive.first_number { return false }
+
+  decision = state.decisions.by_id.row(kept.id) else return true
+  decision.fate != :kept(number) or now > decision.grace_ends
+}
+
 // Whether each decision that stood in `before` is unchanged, unless its request has left the
 // archive.
 spec fn only_closes_expired(state: State, before: State, now: Moment) -> Bool {
   every id: Text {
     if before.decisions.by_id.row(id) is some(decision) and decision.stands(now) {
       state.decisions.by_id.row(id) == decision
-        or (decision.fate is :kept(number) and number < state.archive.first_number)
+        or (decision.fate is :kept(number) and state.archive.request(number) is none)
     }
   }
 }

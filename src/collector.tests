@@ -266,3 +266,33 @@ test "deleting a request leaves a later one with its id alone" {
   expect receive(edit state, Tuning {}, "r", note, at(1m)) == :decided(:kept(2))
   expect state.archive.records_of(2, 0, 9).size == 2
 }
+
+test "expiry gets past more requests than one change can look at" {
+  var state = State {}
+  tuning = Tuning { retention: 1h }
+
+  // Each is kept earlier than the one before it, so each starts a run.
+  for i in 0..=batch_size {
+    _ = receive(edit state, tuning, "r{i}", end(:error), at(9_000h - i * 1h))
+  }
+
+  for _ in 0..2 * batch_size { _ = receive(edit state, tuning, "long", note, at(0s)) }
+  _ = receive(edit state, tuning, "long", end(:error), at(0s))
+
+  expect expire(edit state, tuning, at(1h)) and state.archive.total.samples == batch_size + 2
+  while expire(edit state, tuning, at(1h)) {}
+  expect state.archive.find("long", 0, 9) == [] and state.archive.record_count() == batch_size + 1
+}
+
+test "a request in a fresh grace period doesn't hold up a later one" {
+  var state = State {}
+  tuning = Tuning { retention: 10m }
+  keep_open(edit state, tuning, "open", at(0s))
+  _ = receive(edit state, tuning, "next", end(:error), at(1s))
+  _ = receive(edit state, tuning, "open", end(:ok), at(50m))  // The clock is fast.
+
+  _ = expire(edit state, tuning, at(11m))
+  expect state.archive.list(0, 9).map(row => row.0) == [1]
+  _ = expire(edit state, tuning, at(51m))
+  expect state.archive.record_count() == 0
+}

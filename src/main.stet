@@ -30,7 +30,7 @@ claim never uses waiting.WaitingRoom.hold except [collector.receive]
 claim never uses waiting.WaitingRoom.release except [collector.decide]
 claim never uses waiting.WaitingRoom.clear except [housekeeping.write_off_lost_records]
 claim never uses archive.Archive.keep except [collector.decide]
-claim never uses archive.Archive.remove_oldest except [collector.expire_kept]
+claim never uses archive.Archive.expire except [collector.expire_kept]
 claim never uses archive.Archive.delete except [collector.delete]
 claim never uses collector.delete except [talk.delete]
 

@@ -52,12 +52,23 @@ pub spec fn State.is_valid(self) -> Bool {
 
 pub proof fn new_state_is_valid() { claim State {}.is_valid() and State {}.waiting.has_no_ends() }
 
-// What every change has to preserve, unless it's a deletion.
+// What every change has to preserve, unless it's an expiry or a deletion.
 pub spec fn State.may_follow(self, before: State, now: Moment) -> Bool {
   if before.waiting.has_no_ends() and not @waiting.has_no_ends() { return false }
   if before.is_valid() {
     @is_valid() and @decisions.uphold(before.decisions, now) and @archive.preserves(before.archive)
   }
+}
+
+// Whether all that has happened since `before` is that old data has gone. No request goes in its
+// grace period, since its decision stays for that long.
+pub spec fn State.has_only_expired(self, before: State, now: Moment) -> Bool {
+  identical(self, State { ..before, archive: @archive, decisions: @decisions, rarity: @rarity })
+    and if before.is_valid() {
+      @is_valid()
+        and @decisions.uphold(before.decisions, now)
+        and @archive.has_only_expired(before.archive, 0s, now)
+    }
 }
 
 // Whether all that has happened since `before` is that this request has been deleted. A decision
@@ -91,6 +102,7 @@ pub State is saved_state.Stored {
     // This never runs. It's proved of every change, including any that's added later.
     if not tx.skips_proof {
       proved require after.may_follow(before, tx.now)
+        or after.has_only_expired(before, tx.now)
         or any number: Int { after.has_deleted(before, number) }
     }
   }
