@@ -1168,6 +1168,11 @@ test "while the disk has room for them, a shutdown stores the waiting failures, 
 test "without room for all that's waiting, a shutdown stores what it can, and counts the rest" {
   count = each(10, 400)
   with_server("--hold 1h --retention 1h", () => {
+    // The store only takes records again if expiry frees enough to restore its reserve.
+    for i in 0..2 {
+      _ = send("a", "LOG old{i} error {random_text(16_000)}\n".repeat(50) + "END old{i} /a error 1")
+    }
+
     for _ in 0..5 {
       _ = send("a", "LOG huge error {random_text(16_000)}\n".repeat(100).trim_end())
     }
