@@ -1326,3 +1326,18 @@ test "the server carries on after SIGHUP, even if that comes during its shutdown
     expect counts() == "received=3 kept=3 dropped=0 waiting=0 lost=0"
   })
 }
+
+// ## Erasing
+
+test "a restart erases a deleted request's endpoint" {
+  with_server("", () => {
+    wait(65s - scenarios.checkpoint().at % 60_000 * 1ms)  // until five seconds into a minute
+    expect send("a", "LOG r1 info MSGSECRETk3\nEND r1 /login?pw=EPSECRETk3 error 3\nDELETE 1")
+      == "OK waiting\nOK kept 1\nOK deleted"
+    wait(each(5s, 40s))
+    start([])
+
+    wait(3m)
+    expect scenarios.count_files_containing("SECRETk3") == 0
+  })
+}
