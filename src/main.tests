@@ -1341,3 +1341,32 @@ test "a restart erases a deleted request's endpoint" {
     expect scenarios.count_files_containing("SECRETk3") == 0
   })
 }
+
+test "however and whenever a request was kept, a restart after its deletion erases all its text" {
+  var rng = random.new(each(0..12))
+  with_server("--hold 1s", () => {
+    wait(rng.below(120) * 1s)
+    expect send("a", "LOG r info SECRET-message") == "OK waiting"
+    wait(rng.below(2) * 2s)  // It may be kept before its end.
+    expect send("a", "END r /SECRET-endpoint {["ok", "error"][rng.below(2)]} 3") == "OK kept 1"
+    expect send("a", "END other /other ok 1") == "OK kept 2"
+    wait([0s, 20s, 2m][rng.below(3)])
+    expect scenarios.count_files_containing("SECRET-") > 0
+    expect send("a", "DELETE 1") == "OK deleted"
+
+    wait([1s, 5s, 40s][rng.below(3)])
+    if rng.below(2) == 0 { scenarios.kill() }
+    start([])
+    wait(70s)
+    expect scenarios.count_files_containing("SECRET-") == 0
+  })
+}
+
+test "a deleted request still counts toward its endpoint's traffic, even after a restart" {
+  with_server("--rare 1", () => {
+    expect send("a", "END r1 /a ok 1\nDELETE 1") == "OK kept 1\nOK deleted"
+    start([])
+    expect send("b", "END r2 /a ok 1\nEND r3 /b ok 1") == "OK kept 2\nOK kept 3"
+    expect search("reason=rare") == [3]
+  })
+}
