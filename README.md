@@ -74,11 +74,9 @@ You needn't wait for the request to end, or for its grace period. Its late recor
 and its disk has room. The records are removed in the background, at about 300,000 a second, and are
 erased when the store next rewrites its files: every eight hours, and a minute after a start. So to
 erase them sooner, give the removal a few seconds and restart the server. For the request's id, that
-day starts once its grace period and any linger are over. Nothing is erased from a stopped server's
-folder, from your backups, or from disk blocks that the files no longer use.
-
-Once a request has been deleted, an earlier version may refuse to start on that folder. Don't force
-it to, since its expiry would stop at the gap in the numbers.
+day starts once its grace period and any linger are over. Its endpoint goes with its records, unless
+another request has it, though a SHA-256 digest of that can stay for the day. Nothing is erased from a
+stopped server's folder, from your backups, or from disk blocks that the files no longer use.
 
 ## What's kept
 A request is decided once, on the records that have arrived by then. The first reason that applies
@@ -207,8 +205,9 @@ A question reads only its stretch of time, at about two million requests a secon
 and a `SEARCH` stops when its page is full. So on a large archive, give a `from=`. Other connections
 are answered meanwhile, but later lines on the same one wait, so don't ask on a service's connection.
 
-The first start on an earlier version's data reads its requests once before it listens, which takes
-about a second for each million. The earlier version won't start on that folder afterward.
+The first start on data from before there were questions reads its requests once before it listens,
+which takes about a second for each million. An earlier version won't start on a folder that this one
+has used.
 
 ## What's proved
 **Of every change to the data,** including any that's added later:
