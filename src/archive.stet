@@ -34,7 +34,8 @@ pub type Archive {
   // A hole is a stretch of numbers that has expired ahead of an earlier request. It goes from its
   // key up to its value, so expiry and questions can pass it in one step.
   holes: store.Table<Int, Int, store.OnDisk> = store.Table(),
-  // how far expiry has got, if it's partway through the archive
+
+  // Expiry goes through the archive in batches. This is where the next starts, or 0 for a new pass.
   pub readonly expiry_resumes_at: Int = 0,
 
   // A deleted request leaves a gap in the numbers, and is listed here until its records have gone.
@@ -461,7 +462,7 @@ pub fn Archive.expire(edit self, number: Int, limit: Size) -> Size {
   }
 
   if number == @first_number {
-    _ = @setbacks.remove_range(:between(number, end))
+    if @setbacks.size() > 0 { _ = @setbacks.remove_range(:between(number, end)) }
     @first_number = end
     return 0
   }
