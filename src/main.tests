@@ -1164,6 +1164,18 @@ test "while the disk has room for them, a shutdown stores the waiting failures, 
   })
 }
 
+test "when something else has filled the disk, a shutdown stores failures in the store's reserve" {
+  with_server("--hold 1h", () => {
+    sent = hold_random_failures(100, 1, 1, 200)
+    set_free_bytes(0)
+    if each(true, false) { expect send("a", "END r /a error 1") == "ERR down" }
+    expect stop() == 0
+
+    start([])
+    expect count_missing(sent) == 0 and counts().ends_with(" dropped=0 waiting=0 lost=0")
+  })
+}
+
 // All that's left is the store's own reserve, and the oldest request is too large for that.
 test "without room for all that's waiting, a shutdown stores what it can, and counts the rest" {
   count = each(10, 400)
