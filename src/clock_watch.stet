@@ -28,6 +28,9 @@ pub fn ClockWatch.observe(edit self, reading: Reading) -> Duration? {
 // How old a request has to be to expire at this reading, which may be past a jump that hasn't been
 // observed yet.
 pub fn ClockWatch.retention(self, tuning: Tuning, reading: Reading) -> Span {
+  // **Retention.** Whatever the clock does, this never makes a request expire sooner.
+  claim result >= tuning.retention
+
   if @jump_at(reading) is not none { return endless }
   jumped_at = @jumped_at else return tuning.retention
   if reading.steady - jumped_at < pause { return endless }
