@@ -207,7 +207,7 @@ are answered meanwhile, but later lines on the same one wait, so don't ask on a 
 
 The first start on data from before there were questions reads its requests once before it listens,
 which takes about a second for each million. An earlier version won't start on a folder that this one
-has used.
+has used, and this one's first start needs a few MB of free disk.
 
 ## What's proved
 **Of every change to the data,** including any that's added later:
@@ -240,21 +240,23 @@ has used.
   `--memory-kb`. The charge is for its id, its text and a fixed overhead.
 
 **Of each decision:**
-- A crash aside, a request only leaves memory by being decided, with the full grace period. If it's
-  marked as failed it's kept, and if it's kept the archive has all its waiting records, in order.
+- While the server runs, a request only leaves memory by being decided, with the full grace period. If
+  it's marked as failed it's kept, and if it's kept the archive has all its waiting records, in order.
 - A request that hasn't ended is left open, with `--linger` as its deadline. It can be closed sooner,
   by its `END`, by expiry or to make room. One that has ended isn't open.
 - The rate that a kept request shows is the chance that it really had, in a single random draw. That
   chance comes from its reason in the table above, the budget and the recent traffic.
 - A request that has outlasted `--hold` is never sampled as an ordinary one.
 - A request that ends in time counts toward its endpoint's traffic, even if it failed, and is kept
-  if that count is within `--rare`. Both depend on the limit of 10,000 endpoints in NOTES.md.
+  if that count is within `--rare`. Both depend on the limit of 10,000 endpoints in NOTES.md, and
+  take two endpoints with the same SHA-256 digest to be one.
 - For a given forecast of traffic, nothing is dropped if it all fits the budget. Otherwise the
   samples' expected cost fits their share, and no chance is much under half of what sampling them
   all alike would give. A favored request's chance is never worse than an ordinary one's.
-- A kept request doesn't expire before it's `--retention` old. A pass of expiry leaves none that's
-  older than both that and `--grace`, unless it's in its grace period, whatever the times of the
-  others, and whichever have been deleted.
+- A kept request doesn't expire before it's `--retention` old. Expiry goes through the archive in
+  batches, and none leaves behind a request that's older than both that and `--grace`, unless it's in
+  its grace period, or a jump of the clock has paused expiry. That holds whatever the times of the
+  others, and whichever have been deleted. Running the batches to the end is only tested.
 - Expiry only closes an open request that has left the archive, unless the server is over a lowered
   `--max-requests`.
 - When an open request is closed to make room, it's the earliest decided of those past their grace
@@ -309,6 +311,8 @@ settings, in the memory that the server asks for, and test/questions.stet asks 6
 once during traffic. test/deletes.stet deletes a request of 200,001 records, and 10,000 small ones
 from 50 connections. The share of memory for a week's archive comes from the store's manual, and
 wasn't measured. Questions were timed by hand, on three million requests from the earlier version.
+The tests' nearly full disks are simulated, and 30 MB at most. Disks of 200 and 500 MB were tried by
+hand, with a tracer that faked their size for the built server.
 
 ## The code
 Start at src/collector.stet, which takes a record through `waiting`, `sampler`, `decisions` and

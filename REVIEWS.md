@@ -22,7 +22,7 @@ All three have been fixed.
 
 ### For the owner to decide
 Each of these was tried, and is left as it was, because the spec doesn't settle it. The owner
-has since had the first mended, left the eighth for now, and settled the rest as they are.
+has since had the first and the eighth mended, and settled the rest as they are.
 1. **A long request is split, and counted more than once.** With `--hold 1s --grace 500ms`, one that
    logged for six seconds and then failed was stored as four. `TOTALS` said four requests, and the
    failure had 4 of its 21 records. At the defaults that starts at 90 seconds. Late records could
@@ -70,13 +70,15 @@ A full disk, a change of the clock and the rewrite after eight hours weren't tri
    the request's `LOG` message had gone. In another run it was there after five minutes, and went
    after a second restart. With a wait of 70 seconds, the first restart erased it.
 
+It has been fixed.
+
 ### For the owner to decide
 Each of these was tried, and follows README.md or NOTES.md.
 1. **A failure can be told `OK kept`, and not be stored.** After `END b /login error 3` and `DELETE 1`,
    a retry under the same id sent `END b /login error 9` within the grace period. It got `OK kept 1`,
    and `FIND b` and `TOTALS` showed nothing. If the deleted request was open, that can last for all of
-   `--linger`, even beyond `--retention`, which would otherwise have closed it. This is the first open
-   question in NOTES.md. Storing such records could bring the secret back.
+   `--linger`, even beyond `--retention`, which would otherwise have closed it. The owner has settled
+   that it stays. Storing such records could bring the secret back.
 2. **A secret can't be deleted while its request is waiting.** After `LOG w error password=x`, `FIND w`
    gave nothing, since there's no number yet. The request was kept later, with the secret. So
    README.md's "You needn't wait for the request to end" only holds once it has been decided, which
@@ -113,8 +115,11 @@ A real file system wasn't filled, and the archive was never over 5 GB.
    the same way, while a single short one survived. A scenario test loses the 100 too, if it sets the
    disk's `free_bytes` to 0 and sends records until one is refused.
 
+It has been fixed.
+
 ### For the owner to decide
-Each of these was tried, and follows README.md, NOTES.md or the server library's manual.
+Each of these was tried, and follows README.md, NOTES.md or the server library's manual. The owner has
+since had the first and the last mended.
 1. **A clock that's briefly wrong can erase the whole archive.** It was set eight days ahead for one
    second, and every stored request expired for good, with no warning beforehand. NOTES.md says that
    setting it forward ends retention early. Distrusting a jump would delay expiry after a real one.
