@@ -5,33 +5,13 @@ import tasks
 import time
 import server/scenarios { power_loss, send_sigterm, set_disk_fault, start, wait, write_bytes }
 import ./question_model { Model }
+import ./scenes/fields { field, first_word, number_of, time_of, weight }
+import ./scenes/harness {
+  all_pages, counts, delete_all, down_from, listing, numbers, page, search, send, send_all,
+  send_many, stop, stored_records, with_five_requests, with_secret, with_server,
+}
 
 with scenarios
-
-fn with_server(options: Str, scenario: fn()) {
-  settings = "--listen 127.0.0.1:8090 {options}".words().map(word => Text(word))
-  scenarios.run(main, settings: settings, scenario)
-}
-
-// Sends lines on the named connection, which stays open, and returns the replies.
-fn send(connection: Str, lines: Str) -> Text {
-  write_bytes(connection, "{lines}\n", 10s).bytes().utf8_lossy().trim_end()
-}
-
-// Returns the lines of a listing, without the times.
-fn listing(query: Str) -> List<Text> {
-  lines = send("reader", query).lines().map(line => Text(line.cut_text(" at=").0))
-  expect lines[0] == "OK {lines.size - 1}"
-  copy lines[1..]
-}
-
-// Ends 200 ordinary requests, named from the prefix and 0 to 199, and returns the replies.
-fn flood(prefix: Str) -> List<Text> {
-  lines = List.filled_by(200, i => "END {prefix}{i} /busy ok 5")
-  send("flood", lines.join("\n")).lines().map(line => Text(line))
-}
-
-fn counts() -> Text { send("counter", "STATS").words().list()[1..6].join(" ") }
 
 test "records wait, and those that a crash loses are counted as dropped" {
   with_server("", () => {
@@ -72,11 +52,11 @@ test "a failed request is kept whole, and survives a power failure" {
 
 test "requests and records come in pages of 100" {
   with_server("", () => {
-    _ = send("a", List.filled_by(101, i => "LOG r0 info {i}").join("\n"))
-    _ = send("a", List.filled_by(101, i => "END r{i} /a error 1").join("\n"))
+    _ = send_many("a", 101, i => "LOG r0 info {i}")
+    _ = send_many("a", 101, i => "END r{i} /a error 1")
 
     expect listing("LIST").size == 100
-    expect listing("LIST 100").map(line => line.first_bytes(11)) == ["101 id=r100"]
+    expect numbers("LIST 100") == [101] and field(page("LIST 100")[0], "id") == "r100"
     expect listing("LIST 101") == [] and listing("FIND r0 1") == []
     expect listing("GET 1").last() == "100 LOG info 99"
     expect listing("GET 1 100")[1..] == ["101 LOG info 100", "102 END /a error 1"]
@@ -92,7 +72,7 @@ test "endpoints, and requests that share an id, come in pages of 100" {
 
     expect listing("ENDPOINTS").size == 100 and listing("FIND r").size == 100
     expect listing("ENDPOINTS /199") == ["/200 requests=1 failures=1 records=1 samples=1"]
-    expect listing("FIND r 100").map(line => line.first_bytes(9)) == ["101 id=r "]
+    expect numbers("FIND r 100") == [101] and field(page("FIND r 100")[0], "id") == "r"
   })
 }
 
@@ -106,20 +86,21 @@ test "a request shows when it was decided" {
     wait(10s)
     _ = send("a", "LOG r info late")
 
-    (_, shown) = send("reader", "LIST").cut_text(" at=")
-    expect time.parse(shown else "") is some(at) and sent_at <= at <= answered_at
+    [request] = page("LIST") else panic("not just one request")
+    expect time.parse(time_of(request)) is some(at) and sent_at <= at <= answered_at
   })
 }
 
 test "over the budget, ordinary requests are sampled, and each says its rate" {
   with_server("--budget 1 --rare 0 --slow 200ms", () => {
-    kept = flood("r").count(reply => reply != "OK dropped")
+    replies = send_many("flood", 200, i => "END r{i} /busy ok 5")
+    kept = replies.count(reply => reply != "OK dropped")
     expect 10 <= kept < 100
     expect counts() == "received=200 kept={kept} dropped={200 - kept} waiting=0 lost=0"
 
     // The budget is 10 records for this period, so each further 10 raise the rate by 1.
     for line in listing("LIST 10") {
-      index = line.words().list()[1].trim_prefix("id=r").to_int() else panic("no id")
+      index = field(line, "id")?.trim_prefix("r").to_int() else panic("no id")
       expect line.contains(" reason=ordinary rate=1/{index / 10 + 1} ")
     }
 
@@ -132,7 +113,8 @@ test "over the budget, ordinary requests are sampled, and each says its rate" {
 
 test "a late record follows its request's decision, even after a restart" {
   with_server("--budget 1 --grace 1m", () => {
-    dropped = flood("r").find("OK dropped") else panic("nothing was dropped")
+    replies = send_many("flood", 200, i => "END r{i} /busy ok 5")
+    dropped = replies.find("OK dropped") else panic("nothing was dropped")
     power_loss()
     start([])
 
@@ -160,7 +142,7 @@ test "when services log to a request as it ends, it's decided once and has all t
 
 test "a rare endpoint is kept however busy the others are" {
   with_server("--budget 1 --rare 2", () => {
-    _ = flood("r")
+    _ = send_many("flood", 200, i => "END r{i} /busy ok 5")
     for id in ["x", "y"] {
       expect send("a", "END {id} /refund ok 5").starts_with("OK kept")
       expect listing("FIND {id}")[0].contains(" reason=rare rate=1/1 ")
@@ -217,7 +199,7 @@ test "once the linger is over, the id starts a new request" {
 
 test "an open request that was dropped stays dropped, even if it then fails" {
   with_server("--hold 1s --grace 500ms --budget 1", () => {
-    _ = send("a", List.filled_by(500, i => "LOG r{i} info x").join("\n"))
+    _ = send_many("a", 500, i => "LOG r{i} info x")
     wait(3s)
     var dropped = 0
     while not listing("FIND r{dropped}").is_empty() { dropped += 1 }
@@ -274,9 +256,7 @@ test "a shutdown decides the waiting requests, so none is lost" {
   with_server("", () => {
     _ = send("a", "LOG r1 error oops")
     _ = send("a", "LOG r2 info started")
-    since = scenarios.checkpoint()
-    send_sigterm()
-    expect since.exit_codes() == [0]
+    expect stop() == 0
 
     start([])
     expect counts() == "received=2 kept=2 dropped=0 waiting=0 lost=0"
@@ -288,7 +268,7 @@ test "a shutdown decides the waiting requests, so none is lost" {
 
 test "a shutdown decides more requests than one change takes" {
   with_server("", () => {
-    _ = send("a", List.filled_by(1_001, i => "LOG r{i} error oops").join("\n"))
+    _ = send_many("a", 1_001, i => "LOG r{i} error oops")
     send_sigterm()
     start([])
     expect counts() == "received=1001 kept=1001 dropped=0 waiting=0 lost=0"
@@ -311,13 +291,11 @@ test "when memory is full, the oldest request is decided early, and is still who
 
 test "an evicted request that then fails is only kept if it was sampled, or had logged an error" {
   with_server("--budget 1 --memory-kb 4", () => {
-    _ = flood("r")
-    starts = List.filled_by(60, i => "LOG e{i} {if i == 30 { "error" } else { "info" }} started")
-    _ = send("a", starts.join("\n"))
+    _ = send_many("flood", 200, i => "END r{i} /busy ok 5")
+    _ = send_many("a", 60, i => "LOG e{i} {if i == 30 { "error" } else { "info" }} started")
 
     // Memory holds the last five, and the others have been evicted.
-    ends = List.filled_by(60, i => "END e{i} /busy error 5")
-    replies = send("a", ends.join("\n")).lines().map(line => Text(line))
+    replies = send_many("a", 60, i => "END e{i} /busy error 5")
     expect replies.count(reply => reply == "OK dropped") > 30
     for i, reply in replies {
       found = listing("FIND e{i}")
@@ -354,21 +332,19 @@ test "with too many requests, new ones are refused and no grace period is cut sh
 
 test "the totals are the kept requests, weighted by the rates that they show" {
   with_server("--budget 1", () => {
-    _ = flood("r")
+    _ = send_many("flood", 200, i => "END r{i} /busy ok 5")
     _ = send("a", "LOG e info x\nEND e /cart error 1")
 
     busy = listing("LIST").filter(line => line.contains("/busy"))
-    weight = busy.sum(line => {
-      line.words().list()[3].trim_prefix("rate=1/").to_int() else panic("no rate")
-    })
+    total = busy.sum(line => weight(line))
+    expect total > busy.size
 
-    expect weight > busy.size
     cart = "/cart requests=1 failures=1 records=2 samples=1"
     expect listing("ENDPOINTS")
-      == ["/busy requests={weight} failures=0 records={weight} samples={busy.size}", cart]
+      == ["/busy requests={total} failures=0 records={total} samples={busy.size}", cart]
     expect listing("ENDPOINTS /busy") == [cart]
     expect send("reader", "TOTALS")
-      == "OK requests={weight + 1} failures=1 records={weight + 2} samples={busy.size + 1}"
+      == "OK requests={total + 1} failures=1 records={total + 2} samples={busy.size + 1}"
   })
 }
 
@@ -440,10 +416,6 @@ test "records that can't be saved are refused, and leave their request as it was
     expect send("a", "END r /a error 1") == "OK kept 1"
     expect listing("GET 1")[1..] == ["1 LOG info one", "2 END /a error 1"]
   })
-}
-
-fn stored_records(id: Str) -> List<Text> {
-  listing("FIND {id}").flat_map(request => copy listing("GET {request.cut(' ').0}")[1..])
 }
 
 // This runs many times, with a crash, a power loss, a full disk or a failed sync at each step.
@@ -531,29 +503,6 @@ test "a record whose sync fails may have been saved, and its reply says so" {
 
 // ## Questions
 
-// Runs a scenario on a server that has kept five requests, of which the last hasn't ended.
-fn with_five_requests(scenario: fn()) {
-  with_server("--rare 0 --budget 1000000 --hold 1s", () => {
-    for end in ["a /cart ok 10", "b /cart ok 20", "c /pay error 30", "d /pay ok 1234"] {
-      _ = send("a", "END {end}")
-      wait(50ms)
-    }
-
-    _ = send("a", "LOG e info x")
-    wait(2s)
-    scenario()
-  })
-}
-
-// The numbers of the requests that a listing gives.
-fn numbers(query: Str) -> List<Int> {
-  listing(query).map(line => line.cut(' ').0.to_int() else panic("no number"))
-}
-
-fn search(filters: Str) -> List<Int> { numbers("SEARCH {filters}".trim()) }
-
-fn down_from(highest: Int, count: Size) -> List<Int> { List.filled_by(count, i => highest - i) }
-
 test "a search lists the requests that pass every filter, highest number first" {
   with_five_requests(() => {
     expect search("") == [5, 4, 3, 2, 1]
@@ -566,7 +515,7 @@ test "a search lists the requests that pass every filter, highest number first" 
 
 test "a search includes the time that it's from, but not the time that it's to" {
   with_five_requests(() => {
-    at = Text(send("a", "FIND c").cut_text(" at=").1 else panic("no time"))
+    at = time_of(page("FIND c")[0])
     expect search("from={at}") == [5, 4, 3] and search("to={at}") == [2, 1]
     expect search("from=-1h") == [5, 4, 3, 2, 1]
     expect search("from={at} to={at}") == [] and search("to=-1h") == []
@@ -605,7 +554,7 @@ test "an invalid question leaves the connection open" {
 
 test "a search comes in pages of 100, which a new request doesn't shift" {
   with_server("", () => {
-    _ = send("a", List.filled_by(250, i => "END r{i + 1} /a error {i + 1}").join("\n"))
+    _ = send_many("a", 250, i => "END r{i + 1} /a error {i + 1}")
     expect send("a", "ESTIMATE").ends_with(" p50=125 p95=238 p99=248")
     expect search("") == down_from(250, 100)
 
@@ -628,7 +577,7 @@ test "percentiles go by the traffic that the requests stand for, and not by how 
   with_server("--rare 0 --budget 10", () => {
     for batch in 0..6 {
       outcome = if batch < 5 { "ok 10" } else { "error 900" }
-      _ = send("a", List.filled_by(1_000, i => "END r{batch}-{i} /a {outcome}").join("\n"))
+      _ = send_many("a", 1_000, i => "END r{batch}-{i} /a {outcome}")
     }
 
     expect listing("LIST 1999") == []  // so most of them took 900 ms
@@ -655,14 +604,14 @@ test "a breakdown by endpoint has an estimate for each one that has a match" {
 test "a breakdown by endpoint has the same pages as the endpoints' totals" {
   with_server("", () => {
     // Each of 250 endpoints comes up twice, in no order.
-    _ = send("a", List.filled_by(500, i => "END r{i} /{i * 77 % 250} error 7").join("\n"))
+    _ = send_many("a", 500, i => "END r{i} /{i * 77 % 250} error 7")
 
     var after: Text? = none
     for size in [100, 100, 50, 0] {
       totals = listing(after.map(key => "ENDPOINTS {key}") else "ENDPOINTS")
-      page = listing("BREAKDOWN endpoint" + (after.map(key => " after={key}") else ""))
-      expect page.size == size and page == totals.map(line => "{line} p50=7 p95=7 p99=7")
-      after = page.last().map(line => Text(line.cut(' ').0))
+      groups = listing("BREAKDOWN endpoint" + (after.map(key => " after={key}") else ""))
+      expect groups.size == size and groups == totals.map(line => "{line} p50=7 p95=7 p99=7")
+      after = groups.last().map(line => first_word(line))
     }
   })
 }
@@ -677,9 +626,11 @@ fn fail_at(time_of_day: Str) {
   expect send("at {time_of_day}", "FIND {time_of_day}").ends_with(" at={at}")
 }
 
-// The key and the first field of each group.
+// The key of each group, and how many requests it stands for.
 fn breakdown(words: Str) -> List<Text> {
-  listing("BREAKDOWN {words}").map(line => Text(line.cut_text(" failures=").0))
+  page("BREAKDOWN {words}").map(line => {
+    "{first_word(line)} requests={field(line, "requests") else panic("no requests")}"
+  })
 }
 
 test "questions go by the requests' times, even if the clock was set back" {
@@ -699,18 +650,6 @@ test "questions go by the requests' times, even if the clock was set back" {
   })
 }
 
-// Returns the items of all of a listing's pages.
-fn all_pages(command: Str, after_prefix: Str) -> List<Text> {
-  var items = List<Text>(), line = Text(command)
-  loop {
-    reply = send("reader", line).lines().map(each => Text(each))
-    expect reply[0] == "OK {reply.size - 1}" and reply.size <= 101
-    items.extend(reply[1..])
-    if reply.size < 101 { return items }
-    line = "{command} {after_prefix}{reply[100].cut(' ').0}"
-  }
-}
-
 // Sends bursts of requests, some of which are sampled, hang or get late records. Between them, the
 // clock goes on by up to three minutes, or now and then back by up to half an hour.
 fn send_random_traffic(edit rng: random.Rng) {
@@ -726,14 +665,14 @@ fn send_random_traffic(edit rng: random.Rng) {
       )
     }
 
-    _ = send("service", lines.join("\n"))
+    _ = send_all("service", lines)
     scenarios.move_clock(if rng.below(40) == 0 { rng.below(30) * -1m } else { rng.below(180) * 1s })
   }
 }
 
 fn random_filters(edit rng: random.Rng, lines: [Text]) -> List<(Text, Text)> {
   var filters = List<(Text, Text)>()
-  for (name, field) in [
+  for (name, shown_as) in [
     ("from", "at"),
     ("to", "at"),
     ("endpoint", "endpoint"),
@@ -741,8 +680,8 @@ fn random_filters(edit rng: random.Rng, lines: [Text]) -> List<(Text, Text)> {
     ("reason", "reason"),
     ("min_ms", "ms"),
   ] {
-    odds = if field == "at" { 2 } else { 5 }
-    value = question_model.value(lines[rng.below(lines.size)], field)
+    odds = if shown_as == "at" { 2 } else { 5 }
+    value = field(lines[rng.below(lines.size)], shown_as)
     if rng.below(odds) == 0 and value is some(text) { filters.push((name, text)) }
   }
 
@@ -757,7 +696,7 @@ fn delete_at_random(edit rng: random.Rng, lines: [Text]) -> List<Text> {
   var left = List<Text>(), deleted = List<Int>()
   for i, line in lines {
     if first <= i < first + 40 or rng.below(10) == 0 {
-      deleted.push(line.cut(' ').0.to_int() else panic("no number"))
+      deleted.push(number_of(line))
     } else {
       left.push(line)
     }
@@ -776,7 +715,7 @@ test "the answers agree with the model, and the questions change nothing" {
     send_random_traffic(edit rng)
     scenarios.main_host().set_clock_speed(0)
     wait(1s)  // for housekeeping to finish
-    (stored, stats) = (all_pages("LIST", ""), counts())
+    (stored, stats) = (all_pages("LIST"), counts())
     lines = if has_deletions { delete_at_random(edit rng, stored) } else { stored }
 
     // There's more than a page of each.
@@ -797,23 +736,19 @@ test "the answers agree with the model, and the questions change nothing" {
     }
 
     expect send("reader", "ESTIMATE").starts_with(send("reader", "TOTALS") + " p50=")
-    expect all_pages("LIST", "") == lines and counts() == stats
+    expect all_pages("LIST") == lines and counts() == stats
   })
-}
-
-fn fail_many(prefix: Str, count: Size) {
-  _ = send("a", List.filled_by(count, i => "END {prefix}{i} /a error 1").join("\n"))
 }
 
 test "paging gives each lasting match once, while requests arrive, change and expire" {
   with_server("--retention 1m --grace 50s", () => {
-    fail_many("old", 150)
+    _ = send_many("a", 150, i => "END old{i} /a error 1")
     wait(40s)
     expect send("a", "END fine /a ok 1\nEND late /a ok 1") == "OK kept 151\nOK kept 152"
-    fail_many("r", 150)
+    _ = send_many("a", 150, i => "END r{i} /a error 1")
     expect search("failed=true") == down_from(302, 100)
 
-    fail_many("new", 5)
+    _ = send_many("a", 5, i => "END new{i} /a error 1")
     expect send("a", "LOG late error oops") == "OK kept 152"
     expect search("failed=true after=203") == down_from(202, 51) + down_from(150, 49)
 
@@ -841,7 +776,10 @@ test "questions that race a late record each see all of it or none of it" {
 // The store gives up on the read, just as it does when it ends a snapshot.
 test "a question starts again if its read is cut off, and counts nothing twice" {
   with_server("", () => {
-    for batch in 0..5 { fail_many("r{batch}-", 1_000) }
+    for batch in 0..5 {
+      _ = send_many("a", 1_000, i => "END r{batch}-{i} /a error 1")
+    }
+
     wait(2m)  // The requests are moved to the store's files, and the restart empties its cache.
     send_sigterm()
     start([])
@@ -856,40 +794,14 @@ test "a question starts again if its read is cut off, and counts nothing twice" 
 
 // ## Deleting
 
-const brief_grace = "--rare 0 --grace 100ms"
-
-// Runs a scenario on a server that has kept four requests, of which the second logged a secret.
-fn with_secret(scenario: fn()) {
-  with_server("{brief_grace} --budget 1000000", () => {
-    for line in [
-      "END a /cart ok 10",
-      "LOG b debug password=hunter2",
-      "END b /login error 30",
-      "END c /cart ok 20",
-      "END d /pay error 40",
-    ] {
-      _ = send("a", line)
-      wait(50ms)
-    }
-
-    wait(1s)
-    scenario()
-  })
-}
-
-fn delete_all(wanted: [Int]) {
-  replies = send("owner", wanted.map(number => "DELETE {number}").join("\n"))
-  expect replies == List.filled(wanted.size, "OK deleted").join("\n")
-}
-
 test "a deleted request is gone from the listings, and the others are as they were" {
   with_secret(() => {
-    lines = all_pages("LIST", "")
-    at = question_model.value(lines[1], "at") else panic("no time")
+    lines = all_pages("LIST")
+    at = time_of(lines[1])
     expect send("owner", "DELETE 2") == "OK deleted"
 
     expect send("reader", "GET 2") == "ERR missing" and send("reader", "FIND b") == "OK 0"
-    expect all_pages("LIST", "") == [lines[0], lines[2], lines[3]]
+    expect all_pages("LIST") == [lines[0], lines[2], lines[3]]
     expect search("from={at}") == [4, 3] and search("to={at}") == [1]
   })
 }
@@ -901,7 +813,7 @@ test "a deleted request leaves the estimates, but not the counts" {
     expect send("reader", "TOTALS") == totals
     expect send("reader", "ESTIMATE") == "{totals} p50=20 p95=40 p99=40"
     for query in ["ENDPOINTS", "BREAKDOWN endpoint"] {
-      expect listing(query).map(line => Text(line.cut(' ').0)) == ["/cart", "/pay"]
+      expect listing(query).map(line => first_word(line)) == ["/cart", "/pay"]
     }
 
     expect counts() == "received=5 kept=5 dropped=0 waiting=0 lost=0"
@@ -934,8 +846,8 @@ test "a deletion survives a crash, and the number isn't given again" {
 }
 
 test "pages are full across deleted requests, and may be asked for after one" {
-  with_server(brief_grace, () => {
-    _ = send("a", List.filled_by(1_000, i => "END r{i + 1} /e{i + 1} error {i + 1}").join("\n"))
+  with_server("--rare 0 --grace 100ms", () => {
+    _ = send_many("a", 1_000, i => "END r{i + 1} /e{i + 1} error {i + 1}")
     wait(1s)
     delete_all(down_from(400, 300).reversed())
 
@@ -953,21 +865,18 @@ test "pages are full across deleted requests, and may be asked for after one" {
 }
 
 test "a deleted request takes its whole weight out of the totals" {
-  with_server("{brief_grace} --budget 10", () => {
-    _ = send("a", List.filled_by(5_000, i => "END r{i} /a ok 10").join("\n"))
+  with_server("--rare 0 --grace 100ms --budget 10", () => {
+    _ = send_many("a", 5_000, i => "END r{i} /a ok 10")
     wait(1s)
-    rates = all_pages("LIST", "").map(line => {
-      question_model.value(line, "rate")?.trim_prefix("1/").to_int() else panic("no rate")
-    })
-
-    (count, weight, rate) = (rates.size, rates.sum(), rates[rates.size - 1])
+    rates = all_pages("LIST").map(line => weight(line))
+    (count, total, rate) = (rates.size, rates.sum(), rates[rates.size - 1])
     expect rate > 1
     expect send("reader", "TOTALS")
-      == "OK requests={weight} failures=0 records={weight} samples={count}"
+      == "OK requests={total} failures=0 records={total} samples={count}"
 
     delete_all([count])
     expect send("reader", "TOTALS")
-      == "OK requests={weight - rate} failures=0 records={weight - rate} samples={count - 1}"
+      == "OK requests={total - rate} failures=0 records={total - rate} samples={count - 1}"
 
     delete_all(down_from(count - 1, count - 1))
     expect send("reader", "TOTALS") == "OK requests=0 failures=0 records=0 samples=0"
@@ -976,8 +885,8 @@ test "a deleted request takes its whole weight out of the totals" {
 }
 
 test "the requests around deleted ones still expire" {
-  with_server("{brief_grace} --retention 3s", () => {
-    fail_many("r", 4)
+  with_server("--rare 0 --grace 100ms --retention 3s", () => {
+    _ = send_many("a", 4, i => "END r{i} /a error 1")
     wait(1s)
     delete_all([1, 3])
     expect numbers("LIST") == [2, 4]
@@ -1036,8 +945,8 @@ test "whatever fails, a request is deleted or whole as the reply said, and the o
 
     power_loss()
     start([])
-    for i, page in before {
-      expect send("b", "GET {i + 1}") == if is_deleted and i == 1 { "ERR missing" } else { page }
+    for i, was in before {
+      expect send("b", "GET {i + 1}") == if is_deleted and i == 1 { "ERR missing" } else { was }
     }
 
     expect send("b", "TOTALS").ends_with(if is_deleted { " samples=3" } else { " samples=4" })
@@ -1083,27 +992,21 @@ fn fill_disk() {
   var batch = 0
   loop {
     batch += 1
-    lines = List.filled_by(50, i => "LOG f{batch}-{i} error {text}\nEND f{batch}-{i} /f error 1")
-    if send("filler", lines.join("\n")).contains("ERR down") {
+    replies =
+      send_many("filler", 50, i => "LOG f{batch}-{i} error {text}\nEND f{batch}-{i} /f error 1")
+    if replies.has("ERR down") {
       wait(2s)  // The store may find more room, once it has merged its files.
       if send("filler", "END f{batch} /f error 1") == "ERR down" { return }
     }
   }
 }
 
-// Stops the server, and returns its exit code.
-fn stop() -> Int {
-  since = scenarios.checkpoint()
-  send_sigterm()
-  since.exit_codes()[0]
-}
-
 test "a shutdown on a nearly full disk stores the waiting failures" {
   count = each(100, 5_000)
   with_server("--hold 1h", () => {
     for first in 0..count by 100 {
-      lines = List.filled_by(100, i => "LOG w{first + i} error {"x".repeat(200)}")
-      expect send("a", lines.join("\n")).lines().all(reply => reply == "OK waiting")
+      replies = send_many("a", 100, i => "LOG w{first + i} error {"x".repeat(200)}")
+      expect replies.all(reply => reply == "OK waiting")
     }
 
     fill_disk()
@@ -1131,7 +1034,7 @@ fn hold_random_failures(
 
   lines = sent.map((id, messages) => messages.map(text => "LOG {id} error {text}")).join([])
   for batch in lines.chunks(100) {
-    expect send("a", batch.join("\n")).lines().all(reply => reply == "OK waiting")
+    expect send_all("a", batch).all(reply => reply == "OK waiting")
   }
 
   sent
@@ -1186,7 +1089,8 @@ test "without room for all that's waiting, a shutdown stores what it can, and co
     }
 
     for _ in 0..5 {
-      _ = send("a", "LOG huge error {random_text(16_000)}\n".repeat(100).trim_end())
+      text = random_text(16_000)
+      _ = send_many("a", 100, _ => "LOG huge error {text}")
     }
 
     sent = hold_random_failures(count, 1, 4, 16_000)
@@ -1214,7 +1118,7 @@ const thousand_failures = "OK requests=1000 failures=1000 records=1000 samples=1
 
 test "a clock that's eight days ahead for a second expires nothing" {
   with_server("", () => {
-    fail_many("r", 1_000)
+    _ = send_many("a", 1_000, i => "END r{i} /a error 1")
     since = scenarios.checkpoint()
     scenarios.move_clock(192h)
     wait(1s)
@@ -1229,7 +1133,7 @@ test "a clock that's eight days ahead for a second expires nothing" {
 
 test "ten minutes after a jump, expiry goes by the clock as it then stands" {
   with_server("", () => {
-    fail_many("r", 1_000)
+    _ = send_many("a", 1_000, i => "END r{i} /a error 1")
     scenarios.move_clock(192h)
     wait(9m)
     expect send("b", "TOTALS\nDELETE 1") == "{thousand_failures}\nOK deleted"
@@ -1242,7 +1146,7 @@ test "ten minutes after a jump, expiry goes by the clock as it then stands" {
 
 test "a jump of up to an hour doesn't hold up expiry, and nor does any before a start" {
   with_server("--retention 10m", () => {
-    fail_many("r", 1)
+    _ = send_many("a", 1, i => "END r{i} /a error 1")
     since = scenarios.checkpoint()
     is_running = each(true, false)
     if not is_running { send_sigterm() }
@@ -1259,7 +1163,7 @@ test "jumps that are put right within ten minutes remove nothing, and expiry the
   var rng = random.new(each(0..4))
   with_server(each("--retention 2h", "--retention 1s --grace 2h"), () => {
     for round in 1..=4 {
-      fail_many("r{round}-", 3)
+      _ = send_many("a", 3, i => "END r{round}-{i} /a error 1")
       wait(rng.below(2_000) * 1ms)
 
       // The clock may go on by a smaller step before it's put right.

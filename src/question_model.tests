@@ -1,5 +1,6 @@
-// Answers questions in the plainest way, from the ticket's words and the text of `LIST`'s lines. It
-// shares no code with the server, and doesn't split its answers into pages.
+// Answers questions in the plainest way, as "Questions" in README.md describes them, from the text
+// of `LIST`'s lines. It shares no code with the server, and doesn't split its answers into pages.
+import ./scenes/fields { field, time_of, weight }
 
 // Each filter is a name and a value. Times are written in full, so they compare as text.
 pub data Model { lines: List<Text>, filters: List<(Text, Text)> }
@@ -13,19 +14,11 @@ pub fn Model.breakdown(self, by: Str) -> List<Text> {
   groups.keys().sorted().map(name => "{name} {fields(groups[name])}")
 }
 
-pub fn value(line: Str, name: Str) -> Text? {
-  line.cut_text(" {name}=").1.map(rest => Text(rest.cut(' ').0))
-}
-
-fn number(line: Str, name: Str) -> Int? { (try value(line, name)).trim_prefix("1/").to_int() }
-
-fn weight(line: Str) -> Int { number(line, "rate") else panic("no rate") }
-
-fn time_of(line: Str) -> Text { value(line, "at") else panic("no time") }
+fn number(line: Str, name: Str) -> Int? { (try field(line, name)).to_int() }
 
 fn key(line: Str, by: Str) -> Text {
   match by {
-    "endpoint" => value(line, "endpoint") else "-"
+    "endpoint" => field(line, "endpoint") else "-"
     "minute" => "{time_of(line)[..16]}:00.000Z"
     else => "{time_of(line)[..13]}:00:00.000Z"
   }
@@ -41,12 +34,12 @@ fn passes(line: Str, name: Str, wanted: Text) -> Bool {
     "to" => time_of(line) < wanted
     "endpoint" => key(line, "endpoint") == wanted
     "min_ms" => number(line, "ms") is some(ms) and wanted.to_int() is some(least) and ms >= least
-    else => value(line, name) == wanted
+    else => field(line, name) == wanted
   }
 }
 
 fn fields(lines: [Text]) -> Text {
-  failures = lines.filter(line => value(line, "failed") == "true").sum(line => weight(line))
+  failures = lines.filter(line => field(line, "failed") == "true").sum(line => weight(line))
   records = lines.sum(line => weight(line) * (number(line, "records") else panic("no records")))
   var text = "requests={lines.sum(line => weight(line))} failures={failures} records={records}"
   text.add(" samples={lines.size}")
