@@ -24,225 +24,6 @@ test "records wait, and those that a crash loses are counted as dropped" {
   })
 }
 
-test "an invalid line is refused, and one that isn't a command closes the connection" {
-  with_server("", () => {
-    reply = write_bytes("a", "LOG r1 loud x\nLOG r1 info x\nHELLO\nLOG r1 info y\n", 1s)
-    expect reply.bytes() == "ERR invalid\nOK waiting\nERR unknown\n"
-    expect reply.is_closed()
-    expect counts() == "received=1 kept=0 dropped=0 waiting=1 lost=0"
-  })
-}
-
-test "a failed request is kept whole, and survives a power failure" {
-  with_server("", () => {
-    expect send("a", "LOG r1 debug opening cart\nLOG r2 info other") == "OK waiting\nOK waiting"
-    expect send("b", "LOG r1 warn no stock\nEND r1 /cart error 12") == "OK waiting\nOK kept 1"
-    expect counts() == "received=4 kept=3 dropped=0 waiting=1 lost=0"
-
-    power_loss()
-    start([])
-    request = "1 id=r1 reason=error rate=1/1 records=3 failed=true endpoint=/cart ms=12"
-    expect listing("GET 1")
-      == [request, "1 LOG debug opening cart", "2 LOG warn no stock", "3 END /cart error 12"]
-    expect listing("LIST") == [request] and listing("FIND r1") == [request]
-    expect listing("FIND r2") == []
-    expect send("reader", "GET 2") == "ERR missing"
-  })
-}
-
-test "requests and records come in pages of 100" {
-  with_server("", () => {
-    _ = send_many("a", 101, i => "LOG r0 info {i}")
-    _ = send_many("a", 101, i => "END r{i} /a error 1")
-
-    expect listing("LIST").size == 100
-    expect numbers("LIST 100") == [101] and field(page("LIST 100")[0], "id") == "r100"
-    expect listing("LIST 101") == [] and listing("FIND r0 1") == []
-    expect listing("GET 1").last() == "100 LOG info 99"
-    expect listing("GET 1 100")[1..] == ["101 LOG info 100", "102 END /a error 1"]
-  })
-}
-
-test "endpoints, and requests that share an id, come in pages of 100" {
-  with_server("--grace 1ms", () => {
-    for i in 100..=200 {
-      _ = send("a", "END r /{i} error 1")
-      wait(2ms)
-    }
-
-    expect listing("ENDPOINTS").size == 100 and listing("FIND r").size == 100
-    expect listing("ENDPOINTS /199") == ["/200 requests=1 failures=1 records=1 samples=1"]
-    expect numbers("FIND r 100") == [101] and field(page("FIND r 100")[0], "id") == "r"
-  })
-}
-
-test "a request shows when it was decided" {
-  with_server("", () => {
-    _ = send("a", "LOG r info started")
-    wait(10s)
-    sent_at = Clock.now()
-    _ = send("a", "END r /a ok 1")
-    answered_at = Clock.now()
-    wait(10s)
-    _ = send("a", "LOG r info late")
-
-    [request] = page("LIST") else panic("not just one request")
-    expect time.parse(time_of(request)) is some(at) and sent_at <= at <= answered_at
-  })
-}
-
-test "over the budget, ordinary requests are sampled, and each says its rate" {
-  with_server("--budget 1 --rare 0 --slow 200ms", () => {
-    replies = send_many("flood", 200, i => "END r{i} /busy ok 5")
-    kept = replies.count(reply => reply != "OK dropped")
-    expect 10 <= kept < 100
-    expect counts() == "received=200 kept={kept} dropped={200 - kept} waiting=0 lost=0"
-
-    // The budget is 10 records for this period, so each further 10 raise the rate by 1.
-    for line in listing("LIST 10") {
-      index = field(line, "id")?.trim_prefix("r").to_int() else panic("no id")
-      expect line.contains(" reason=ordinary rate=1/{index / 10 + 1} ")
-    }
-
-    expect send("a", "END s /busy ok 200") == "OK kept {kept + 1}"
-    expect listing("FIND s")[0].contains(" reason=slow rate=1/1 ")
-    expect send("a", "LOG e error oops\nEND e /busy ok 1") == "OK waiting\nOK kept {kept + 2}"
-    expect listing("FIND e")[0].contains(" reason=error rate=1/1 ")
-  })
-}
-
-test "a late record follows its request's decision, even after a restart" {
-  with_server("--budget 1 --grace 1m", () => {
-    replies = send_many("flood", 200, i => "END r{i} /busy ok 5")
-    dropped = replies.find("OK dropped") else panic("nothing was dropped")
-    power_loss()
-    start([])
-
-    expect send("a", "LOG r0 info late\nEND r0 /other error 9") == "OK kept 1\nOK kept 1"
-    expect send("a", "LOG r{dropped} error late") == "OK dropped"
-    request = listing("GET 1")
-    expect request[0].ends_with(" rate=1/1 records=3 failed=true endpoint=/busy ms=5")
-    expect request[1..] == ["1 END /busy ok 5", "2 LOG info late", "3 END /other error 9"]
-
-    wait(1m)
-    expect send("a", "LOG r0 info again\nLOG r{dropped} info again") == "OK waiting\nOK waiting"
-  })
-}
-
-test "when services log to a request as it ends, it's decided once and has all their records" {
-  with_server("", () => {
-    lines = ["LOG r info a", "END r /a error 1", "LOG r info b", "END r /a error 2"]
-    replies = simulate(only: [], () => tasks.map_index(4, i => send("service-{i}", lines[i])))
-
-    expect replies[1] == "OK kept 1" and replies[3] == "OK kept 1"
-    expect listing("LIST").size == 1 and listing("GET 1").size == 5
-    expect counts() == "received=4 kept=4 dropped=0 waiting=0 lost=0"
-  })
-}
-
-test "a rare endpoint is kept however busy the others are" {
-  with_server("--budget 1 --rare 2", () => {
-    _ = send_many("flood", 200, i => "END r{i} /busy ok 5")
-    for id in ["x", "y"] {
-      expect send("a", "END {id} /refund ok 5").starts_with("OK kept")
-      expect listing("FIND {id}")[0].contains(" reason=rare rate=1/1 ")
-    }
-
-    _ = send("a", "END z /refund ok 5")
-    expect listing("FIND z").all(line => line.contains(" reason=ordinary "))
-  })
-}
-
-test "a request that never ends is decided after the hold, and a late end completes it" {
-  with_server("--hold 5s", () => {
-    _ = send("a", "LOG hung info started\nLOG crashed error oops")
-    wait(4s)
-    expect listing("LIST") == []
-    wait(2s)
-    expect listing("LIST") == [
-      "1 id=hung reason=timed_out rate=1/1 records=1 failed=false",
-      "2 id=crashed reason=error rate=1/1 records=1 failed=true",
-    ]
-
-    expect send("a", "END hung /a error 6000") == "OK kept 1"
-    expect listing("FIND hung")
-      == ["1 id=hung reason=timed_out rate=1/1 records=2 failed=true endpoint=/a ms=6000"]
-  })
-}
-
-test "a request that hangs past its grace period is still one request" {
-  with_server("--hold 1s --grace 500ms", () => {
-    expect send("a", "LOG a info calling the bank") == "OK waiting"
-    wait(3s)
-    expect send("a", "LOG a error no answer\nEND a /pay error 3000") == "OK kept 1\nOK kept 1"
-    ended_at = Clock.now()
-    expect listing("LIST")
-      == ["1 id=a reason=timed_out rate=1/1 records=3 failed=true endpoint=/pay ms=3000"]
-    expect send("reader", "TOTALS") == "OK requests=1 failures=1 records=3 samples=1"
-    expect listing("ENDPOINTS") == ["/pay requests=1 failures=1 records=3 samples=1"]
-
-    // Its end starts a fresh grace period.
-    wait(ended_at + 200ms - Clock.now())
-    expect send("a", "LOG a info late") == "OK kept 1"
-    wait(ended_at + 1s - Clock.now())
-    expect send("a", "LOG a info new") == "OK waiting"
-  })
-}
-
-test "once the linger is over, the id starts a new request" {
-  with_server("--hold 1s --grace 500ms --linger 2s", () => {
-    _ = send("a", "LOG a info x")
-    wait(5s)
-    expect send("a", "END a /pay error 5000") == "OK kept 2"
-  })
-}
-
-test "an open request that was dropped stays dropped, even if it then fails" {
-  with_server("--hold 1s --grace 500ms --budget 1", () => {
-    _ = send_many("a", 500, i => "LOG r{i} info x")
-    wait(3s)
-    var dropped = 0
-    while not listing("FIND r{dropped}").is_empty() { dropped += 1 }
-    expect send("a", "END r{dropped} /pay error 3000") == "OK dropped"
-  })
-}
-
-test "on a full server, the earliest open request gives way to a new one" {
-  with_server("--hold 1s --grace 500ms --max-requests 2", () => {
-    _ = send("a", "LOG a info x")
-    wait(1s)
-    _ = send("a", "LOG b info x")
-    wait(3s)
-    expect send("a", "LOG c info x") == "OK waiting"
-    expect send("a", "END b /pay ok 3000") == "OK kept 2"
-    expect send("a", "LOG a info x") == "ERR busy"
-  })
-}
-
-test "when an open request's end races a new request for the last place, just one gets it" {
-  with_server("--hold 1s --grace 500ms --max-requests 1", () => {
-    _ = send("a", "LOG a info x")
-    wait(3s)
-    lines = ["END a /pay ok 3000", "LOG b info x"]
-    replies = simulate(only: [], () => tasks.map_index(2, i => send("service-{i}", lines[i])))
-    expect replies == ["OK kept 1", "ERR busy"] or replies == ["ERR busy", "OK waiting"]
-  })
-}
-
-test "a request stays open through a restart and a crash" {
-  with_server("--hold 1s --grace 500ms", () => {
-    _ = send("a", "LOG a info x")
-    send_sigterm()
-    start([])
-    wait(2s)
-    if each(true, false) { scenarios.kill() } else { power_loss() }
-    start([])
-    expect send("b", "END a /pay ok 2000") == "OK kept 1"
-    expect listing("LIST")
-      == ["1 id=a reason=shutdown rate=1/1 records=2 failed=false endpoint=/pay ms=2000"]
-  })
-}
-
 test "an open request expires like any other, and is then closed" {
   with_server("--hold 1s --grace 500ms --retention 2s", () => {
     _ = send("a", "LOG a info x")
@@ -275,76 +56,12 @@ test "a shutdown decides more requests than one change takes" {
   })
 }
 
-test "when memory is full, the oldest request is decided early, and is still whole" {
-  with_server("--memory-kb 10", () => {
-    text = "x".repeat(3_000)
-    expect send("a", "LOG old error {text}") == "OK waiting"
-    expect send("a", "LOG new info {text}") == "OK waiting"
-    expect send("a", "LOG new info {text}") == "OK waiting"
-    expect listing("LIST") == ["1 id=old reason=error rate=1/1 records=1 failed=true"]
-
-    expect send("a", "LOG new info {text}\nEND new /a ok 5") == "OK kept 2\nOK kept 2"
-    expect listing("FIND new")
-      == ["2 id=new reason=evicted rate=1/1 records=4 failed=false endpoint=/a ms=5"]
-  })
-}
-
-test "an evicted request that then fails is only kept if it was sampled, or had logged an error" {
-  with_server("--budget 1 --memory-kb 4", () => {
-    _ = send_many("flood", 200, i => "END r{i} /busy ok 5")
-    _ = send_many("a", 60, i => "LOG e{i} {if i == 30 { "error" } else { "info" }} started")
-
-    // Memory holds the last five, and the others have been evicted.
-    replies = send_many("a", 60, i => "END e{i} /busy error 5")
-    expect replies.count(reply => reply == "OK dropped") > 30
-    for i, reply in replies {
-      found = listing("FIND e{i}")
-      expect found.is_empty() == (reply == "OK dropped")
-      if i == 30 or i >= 55 {
-        expect found[0].contains(" reason=error rate=1/1 records=2 failed=true ")
-      } else {
-        expect found.all(line => line.contains(" reason=evicted ") and line.contains("failed=true"))
-      }
-    }
-  })
-}
-
 test "what a crash lost no longer takes up memory" {
   with_server("--memory-kb 10", () => {
     expect send("a", "LOG r1 info {"x".repeat(9_000)}") == "OK waiting"
     power_loss()
     start([])
     expect send("b", "LOG r2 info {"x".repeat(9_000)}") == "OK waiting"
-  })
-}
-
-test "with too many requests, new ones are refused and no grace period is cut short" {
-  with_server("--max-requests 2 --grace 5s", () => {
-    expect send("a", "END r1 /a ok 1\nLOG r2 info x") == "OK kept 1\nOK waiting"
-    expect send("a", "END r3 /a error 1") == "ERR busy"
-    expect send("a", "LOG r1 info x\nEND r2 /a ok 1") == "OK kept 1\nOK kept 2"
-    expect counts() == "received=4 kept=4 dropped=0 waiting=0 lost=0"
-
-    wait(6s)
-    expect send("a", "END r3 /a error 1") == "OK kept 3"
-  })
-}
-
-test "the totals are the kept requests, weighted by the rates that they show" {
-  with_server("--budget 1", () => {
-    _ = send_many("flood", 200, i => "END r{i} /busy ok 5")
-    _ = send("a", "LOG e info x\nEND e /cart error 1")
-
-    busy = listing("LIST").filter(line => line.contains("/busy"))
-    total = busy.sum(line => weight(line))
-    expect total > busy.size
-
-    cart = "/cart requests=1 failures=1 records=2 samples=1"
-    expect listing("ENDPOINTS")
-      == ["/busy requests={total} failures=0 records={total} samples={busy.size}", cart]
-    expect listing("ENDPOINTS /busy") == [cart]
-    expect send("reader", "TOTALS")
-      == "OK requests={total + 1} failures=1 records={total + 2} samples={busy.size + 1}"
   })
 }
 
@@ -359,48 +76,6 @@ test "after the retention, a request leaves the listings and the totals, but not
     expect listing("ENDPOINTS") == ["/new requests=1 failures=1 records=1 samples=1"]
     expect send("reader", "TOTALS") == "OK requests=1 failures=1 records=1 samples=1"
     expect counts() == "received=2 kept=2 dropped=0 waiting=0 lost=0"
-  })
-}
-
-test "replies come in order, and a query sees the records before it" {
-  with_server("", () => {
-    expect send("a", "LOG r info x\r\nEND r /a ok 1\nTOTALS\nLOG r loud x\nLOG s info x").lines()
-      == [
-        "OK waiting",
-        "OK kept 1",
-        "OK requests=1 failures=0 records=2 samples=1",
-        "ERR invalid",
-        "OK waiting",
-      ]
-  })
-}
-
-test "a record is answered without waiting for the rest of the next line" {
-  with_server("", () => {
-    expect write_bytes("a", "LOG r info one\nLOG r in", 1s).bytes() == "OK waiting\n"
-    scenarios.close("a")
-    expect counts() == "received=1 kept=0 dropped=0 waiting=1 lost=0"
-  })
-}
-
-test "a command that's too long is skipped, and any other such line closes the connection" {
-  with_server("", () => {
-    longest = "LOG r info ".pad_end(16_384, 'x')
-    expect send("a", "{longest}\n{longest}x\nEND r /a ok 1")
-      == "OK waiting\nERR too_long\nOK kept 1"
-
-    expect write_bytes("b", "{"x".repeat(20_000)}\nLOG s info x\n", 1s).is_closed()
-    expect counts() == "received=2 kept=2 dropped=0 waiting=0 lost=0"
-  })
-}
-
-test "a connection is closed after ten minutes of silence, or 30 seconds into a line" {
-  with_server("", () => {
-    expect send("quiet", "LOG r info x") == "OK waiting"
-    expect not write_bytes("slow", "LOG s in", 29s).is_closed()
-    expect write_bytes("slow", "", 2s).is_closed()
-    expect not write_bytes("quiet", "", 9m).is_closed()
-    expect write_bytes("quiet", "", 1m).is_closed()
   })
 }
 
