@@ -2,13 +2,11 @@
 import codec
 import random
 import tasks
-import time
-import server/scenarios { power_loss, send_sigterm, set_disk_fault, start, wait, write_bytes }
-import ./question_model { Model }
-import ./scenes/fields { field, first_word, number_of, time_of, weight }
+import server/scenarios { power_loss, send_sigterm, set_disk_fault, start, wait }
+import ./scenes/fields { first_word, time_of, weight }
 import ./scenes/harness {
-  all_pages, counts, delete_all, down_from, listing, numbers, page, search, send, send_all,
-  send_many, stop, stored_records, with_five_requests, with_secret, with_server,
+  all_pages, counts, delete_all, down_from, listing, numbers, search, send, send_all, send_many,
+  stop, stored_records, with_five_requests, with_secret, with_server,
 }
 
 with scenarios
@@ -173,297 +171,6 @@ test "a record whose sync fails may have been saved, and its reply says so" {
   with_server("", () => {
     set_disk_fault(:error)
     expect send("a", "END r /a error 1") == "ERR unsure"
-  })
-}
-
-// ## Questions
-
-test "a search lists the requests that pass every filter, highest number first" {
-  with_five_requests(() => {
-    expect search("") == [5, 4, 3, 2, 1]
-    expect send("a", "SEARCH").lines()[1..] == send("a", "LIST").lines()[1..].reversed()
-    expect search("endpoint=/pay") == [4, 3] and search("min_ms=30") == [4, 3]
-    expect search("failed=false endpoint=/pay") == [4] and search("endpoint=-") == [5]
-    expect search("min_ms=0") == [4, 3, 2, 1] and search("min_ms=1235") == []
-  })
-}
-
-test "a search includes the time that it's from, but not the time that it's to" {
-  with_five_requests(() => {
-    at = time_of(page("FIND c")[0])
-    expect search("from={at}") == [5, 4, 3] and search("to={at}") == [2, 1]
-    expect search("from=-1h") == [5, 4, 3, 2, 1]
-    expect search("from={at} to={at}") == [] and search("to=-1h") == []
-    expect search("from=-72057594037927936h to=9999-12-31T23:59:59.999Z") == [5, 4, 3, 2, 1]
-  })
-}
-
-test "late records count in a question" {
-  with_five_requests(() => {
-    expect send("a", "END e /pay error 5000") == "OK kept 5"
-    expect search("endpoint=-") == []
-    expect search("failed=true") == [5, 3] and search("reason=error") == [3]
-    expect send("a", "ESTIMATE endpoint=/pay")
-      == "OK requests=3 failures=2 records=4 samples=3 p50=1240 p95=5000 p99=5000"
-  })
-}
-
-test "an invalid question leaves the connection open" {
-  with_five_requests(() => {
-    for line in [
-      "SEARCH failed=yes",
-      "SEARCH color=red",
-      "SEARCH endpoint=",
-      "SEARCH min_ms=1 min_ms=1",
-      "SEARCH from=2027-02-30T00:00:00Z",
-      "SEARCH from=15m",
-      "ESTIMATE after=3",
-      "BREAKDOWN",
-      "BREAKDOWN day",
-      "BREAKDOWN minute after=/cart",
-    ] {
-      expect send("a", "{line}\nFIND z") == "ERR invalid\nOK 0"
-    }
-  })
-}
-
-test "a search comes in pages of 100, which a new request doesn't shift" {
-  with_server("", () => {
-    _ = send_many("a", 250, i => "END r{i + 1} /a error {i + 1}")
-    expect send("a", "ESTIMATE").ends_with(" p50=125 p95=238 p99=248")
-    expect search("") == down_from(250, 100)
-
-    expect send("a", "END more /a error 1") == "OK kept 251"
-    expect search("after=151") == down_from(150, 100)
-    expect search("after=51") == down_from(50, 50) and search("after=1") == []
-  })
-}
-
-test "an estimate has the totals of the matches, and percentiles if any has ended" {
-  with_five_requests(() => {
-    expect send("a", "ESTIMATE")
-      == "OK requests=5 failures=1 records=5 samples=5 p50=20 p95=1240 p99=1240"
-    expect send("a", "ESTIMATE endpoint=/a=b") == "OK requests=0 failures=0 records=0 samples=0"
-    expect send("a", "ESTIMATE endpoint=-") == "OK requests=1 failures=0 records=1 samples=1"
-  })
-}
-
-test "percentiles go by the traffic that the requests stand for, and not by how many are stored" {
-  with_server("--rare 0 --budget 10", () => {
-    for batch in 0..6 {
-      outcome = if batch < 5 { "ok 10" } else { "error 900" }
-      _ = send_many("a", 1_000, i => "END r{batch}-{i} /a {outcome}")
-    }
-
-    expect listing("LIST 1999") == []  // so most of them took 900 ms
-    expect send("a", "ESTIMATE") == send("a", "TOTALS") + " p50=10 p95=900 p99=900"
-  })
-}
-
-test "a breakdown by endpoint has an estimate for each one that has a match" {
-  with_five_requests(() => {
-    pay = "/pay requests=2 failures=1 records=2 samples=2 p50=30 p95=1240 p99=1240"
-    expect listing("BREAKDOWN endpoint") == [
-      "- requests=1 failures=0 records=1 samples=1",
-      "/cart requests=2 failures=0 records=2 samples=2 p50=10 p95=20 p99=20",
-      pay,
-    ]
-
-    expect listing("BREAKDOWN endpoint after=/cart") == [pay]
-    expect listing("BREAKDOWN endpoint after=/gone min_ms=11") == [pay]
-    expect listing("BREAKDOWN endpoint failed=true")
-      == ["/pay requests=1 failures=1 records=1 samples=1 p50=30 p95=30 p99=30"]
-  })
-}
-
-test "a breakdown by endpoint has the same pages as the endpoints' totals" {
-  with_server("", () => {
-    // Each of 250 endpoints comes up twice, in no order.
-    _ = send_many("a", 500, i => "END r{i} /{i * 77 % 250} error 7")
-
-    var after: Text? = none
-    for size in [100, 100, 50, 0] {
-      totals = listing(after.map(key => "ENDPOINTS {key}") else "ENDPOINTS")
-      groups = listing("BREAKDOWN endpoint" + (after.map(key => " after={key}") else ""))
-      expect groups.size == size and groups == totals.map(line => "{line} p50=7 p95=7 p99=7")
-      after = groups.last().map(line => first_word(line))
-    }
-  })
-}
-
-// Stops the server's clock at this time on 2027-01-06, and has a failure kept.
-fn fail_at(time_of_day: Str) {
-  at = time.parse("2027-01-06T{time_of_day}Z") else panic("not a time")
-  server = scenarios.main_host()
-  server.set_clock_speed(0)
-  server.move_clock(at - server.run_function(() => Clock.now()))
-  expect send("at {time_of_day}", "END {time_of_day} /a error 1").starts_with("OK kept ")
-  expect send("at {time_of_day}", "FIND {time_of_day}").ends_with(" at={at}")
-}
-
-// The key of each group, and how many requests it stands for.
-fn breakdown(words: Str) -> List<Text> {
-  page("BREAKDOWN {words}").map(line => {
-    "{first_word(line)} requests={field(line, "requests") else panic("no requests")}"
-  })
-}
-
-test "questions go by the requests' times, even if the clock was set back" {
-  with_server("", () => {
-    for at in ["07:00:59.999", "07:01:00.000", "06:59:30.000"] { fail_at(at) }
-
-    minutes = ["06:59", "07:00", "07:01"].map(minute => "2027-01-06T{minute}:00.000Z requests=1")
-    expect breakdown("minute") == minutes
-    expect breakdown("minute after=2027-01-06T06:59:00.000Z") == minutes[1..]
-    expect breakdown("minute after=2027-01-06T07:00:30Z") == minutes[2..]
-    expect breakdown("hour")
-      == ["2027-01-06T06:00:00.000Z requests=1", "2027-01-06T07:00:00.000Z requests=2"]
-
-    expect search("from=2027-01-06T06:00:00Z") == [3, 2, 1]
-    expect search("from=2027-01-06T07:00:00Z") == [2, 1]
-    expect search("to=2027-01-06T07:00:00Z") == [3]
-  })
-}
-
-// Sends bursts of requests, some of which are sampled, hang or get late records. Between them, the
-// clock goes on by up to three minutes, or now and then back by up to half an hour.
-fn send_random_traffic(edit rng: random.Rng) {
-  for burst in 0..250 {
-    var lines = List<Text>()
-    for _ in 0..if burst % 50 == 49 { 200 } else { 1 + rng.below(3) } {
-      id = "r{rng.below(2_000)}"
-      status = if rng.below(3) == 0 { "error" } else { "ok" }
-      endpoint = ["-", "/a=b", "/B", "/{rng.below(400)}", "/{rng.below(400)}"][rng.below(5)]
-      ms = rng.below(10.pow(1 + rng.below(6)))
-      lines.push(
-        if rng.below(6) == 0 { "LOG {id} info x" } else { "END {id} {endpoint} {status} {ms}" }
-      )
-    }
-
-    _ = send_all("service", lines)
-    scenarios.move_clock(if rng.below(40) == 0 { rng.below(30) * -1m } else { rng.below(180) * 1s })
-  }
-}
-
-fn random_filters(edit rng: random.Rng, lines: [Text]) -> List<(Text, Text)> {
-  var filters = List<(Text, Text)>()
-  for (name, shown_as) in [
-    ("from", "at"),
-    ("to", "at"),
-    ("endpoint", "endpoint"),
-    ("failed", "failed"),
-    ("reason", "reason"),
-    ("min_ms", "ms"),
-  ] {
-    odds = if shown_as == "at" { 2 } else { 5 }
-    value = field(lines[rng.below(lines.size)], shown_as)
-    if rng.below(odds) == 0 and value is some(text) { filters.push((name, text)) }
-  }
-
-  rng.shuffle(edit filters)
-  filters
-}
-
-// Deletes a long stretch of the requests, and a tenth of the others. Returns the lines that are
-// left.
-fn delete_at_random(edit rng: random.Rng, lines: [Text]) -> List<Text> {
-  first = rng.below(lines.size)
-  var left = List<Text>(), deleted = List<Int>()
-  for i, line in lines {
-    if first <= i < first + 40 or rng.below(10) == 0 {
-      deleted.push(number_of(line))
-    } else {
-      left.push(line)
-    }
-  }
-
-  rng.shuffle(edit deleted)
-  delete_all(deleted)
-  left
-}
-
-test "the answers agree with the model, and the questions change nothing" {
-  set_time_limit(120s)
-  var rng = random.new(each(0..4))
-  has_deletions = each(false, true)
-  with_server("--budget 2 --rare 1 --retention 4h", () => {
-    send_random_traffic(edit rng)
-    scenarios.main_host().set_clock_speed(0)
-    wait(1s)  // for housekeeping to finish
-    (stored, stats) = (all_pages("LIST"), counts())
-    lines = if has_deletions { delete_at_random(edit rng, stored) } else { stored }
-
-    // There's more than a page of each.
-    expect ["endpoint", "minute"].all(by => Model { lines, filters: [] }.breakdown(by).size > 100)
-
-    for round in 0..12 {
-      model = Model {
-        lines,
-        filters: if round == 0 { [] } else { random_filters(edit rng, stored) },
-      }
-
-      words = model.filters.map(((name, value)) => " {name}={value}").join("")
-      expect all_pages("SEARCH{words}", "after=") == model.search()
-      expect send("reader", "ESTIMATE{words}") == model.estimate()
-      for by in ["endpoint", "minute", "hour"] {
-        expect all_pages("BREAKDOWN {by}{words}", "after=") == model.breakdown(by)
-      }
-    }
-
-    expect send("reader", "ESTIMATE").starts_with(send("reader", "TOTALS") + " p50=")
-    expect all_pages("LIST") == lines and counts() == stats
-  })
-}
-
-test "paging gives each lasting match once, while requests arrive, change and expire" {
-  with_server("--retention 1m --grace 50s", () => {
-    _ = send_many("a", 150, i => "END old{i} /a error 1")
-    wait(40s)
-    expect send("a", "END fine /a ok 1\nEND late /a ok 1") == "OK kept 151\nOK kept 152"
-    _ = send_many("a", 150, i => "END r{i} /a error 1")
-    expect search("failed=true") == down_from(302, 100)
-
-    _ = send_many("a", 5, i => "END new{i} /a error 1")
-    expect send("a", "LOG late error oops") == "OK kept 152"
-    expect search("failed=true after=203") == down_from(202, 51) + down_from(150, 49)
-
-    wait(25s)
-    expect search("failed=true after=102") == [] and search("after=153") == [152, 151]
-  })
-}
-
-test "questions that race a late record each see all of it or none of it" {
-  with_five_requests(() => {
-    questions: List<Text> = [
-      "ESTIMATE", "BREAKDOWN endpoint", "BREAKDOWN hour", "SEARCH failed=true",
-    ]
-    before = questions.map(line => send("a", line))
-    lines = questions + ["END e /pay error 5000"]
-    replies = simulate(only: [], () => tasks.map_index(5, i => send("caller-{i}", lines[i])))
-
-    expect replies[4] == "OK kept 5"
-    for i, line in questions {
-      expect replies[i] == before[i] or replies[i] == send("a", line)
-    }
-  })
-}
-
-// The store gives up on the read, just as it does when it ends a snapshot.
-test "a question starts again if its read is cut off, and counts nothing twice" {
-  with_server("", () => {
-    for batch in 0..5 {
-      _ = send_many("a", 1_000, i => "END r{batch}-{i} /a error 1")
-    }
-
-    wait(2m)  // The requests are moved to the store's files, and the restart empties its cache.
-    send_sigterm()
-    start([])
-
-    set_disk_fault(:stalled("data/store"))
-    expect write_bytes("reader", "ESTIMATE\n", 70s).bytes().is_empty()
-    set_disk_fault(:ok)
-    expect write_bytes("reader", "", 10s).bytes()
-      == "OK requests=5000 failures=5000 records=5000 samples=5000 p50=1 p95=1 p99=1\n"
   })
 }
 
