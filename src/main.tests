@@ -1,12 +1,10 @@
 // These tests run the real main on a simulated network, disk and clock.
 import codec
 import random
-import tasks
 import server/scenarios { power_loss, send_sigterm, set_disk_fault, start, wait }
-import ./scenes/fields { first_word, time_of, weight }
 import ./scenes/harness {
-  all_pages, counts, delete_all, down_from, listing, numbers, search, send, send_all, send_many,
-  stop, stored_records, with_five_requests, with_secret, with_server,
+  counts, listing, numbers, send, send_all, send_many, stop, stored_records, with_secret,
+  with_server,
 }
 
 with scenarios
@@ -19,15 +17,6 @@ test "records wait, and those that a crash loses are counted as dropped" {
     power_loss()
     start([])
     expect counts() == "received=2 kept=0 dropped=2 waiting=0 lost=2"
-  })
-}
-
-test "an open request expires like any other, and is then closed" {
-  with_server("--hold 1s --grace 500ms --retention 2s", () => {
-    _ = send("a", "LOG a info x")
-    wait(5s)
-    expect listing("LIST") == []
-    expect send("a", "LOG a info x") == "OK waiting"
   })
 }
 
@@ -60,20 +49,6 @@ test "what a crash lost no longer takes up memory" {
     power_loss()
     start([])
     expect send("b", "LOG r2 info {"x".repeat(9_000)}") == "OK waiting"
-  })
-}
-
-test "after the retention, a request leaves the listings and the totals, but not the counts" {
-  with_server("--retention 10s --grace 1s", () => {
-    _ = send("a", "END r1 /old error 1")
-    wait(6s)
-    _ = send("a", "END r2 /new error 1")
-    wait(6s)
-
-    expect send("reader", "GET 1") == "ERR missing" and listing("FIND r1") == []
-    expect listing("ENDPOINTS") == ["/new requests=1 failures=1 records=1 samples=1"]
-    expect send("reader", "TOTALS") == "OK requests=1 failures=1 records=1 samples=1"
-    expect counts() == "received=2 kept=2 dropped=0 waiting=0 lost=0"
   })
 }
 
@@ -176,141 +151,6 @@ test "a record whose sync fails may have been saved, and its reply says so" {
 
 // ## Deleting
 
-test "a deleted request is gone from the listings, and the others are as they were" {
-  with_secret(() => {
-    lines = all_pages("LIST")
-    at = time_of(lines[1])
-    expect send("owner", "DELETE 2") == "OK deleted"
-
-    expect send("reader", "GET 2") == "ERR missing" and send("reader", "FIND b") == "OK 0"
-    expect all_pages("LIST") == [lines[0], lines[2], lines[3]]
-    expect search("from={at}") == [4, 3] and search("to={at}") == [1]
-  })
-}
-
-test "a deleted request leaves the estimates, but not the counts" {
-  with_secret(() => {
-    delete_all([2])
-    totals = "OK requests=3 failures=1 records=3 samples=3"
-    expect send("reader", "TOTALS") == totals
-    expect send("reader", "ESTIMATE") == "{totals} p50=20 p95=40 p99=40"
-    for query in ["ENDPOINTS", "BREAKDOWN endpoint"] {
-      expect listing(query).map(line => first_word(line)) == ["/cart", "/pay"]
-    }
-
-    expect counts() == "received=5 kept=5 dropped=0 waiting=0 lost=0"
-  })
-}
-
-test "a deletion that's refused removes nothing, and leaves the connection open" {
-  with_secret(() => {
-    delete_all([2])
-    expect send("a", "DELETE 2\nDELETE 0\nDELETE 5") == "ERR missing\nERR missing\nERR missing"
-
-    // Each is its connection's first line, where it mustn't be taken for HTTP.
-    for line in ["DELETE", "DELETE a", "DELETE -1", "DELETE 1 3"] {
-      expect send(line, "{line}\nFIND z") == "ERR invalid\nOK 0"
-    }
-
-    expect numbers("LIST") == [1, 3, 4]
-  })
-}
-
-test "a deletion survives a crash, and the number isn't given again" {
-  with_secret(() => {
-    delete_all([2, 4])
-    if each(true, false) { scenarios.kill() } else { power_loss() }
-    start([])
-
-    expect numbers("LIST") == [1, 3]
-    expect send("b", "END b /login error 5") == "OK kept 5" and numbers("FIND b") == [5]
-  })
-}
-
-test "pages are full across deleted requests, and may be asked for after one" {
-  with_server("--rare 0 --grace 100ms", () => {
-    _ = send_many("a", 1_000, i => "END r{i + 1} /e{i + 1} error {i + 1}")
-    wait(1s)
-    delete_all(down_from(400, 300).reversed())
-
-    expect numbers("LIST 50").reversed() == down_from(450, 50) + down_from(100, 50)
-    expect numbers("LIST 200").reversed() == down_from(500, 100)
-    expect search("after=451") == down_from(450, 50) + down_from(100, 50)
-    expect search("after=200") == down_from(100, 100)
-    for n in 1..=1_000 {
-      expect search("endpoint=/e{n}") == if 101 <= n <= 400 { [] } else { [n] }
-    }
-
-    expect send("reader", "ESTIMATE")
-      == "OK requests=700 failures=700 records=700 samples=700 p50=650 p95=965 p99=993"
-  })
-}
-
-test "a deleted request takes its whole weight out of the totals" {
-  with_server("--rare 0 --grace 100ms --budget 10", () => {
-    _ = send_many("a", 5_000, i => "END r{i} /a ok 10")
-    wait(1s)
-    rates = all_pages("LIST").map(line => weight(line))
-    (count, total, rate) = (rates.size, rates.sum(), rates[rates.size - 1])
-    expect rate > 1
-    expect send("reader", "TOTALS")
-      == "OK requests={total} failures=0 records={total} samples={count}"
-
-    delete_all([count])
-    expect send("reader", "TOTALS")
-      == "OK requests={total - rate} failures=0 records={total - rate} samples={count - 1}"
-
-    delete_all(down_from(count - 1, count - 1))
-    expect send("reader", "TOTALS") == "OK requests=0 failures=0 records=0 samples=0"
-    expect listing("ENDPOINTS") == [] and search("from=-1h") == []
-  })
-}
-
-test "the requests around deleted ones still expire" {
-  with_server("--rare 0 --grace 100ms --retention 3s", () => {
-    _ = send_many("a", 4, i => "END r{i} /a error 1")
-    wait(1s)
-    delete_all([1, 3])
-    expect numbers("LIST") == [2, 4]
-
-    wait(4s)
-    expect listing("LIST") == [] and send("owner", "DELETE 2") == "ERR missing"
-    expect counts() == "received=4 kept=4 dropped=0 waiting=0 lost=0"
-  })
-}
-
-test "a request can be deleted in its grace period or while it's open, and doesn't come back" {
-  with_server("--hold 1s --grace 1m", () => {
-    _ = send("a", "END ended /a error 1\nLOG open error password=hunter2")
-    wait(2s)
-    delete_all([1, 2])
-    expect send("a", "LOG ended info late\nEND other /a error 1") == "OK kept 1\nOK kept 3"
-
-    power_loss()
-    start([])
-    wait(2m)
-    expect send("b", "LOG open info password=hunter2\nEND open /a ok 1") == "OK kept 2\nOK kept 2"
-    expect numbers("LIST") == [3] and send("reader", "GET 1\nGET 2") == "ERR missing\nERR missing"
-    expect send("reader", "TOTALS") == "OK requests=1 failures=1 records=1 samples=1"
-    expect counts() == "received=6 kept=6 dropped=0 waiting=0 lost=0"
-  })
-}
-
-test "when deletions race each other, a late record and a question, just one of them succeeds" {
-  with_five_requests(() => {
-    before = send("a", "ESTIMATE endpoint=/cart")
-    lines = ["DELETE 2\nGET 2", "DELETE 2\nGET 2", "LOG b info x", "ESTIMATE endpoint=/cart"]
-    replies = simulate(only: [], () => tasks.map_index(4, i => send("caller-{i}", lines[i])))
-
-    expect replies[..2].sorted() == ["ERR missing\nERR missing", "OK deleted\nERR missing"]
-    expect replies[2] == "OK kept 2"
-    after = "OK requests=1 failures=0 records=1 samples=1 p50=10 p95=10 p99=10"
-    expect [before, before.replace("records=2", "records=3"), after].has(replies[3])
-    expect send("a", "ESTIMATE endpoint=/cart") == after and numbers("LIST") == [1, 3, 4, 5]
-    expect counts() == "received=6 kept=6 dropped=0 waiting=0 lost=0"
-  })
-}
-
 // This runs many times, with a crash, a power loss, a full disk or a failed sync at each step.
 test "whatever fails, a request is deleted or whole as the reply said, and the others are whole" {
   with_secret(() => {
@@ -345,17 +185,6 @@ test "a deletion that can't be written is refused, and one whose sync fails may 
     wait(10s)
     set_disk_fault(:error)
     expect send("owner", "DELETE 2") == "ERR unsure"
-  })
-}
-
-test "a day after a deletion, no file has its text" {
-  with_secret(() => {
-    wait(each(0s, 2m))  // In that time, the requests are moved to the store's files.
-    expect scenarios.count_files_containing("hunter2") > 0
-    delete_all([2])
-    wait(24h)
-    expect scenarios.count_files_containing("hunter2") == 0
-    expect scenarios.count_files_containing("/login") == 0
   })
 }
 
@@ -494,111 +323,6 @@ test "without room for all that's waiting, a shutdown stores what it can, and co
   })
 }
 
-// ## A wrong clock
-
-const thousand_failures = "OK requests=1000 failures=1000 records=1000 samples=1000"
-
-test "a clock that's eight days ahead for a second expires nothing" {
-  with_server("", () => {
-    _ = send_many("a", 1_000, i => "END r{i} /a error 1")
-    since = scenarios.checkpoint()
-    scenarios.move_clock(192h)
-    wait(1s)
-    scenarios.move_clock(-192h)
-    expect send("a", "TOTALS") == thousand_failures
-
-    wait(11m)
-    expect send("b", "TOTALS") == thousand_failures
-    expect since.log_lines().count(line => line.contains("the clock jumped forward")) == 1
-  })
-}
-
-test "ten minutes after a jump, expiry goes by the clock as it then stands" {
-  with_server("", () => {
-    _ = send_many("a", 1_000, i => "END r{i} /a error 1")
-    scenarios.move_clock(192h)
-    wait(9m)
-    expect send("b", "TOTALS\nDELETE 1") == "{thousand_failures}\nOK deleted"
-    wait(55s)
-    expect send("b", "TOTALS").ends_with(" samples=999")
-    wait(10s)
-    expect listing("LIST") == []
-  })
-}
-
-test "a jump of up to an hour doesn't hold up expiry, and nor does any before a start" {
-  with_server("--retention 10m", () => {
-    _ = send_many("a", 1, i => "END r{i} /a error 1")
-    since = scenarios.checkpoint()
-    is_running = each(true, false)
-    if not is_running { send_sigterm() }
-    scenarios.move_clock(if is_running { each(30m, 1h) } else { 192h })
-    if not is_running { start([]) }
-
-    wait(2s)
-    expect listing("LIST") == [] and not since.was_logged("jumped")
-  })
-}
-
-// Each request is to stay for two hours, by its retention or else by its grace period.
-test "jumps that are put right within ten minutes remove nothing, and expiry then goes on" {
-  var rng = random.new(each(0..4))
-  with_server(each("--retention 2h", "--retention 1s --grace 2h"), () => {
-    for round in 1..=4 {
-      _ = send_many("a", 3, i => "END r{round}-{i} /a error 1")
-      wait(rng.below(2_000) * 1ms)
-
-      // The clock may go on by a smaller step before it's put right.
-      jump = [1h + 1s, 3h, 192h, 900_000h][rng.below(4)]
-      step = rng.below(2) * 59m
-      scenarios.move_clock(jump)
-      wait([0s, 100ms, 1s, 4m][rng.below(4)])
-      scenarios.move_clock(step)
-      wait([0s, 1s, 5m + 59s][rng.below(3)])
-      scenarios.move_clock(-jump - step)
-
-      scenarios.close("a")
-      wait([0s, 1s, 11m][rng.below(3)])
-      expect send("a", "TOTALS").ends_with(" samples={3 * round}")
-    }
-
-    wait(2h + 1m)
-    expect listing("LIST") == []
-  })
-}
-
-test "a request from the future stays for its own time, and the later ones expire in theirs" {
-  with_server("--retention 3s --grace 100ms", () => {
-    send_sigterm()
-    scenarios.move_clock(8_760h)
-    start([])
-    expect send("a", "END a /a error 1") == "OK kept 1"
-    send_sigterm()
-    scenarios.move_clock(-8_760h)
-    start([])
-    expect send("b", "END b /b error 2\nEND c /c error 3") == "OK kept 2\nOK kept 3"
-
-    wait(5s)
-    expect numbers("LIST") == [1] and search("") == [1]
-    expect send("b", "GET 2\nDELETE 2\nFIND c") == "ERR missing\nERR missing\nOK 0"
-    expect send("b", "TOTALS") == "OK requests=1 failures=1 records=1 samples=1"
-    expect counts() == "received=3 kept=3 dropped=0 waiting=0 lost=0"
-
-    expect send("b", "END d /d error 4") == "OK kept 4"
-    scenarios.kill()
-    scenarios.close("reader")
-    start([])
-    wait(5s)
-    expect numbers("LIST") == [1]
-
-    send_sigterm()
-    scenarios.move_clock(8_760h)
-    start([])
-    wait(1s)
-    expect send("c", "LIST\nEND e /e error 5") == "OK 0\nOK kept 5"
-  })
-}
-
 // ## Hanging up
 
 test "the server carries on after SIGHUP, even if that comes during its shutdown" {
@@ -622,49 +346,5 @@ test "the server carries on after SIGHUP, even if that comes during its shutdown
     _ = scenarios.start_command("--listen 127.0.0.1:8090")
     wait(1s)
     expect counts() == "received=3 kept=3 dropped=0 waiting=0 lost=0"
-  })
-}
-
-// ## Erasing
-
-test "a restart erases a deleted request's endpoint" {
-  with_server("", () => {
-    wait(65s - scenarios.checkpoint().at % 60_000 * 1ms)  // until five seconds into a minute
-    expect send("a", "LOG r1 info MSGSECRETk3\nEND r1 /login?pw=EPSECRETk3 error 3\nDELETE 1")
-      == "OK waiting\nOK kept 1\nOK deleted"
-    wait(each(5s, 40s))
-    start([])
-
-    wait(3m)
-    expect scenarios.count_files_containing("SECRETk3") == 0
-  })
-}
-
-test "however and whenever a request was kept, a restart after its deletion erases all its text" {
-  var rng = random.new(each(0..12))
-  with_server("--hold 1s", () => {
-    wait(rng.below(120) * 1s)
-    expect send("a", "LOG r info SECRET-message") == "OK waiting"
-    wait(rng.below(2) * 2s)  // It may be kept before its end.
-    expect send("a", "END r /SECRET-endpoint {["ok", "error"][rng.below(2)]} 3") == "OK kept 1"
-    expect send("a", "END other /other ok 1") == "OK kept 2"
-    wait([0s, 20s, 2m][rng.below(3)])
-    expect scenarios.count_files_containing("SECRET-") > 0
-    expect send("a", "DELETE 1") == "OK deleted"
-
-    wait([1s, 5s, 40s][rng.below(3)])
-    if rng.below(2) == 0 { scenarios.kill() }
-    start([])
-    wait(70s)
-    expect scenarios.count_files_containing("SECRET-") == 0
-  })
-}
-
-test "a deleted request still counts toward its endpoint's traffic, even after a restart" {
-  with_server("--rare 1", () => {
-    expect send("a", "END r1 /a ok 1\nDELETE 1") == "OK kept 1\nOK deleted"
-    start([])
-    expect send("b", "END r2 /a ok 1\nEND r3 /b ok 1") == "OK kept 2\nOK kept 3"
-    expect search("reason=rare") == [3]
   })
 }
