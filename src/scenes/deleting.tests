@@ -121,6 +121,18 @@ test "a request can be deleted in its grace period or while it's open, and doesn
   })
 }
 
+test "once a deleted request's linger is over, its id starts a new request" {
+  with_server("--hold 200ms --grace 100ms --linger 2s", () => {
+    _ = send("a", "LOG o error a")
+    wait(1s)
+    expect send("a", "DELETE 1\nLOG o info b") == "OK deleted\nOK kept 1"
+
+    wait(2s)
+    expect send("a", "END o /a error 1") == "OK kept 2"
+    expect listing("GET 2")[1..] == ["1 END /a error 1"]
+  })
+}
+
 test "a deleted request still counts toward its endpoint's traffic, even after a restart" {
   with_server("--rare 1", () => {
     expect send("a", "END r1 /a ok 1\nDELETE 1") == "OK kept 1\nOK deleted"

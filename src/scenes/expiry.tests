@@ -73,6 +73,21 @@ test "ten minutes after a jump, expiry goes by the clock as it then stands" {
   })
 }
 
+test "a jump holds up nothing but expiry, and a restart ends the pause" {
+  with_server("", () => {
+    expect send("a", "END a /a error 1\nLOG w error boom") == "OK kept 1\nOK waiting"
+    scenarios.move_clock(192h)
+    wait(2s)
+    expect numbers("LIST") == [1, 2] and send("a", "LOG a info x") == "OK waiting"
+
+    scenarios.kill()
+    scenarios.close("reader")
+    start([])
+    wait(2s)
+    expect numbers("LIST") == [2]
+  })
+}
+
 test "a jump of up to an hour doesn't hold up expiry, and nor does any before a start" {
   with_server("--retention 10m", () => {
     _ = send_many("a", 1, i => "END r{i} /a error 1")
@@ -114,15 +129,26 @@ test "jumps that are put right within ten minutes remove nothing, and expiry the
   })
 }
 
-test "a request from the future stays for its own time, and the later ones expire in theirs" {
+// ## A request from the future
+
+fn restart_with_clock_moved(by: Duration) {
+  send_sigterm()
+  scenarios.move_clock(by)
+  start([])
+}
+
+// Runs a scenario on a server that kept its first request while the clock was a year fast.
+fn with_request_from_the_future(scenario: fn()) {
   with_server("--retention 3s --grace 100ms", () => {
-    send_sigterm()
-    scenarios.move_clock(8_760h)
-    start([])
+    restart_with_clock_moved(8_760h)
     expect send("a", "END a /a error 1") == "OK kept 1"
-    send_sigterm()
-    scenarios.move_clock(-8_760h)
-    start([])
+    restart_with_clock_moved(-8_760h)
+    scenario()
+  })
+}
+
+test "a request from the future stays for its own time, and the later ones expire in theirs" {
+  with_request_from_the_future(() => {
     expect send("b", "END b /b error 2\nEND c /c error 3") == "OK kept 2\nOK kept 3"
 
     wait(5s)
@@ -138,10 +164,24 @@ test "a request from the future stays for its own time, and the later ones expir
     wait(5s)
     expect numbers("LIST") == [1]
 
-    send_sigterm()
-    scenarios.move_clock(8_760h)
-    start([])
+    restart_with_clock_moved(8_760h)
     wait(1s)
     expect send("c", "LIST\nEND e /e error 5") == "OK 0\nOK kept 5"
+  })
+}
+
+test "a long request expires behind one from the future, and expiry goes on once that's deleted" {
+  with_request_from_the_future(() => {
+    _ = send_many("b", 2_500, _ => "LOG b info x")
+    expect send("b", "END b /b error 2") == "OK kept 2"
+    wait(5s)
+    send_sigterm()
+    start([])
+    expect numbers("LIST") == [1]
+    expect counts() == "received=2502 kept=2502 dropped=0 waiting=0 lost=0"
+
+    expect send("c", "DELETE 1\nEND c /c error 3") == "OK deleted\nOK kept 3"
+    wait(5s)
+    expect listing("LIST") == []
   })
 }

@@ -60,6 +60,13 @@ test "housekeeping catches up after the disk has been full" {
   })
 }
 
+test "a request can be deleted while records are refused for lack of room" {
+  with_server("", () => {
+    fill_disk()
+    expect send("owner", "DELETE 1\nGET 1") == "OK deleted\nERR missing"
+  })
+}
+
 test "a deletion that can't be written is refused, and one whose sync fails may have been saved" {
   with_secret(() => {
     set_disk_fault(:full)

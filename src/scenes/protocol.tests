@@ -1,6 +1,6 @@
 // Lines, replies and connections, and the lookups that read what was kept.
 import time
-import server/scenarios { wait, write_bytes }
+import server/scenarios { send_sigterm, start, wait, write_bytes }
 import ./fields { field, time_of, weight }
 import ./harness { counts, listing, numbers, page, send, send_many, with_server }
 
@@ -35,6 +35,21 @@ test "an invalid line is refused, and one that isn't a command closes the connec
     expect reply.bytes() == "ERR invalid\nOK waiting\nERR unknown\n"
     expect reply.is_closed()
     expect counts() == "received=1 kept=0 dropped=0 waiting=1 lost=0"
+  })
+}
+
+test "an endpoint has at most 256 bytes, and a refused line isn't counted" {
+  with_server("", () => {
+    expect send("a", "END a {"/".repeat(257)} error 1") == "ERR invalid"
+    expect send("a", "END a {"/".repeat(256)} error 1") == "OK kept 1"
+    expect counts() == "received=1 kept=1 dropped=0 waiting=0 lost=0"
+  })
+}
+
+test "what follows a line break in a message is read as a command" {
+  with_server("", () => {
+    expect send("a", "END r /a error 1") == "OK kept 1"
+    expect send("a", "LOG m error Traceback:\nDELETE 1") == "OK waiting\nOK deleted"
   })
 }
 
@@ -117,5 +132,17 @@ test "the totals are the kept requests, weighted by the rates that they show" {
     expect listing("ENDPOINTS /busy") == [cart]
     expect send("reader", "TOTALS")
       == "OK requests={total + 1} failures=1 records={total + 2} samples={busy.size + 1}"
+  })
+}
+
+test "the endpoint `-` is totaled with the requests that haven't ended" {
+  with_server("", () => {
+    expect send("a", "END a - error 5\nLOG b error x") == "OK kept 1\nOK waiting"
+    send_sigterm()
+    start([])
+
+    expect listing("ENDPOINTS") == ["- requests=2 failures=2 records=2 samples=2"]
+    expect send("reader", "ESTIMATE endpoint=- min_ms=0")
+      == "OK requests=1 failures=1 records=1 samples=1 p50=5 p95=5 p99=5"
   })
 }
