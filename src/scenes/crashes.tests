@@ -32,7 +32,7 @@ test "a record whose sync fails may have been saved, and its reply says so" {
 }
 
 // ## A fault at every step
-// Each of these runs many times, with a crash, a power loss, a full disk or a failed sync.
+// `simulate` runs a test many times, with a crash, a power loss, a full disk or a failed sync.
 
 test "whatever fails, the counts add up, and a request that was said to be kept is there" {
   // Recovering from a fault takes the simulation a minute, and nothing should expire in that time.
@@ -41,37 +41,58 @@ test "whatever fails, the counts add up, and a request that was said to be kept 
     replies = simulate(() => send("a", "LOG r info one\nEND r /a error 1"))
     wait(2s)  // On a slow disk, a record that has had no reply may still be on its way.
 
-    // A short read splits the lines into two changes, so either may be saved without the other.
     (log_reply, end_reply) = replies.cut('\n')
-    records = stored_records("r")
-    has_end = records.any(line => line.ends_with(" END /a error 1"))
-    has_log = counts().starts_with(if has_end { "received=3 " } else { "received=2 " })
-    for (reply, was_saved) in [(log_reply, has_log), (end_reply else "", has_end)] {
-      expect if was_saved { reply != "ERR down" } else { not reply.starts_with("OK") }
-    }
-
-    if has_end {
-      if has_log {
-        expect records == ["1 LOG info one", "2 END /a error 1"]
-      } else {
-        expect records == ["1 END /a error 1"] and log_reply.starts_with("ERR")
-      }
-
-      expect send("b", "LOG r info late") == "OK kept 1"
-    }
-
-    // The simulation may also stop the server cleanly, which decides all that's waiting.
-    kept = stored_records("r").size
-    undecided = if has_log and not has_end { 2 } else { 1 }
-    if listing("FIND other") is [other] {
-      expect other.contains(" reason=shutdown ")
-      expect counts() == "received={kept + 1} kept={kept + 1} dropped=0 waiting=0 lost=0"
-    } else {
-      expect ["0 waiting={undecided} lost=0", "{undecided} waiting=0 lost={undecided}"]
-        .map(rest => "received={kept + undecided} kept={kept} dropped={rest}")
-        .has(counts())
-    }
+    check_saved_as_replied(log_reply, end_reply else "")
   })
+}
+
+// In one batch this takes two faults, a short read and a failed write, and the simulation above
+// mostly tries one at a time.
+test "a request is kept without its earlier record, if that was refused" {
+  with_server("--hold 1h --grace 1h", () => {
+    expect send("a", "LOG other info x") == "OK waiting"
+    set_disk_fault(:full)
+    log_reply = send("a", "LOG r info one")
+    set_disk_fault(:ok)
+    wait(10s)
+    end_reply = send("a", "END r /a error 1")
+
+    expect log_reply == "ERR down" and end_reply == "OK kept 1"
+    check_saved_as_replied(log_reply, end_reply)
+  })
+}
+
+// Checks the archive and the counts against the replies to r's two records. A short read splits a
+// batch into two changes, so either record may be saved without the other.
+fn check_saved_as_replied(log_reply: Str, end_reply: Str) {
+  records = stored_records("r")
+  has_end = records.any(line => line.ends_with(" END /a error 1"))
+  has_log = counts().starts_with(if has_end { "received=3 " } else { "received=2 " })
+  for (reply, was_saved) in [(log_reply, has_log), (end_reply, has_end)] {
+    expect if was_saved { reply != "ERR down" } else { not reply.starts_with("OK") }
+  }
+
+  if has_end {
+    if has_log {
+      expect records == ["1 LOG info one", "2 END /a error 1"]
+    } else {
+      expect records == ["1 END /a error 1"] and log_reply.starts_with("ERR")
+    }
+
+    expect send("b", "LOG r info late") == "OK kept 1"
+  }
+
+  // The simulation may also stop the server cleanly, which decides all that's waiting.
+  kept = stored_records("r").size
+  undecided = if has_log and not has_end { 2 } else { 1 }
+  if listing("FIND other") is [other] {
+    expect other.contains(" reason=shutdown ")
+    expect counts() == "received={kept + 1} kept={kept + 1} dropped=0 waiting=0 lost=0"
+  } else {
+    expect ["0 waiting={undecided} lost=0", "{undecided} waiting=0 lost={undecided}"]
+      .map(rest => "received={kept + undecided} kept={kept} dropped={rest}")
+      .has(counts())
+  }
 }
 
 test "whatever fails during a timeout or a shutdown, a request is kept whole or counted as lost" {
