@@ -1,0 +1,133 @@
+// Deletes and expires requests. Readers stop seeing a removed request at once. It may have too many
+// records for one change to remove, so those are left for `sweep`.
+part of archive
+
+// Returns the request, or none if no stored one has this number.
+pub fn Archive.delete(edit self, number: Int) -> Kept? {
+  claim result == (old self).request(number)
+  claim if result is none { identical(self, old self) } else { @lacks_only(old self, number) }
+  claim if (old self).is_valid() { @is_valid() }
+  claim if (old self).totals_add_up() { @totals_add_up() }
+  claim if (old self).runs_are_in_order() { @runs_are_in_order() }
+
+  kept = try @remove_request(number)
+  @unswept.put(number, ())
+  kept
+}
+
+// A deleted request's late record is deleted as it arrives, so its text never reaches the disk.
+pub fn Archive.delete_late_record(edit self) {
+  claim if (old self).totals_add_up() { @totals_add_up() }
+  claim if (old self).runs_are_in_order() { @runs_are_in_order() }
+
+  @deleted_records += 1
+}
+
+// Returns the first number, from this one on, that has been given and hasn't expired.
+pub fn Archive.next_unexpired(self, from: Int) -> Int? {
+  claim if result is some(next) { next >= from and @is_unexpired(next) }
+  claim if @is_valid() and @runs_are_in_order() {
+    every number: Int {
+      if from <= number and number < (result else number + 1) { @request(number) is none }
+    }
+  }
+
+  var next = max(from, @first_number)
+  if next > @first_number and @last_hole(next + 1) is some(hole) { next = max(next, hole.end) }
+  if next <= @last_number { next } else { none }
+}
+
+pub spec fn Archive.is_unexpired(self, number: Int) -> Bool {
+  @first_number <= number <= @last_number
+}
+
+// Expires a number, whose request may have been deleted. Returns how many of its records went with
+// it, which is at most `limit`.
+pub fn Archive.expire(edit self, number: Int, limit: Size) -> Size {
+  require @first_number <= number <= @last_number
+
+  claim @request(number) is none and @requests.differs_only_at(old @requests, number)
+  claim every key: (Int, Int) {
+    key.0 == number or @records.row(key) == (old @records).row(key)
+  }
+
+  claim @last_number == old @last_number
+  claim if (old self).is_valid() and (old self).runs_are_in_order() { @is_valid() }
+  claim if (old self).totals_add_up() { @totals_add_up() }
+  claim if (old self).runs_are_in_order() { @runs_are_in_order() }
+
+  _ = @remove_request(number)
+  var end = number + 1
+  if @holes.get(number + 1) is some(later_end) {
+    @holes.remove(number + 1)
+    end = later_end
+  }
+
+  if number == @first_number {
+    if @setbacks.size() > 0 { _ = @setbacks.remove_range(:between(number, end)) }
+    @first_number = end
+    return 0
+  }
+
+  start = if @last_hole(number) is some(hole) and hole.end == number { hole.start } else { number }
+  @holes.put(start, end)
+
+  // `sweep_expired` won't get this far until the earlier requests have gone.
+  removed = @records.remove_range(:under(number), limit).size
+  @expired_records += removed
+  if removed == limit { @unswept.put(number, ()) }
+  removed
+}
+
+pub fn Archive.resume_expiry_at(edit self, number: Int) {
+  claim if (old self).totals_add_up() { @totals_add_up() }
+  claim if (old self).runs_are_in_order() { @runs_are_in_order() }
+
+  @expiry_resumes_at = number
+}
+
+fn Archive.remove_request(edit self, number: Int) -> Kept? {
+  kept = try @requests.get(number)
+  @add_to_totals(kept.endpoint(), kept.estimate().negated())
+  @requests.remove(number)
+  kept
+}
+
+// Removes up to `limit` records of removed requests, and returns whether there may be more.
+pub fn Archive.sweep(edit self, limit: Size) -> Bool {
+  claim identical(@requests, old @requests) and @last_number == old @last_number
+  claim if (old self).is_valid() {
+    @is_valid() and every key: (Int, Int) {
+      @request(key.0) is none or @records.row(key) == (old @records).row(key)
+    }
+  }
+
+  claim if (old self).totals_add_up() { @totals_add_up() }
+  claim if (old self).runs_are_in_order() { @runs_are_in_order() }
+
+  @sweep_deleted(limit) or @sweep_expired(limit)
+}
+
+// Returns false if it had nothing to do.
+fn Archive.sweep_deleted(edit self, limit: Size) -> Bool {
+  numbers = @unswept.all().limit(limit).keys()
+  var left: Int = limit
+  for number in numbers {
+    removed = @records.remove_range(:under(number), left).size
+    @deleted_records += removed
+    if removed == left { break }
+    left -= removed
+    @unswept.remove(number)
+  }
+
+  not numbers.is_empty()
+}
+
+fn Archive.sweep_expired(edit self, limit: Size) -> Bool {
+  if @swept_before == @first_number { return false }
+
+  removed = @records.remove_range(:between(@swept_before, @first_number), limit).size
+  @expired_records += removed
+  if removed < limit { @swept_before = @first_number }
+  removed == limit
+}
