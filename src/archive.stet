@@ -1,5 +1,4 @@
-// The kept requests and their records, on disk. This file has the tables, and stores and reads
-// rows.
+// The kept requests and their records, on disk. This file stores and reads the rows.
 //
 // Requests are numbered as they're kept, so their times usually rise with their numbers, and they
 // expire from the front. These terms are for the cases where that doesn't hold:
@@ -17,7 +16,7 @@
 //
 // Here 1 has expired from the front, so `first_number` is 2. The clock was set back before 4 was
 // kept, so 4 is a setback, and it and 5 have expired ahead of 2. 7 is a gap.
-part archive/removal, archive/runs, archive/survey, archive/terms, archive/totals
+part archive/removal, archive/runs, archive/survey, archive/sweep, archive/terms, archive/totals
 
 import server/store
 import ./estimates { Estimate }
@@ -48,17 +47,16 @@ pub type Archive {
   records: store.Table<(Int, Int), Record, store.OnDisk> = store.Table(),
   pub readonly first_number: Int = 1,  // Every number below this has expired.
   last_number: Int = 0,
-  swept_before: Int = 1,  // No records are left of the requests before this one.
-  pub readonly expired_records: Int = 0,
   holes: store.Table<Int, Int, store.OnDisk> = store.Table(),  // each from its key up to its value
 
   // Expiry goes through the archive in batches. This is where the next starts, or 0 for a new pass.
   pub readonly expiry_resumes_at: Int = 0,
 
-  // A deleted request is listed here until its records have gone. So is a long one in a hole, whose
-  // remaining records then count as deleted.
+  // archive/sweep.stet explains these. Only the sum of the two counts of records matters.
+  swept_before: Int = 1,  // No records are left of the requests before this one.
   unswept: store.Table<Int, (), store.OnDisk> = store.Table(),
-  pub readonly deleted_records: Int = 0,
+  swept_from_front: Int = 0,
+  swept_by_number: Int = 0,
 
   by_endpoint: store.Table<Text, Estimate, store.OnDisk> = store.Table(),
   pub readonly total: Estimate = Estimate {},
@@ -68,7 +66,11 @@ pub type Archive {
   surveyed_time: Moment = Moment.epoch(),  // and this is its time.
 }
 
-pub Archive is store.Tables { may edit }
+pub Archive is store.Tables {
+  may edit
+  swept_from_front as "expired_records"
+  swept_by_number as "deleted_records"
+}
 
 pub fn Archive.new() -> Archive { Archive {} }
 

@@ -52,10 +52,10 @@ test "deleted requests' records go in batches, and no others go with them" {
   var batches = 0
   while archive.sweep(limit) {
     batches += 1
-    expect archive.deleted_records <= batches * limit
+    expect archive.removed_records() <= batches * limit
   }
 
-  expect archive.deleted_records == 8 and archive.record_count() == 4
+  expect archive.removed_records() == 8 and archive.record_count() == 4
   expect archive.unswept.size() == 0
   expect [2, 5].all(number => archive.records_of(number, 0, 9).size == 2)
 }

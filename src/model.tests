@@ -226,8 +226,7 @@ fn Model.check_counts(self, state: State) {
   expect @live_requests() <= state.tracked_requests() <= @waiting.size + @decided.size
   expect state.tracked_requests() <= tight.max_requests
   expect state.archive.total.samples == @kept.size - @expired.size - @deleted.size
-  expect state.counts.kept
-    == state.archive.record_count() + state.archive.expired_records + state.archive.deleted_records
+  expect state.counts.kept == state.archive.record_count() + state.archive.removed_records()
   expect Random.below.calls.size == @draws
 }
 

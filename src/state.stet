@@ -93,10 +93,9 @@ pub State is saved_state.Stored {
     waiting_matches = after.counts.waiting == after.waiting.record_count()
     tx.guard_rule("the records counted as waiting are those in memory", waiting_matches)
 
-    removed_records = after.archive.expired_records + after.archive.deleted_records
     tx.guard_rule(
       "the records counted as kept are in the archive, or have expired or been deleted from it",
-      after.counts.kept == after.archive.record_count() + removed_records,
+      after.counts.kept == after.archive.record_count() + after.archive.removed_records(),
     )
 
     // This never runs. It's proved of every change, including any that's added later.

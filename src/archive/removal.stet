@@ -1,5 +1,5 @@
-// Deletes and expires requests. Readers stop seeing a removed request at once. It may have too many
-// records for one change to remove, so those are left for `sweep`.
+// Deletes and expires requests. Readers stop seeing a removed request at once, and its records are
+// swept away afterward.
 part of archive
 
 // Returns the request, or none if no stored one has this number.
@@ -15,17 +15,9 @@ pub fn Archive.delete(edit self, number: Int) -> Kept? {
   kept
 }
 
-// A deleted request's late record is deleted as it arrives, so its text never reaches the disk.
-pub fn Archive.delete_late_record(edit self) {
-  claim if (old self).totals_add_up() { @totals_add_up() }
-  claim if (old self).runs_are_in_order() { @runs_are_in_order() }
-
-  @deleted_records += 1
-}
-
 // Returns the first number, from this one on, that has been given and hasn't expired.
 pub fn Archive.next_unexpired(self, from: Int) -> Int? {
-  claim if result is some(next) { next >= from and @is_unexpired(next) }
+  claim if result is some(next) { next >= from and @spans(next) }
   claim if @is_valid() and @runs_are_in_order() {
     every number: Int {
       if from <= number and number < (result else number + 1) { @request(number) is none }
@@ -35,10 +27,6 @@ pub fn Archive.next_unexpired(self, from: Int) -> Int? {
   var next = max(from, @first_number)
   if next > @first_number and @last_hole(next + 1) is some(hole) { next = max(next, hole.end) }
   if next <= @last_number { next } else { none }
-}
-
-pub spec fn Archive.is_unexpired(self, number: Int) -> Bool {
-  @first_number <= number <= @last_number
 }
 
 // Expires a number, whose request may have been deleted. Returns how many of its records went with
@@ -57,12 +45,15 @@ pub fn Archive.expire(edit self, number: Int, limit: Size) -> Size {
   claim if (old self).runs_are_in_order() { @runs_are_in_order() }
 
   _ = @remove_request(number)
+
+  // It joins up with any hole on either side.
   var end = number + 1
   if @holes.get(number + 1) is some(later_end) {
     @holes.remove(number + 1)
     end = later_end
   }
 
+  // At the front, the archive just starts later. Anywhere else, it's left with a hole.
   if number == @first_number {
     if @setbacks.size() > 0 { _ = @setbacks.remove_range(:between(number, end)) }
     @first_number = end
@@ -72,9 +63,9 @@ pub fn Archive.expire(edit self, number: Int, limit: Size) -> Size {
   start = if @last_hole(number) is some(hole) and hole.end == number { hole.start } else { number }
   @holes.put(start, end)
 
-  // `sweep_expired` won't get this far until the earlier requests have gone.
-  removed = @records.remove_range(:under(number), limit).size
-  @expired_records += removed
+  // Starting on its records now keeps `unswept` short, so a deleted secret doesn't wait behind
+  // them.
+  removed = @sweep_request(number, limit)
   if removed == limit { @unswept.put(number, ()) }
   removed
 }
@@ -91,43 +82,4 @@ fn Archive.remove_request(edit self, number: Int) -> Kept? {
   @add_to_totals(kept.endpoint(), kept.estimate().negated())
   @requests.remove(number)
   kept
-}
-
-// Removes up to `limit` records of removed requests, and returns whether there may be more.
-pub fn Archive.sweep(edit self, limit: Size) -> Bool {
-  claim identical(@requests, old @requests) and @last_number == old @last_number
-  claim if (old self).is_valid() {
-    @is_valid() and every key: (Int, Int) {
-      @request(key.0) is none or @records.row(key) == (old @records).row(key)
-    }
-  }
-
-  claim if (old self).totals_add_up() { @totals_add_up() }
-  claim if (old self).runs_are_in_order() { @runs_are_in_order() }
-
-  @sweep_deleted(limit) or @sweep_expired(limit)
-}
-
-// Returns false if it had nothing to do.
-fn Archive.sweep_deleted(edit self, limit: Size) -> Bool {
-  numbers = @unswept.all().limit(limit).keys()
-  var left: Int = limit
-  for number in numbers {
-    removed = @records.remove_range(:under(number), left).size
-    @deleted_records += removed
-    if removed == left { break }
-    left -= removed
-    @unswept.remove(number)
-  }
-
-  not numbers.is_empty()
-}
-
-fn Archive.sweep_expired(edit self, limit: Size) -> Bool {
-  if @swept_before == @first_number { return false }
-
-  removed = @records.remove_range(:between(@swept_before, @first_number), limit).size
-  @expired_records += removed
-  if removed < limit { @swept_before = @first_number }
-  removed == limit
 }

@@ -21,6 +21,9 @@ pub spec fn Archive.is_gone(self, number: Int) -> Bool {
   number <= @last_number and @request(number) is none
 }
 
+// Whether the number is from the first to the last. It may still be a gap, or be in a hole.
+pub spec fn Archive.spans(self, number: Int) -> Bool { @first_number <= number <= @last_number }
+
 // Whether a request with this id is stored under the number.
 pub spec fn Archive.holds(self, number: Int, id: Text) -> Bool {
   @request(number) is some(kept) and kept.id == id
