@@ -1,14 +1,12 @@
 // What happens to a record, from its arrival to the decision about its request.
 import ./archive { Kept }
+import ./changes { batch_size }
 import ./decisions { Fate }
 import ./records { Record, RequestId }
 import ./sampler { Sample, Sampler, Trigger }
 import ./state { State }
 import ./tuning { Tuning }
 import ./waiting { WaitingRoom }
-
-// Other changes wait for housekeeping, so it handles about this many items of each kind at a time.
-const batch_size = 1_000
 
 // `busy` means that the record wasn't accepted, and isn't counted.
 pub type Receipt = waiting | decided(Fate) | busy
@@ -295,7 +293,8 @@ pub fn delete(edit state: State, number: Int) -> Bool {
   true
 }
 
-// The counts are saved and the waiting records aren't, so after a crash they have to be squared.
+// The counts are saved and the waiting records aren't. So at a start, any that are still counted as
+// waiting have been lost, either in a crash or by a shutdown that couldn't store them.
 pub fn write_off_waiting(edit state: State) {
   state.counts.lose_waiting()
   state.waiting.clear()

@@ -1,35 +1,16 @@
 // The changes that time causes, and not a client.
 import error
 import tasks
-import server/rules
-import server/saved_state
 import ./allowance { Allowance }
+import ./changes
 import ./clock_watch { ClockWatch, Reading }
 import ./collector
-import ./state { database, State }
+import ./state { database }
 import ./tuning { Tuning }
 
 const interval = 250ms
 const pause_after_failure = 5s
-const survey_batch_size = 5_000
 const changes_per_sync = 100
-
-pub fn write_off_lost_records() {
-  database.change(rules.no_caller(), (state, tx) => {
-    // A server whose memory or disk is nearly full has to be able to start, or nothing could
-    // expire.
-    claim saved_state.Tx.allow_when_full called
-
-    tx.allow_when_full()
-    collector.write_off_waiting(edit state)
-  })
-}
-
-// This only has work to do at the first start on an earlier version's data. If it's interrupted,
-// the next start goes on from there.
-pub fn survey_archive() {
-  in_batches((state, _) => state.archive.survey(survey_batch_size))
-}
 
 // Expiry has changes of its own, so that it frees the disk even if no request can be kept.
 pub fn run(tuning: Tuning, started: Reading) {
@@ -39,7 +20,7 @@ pub fn run(tuning: Tuning, started: Reading) {
       repeat("expire old data", () => expire(tuning, edit watch))
     },
     () => repeat("time out requests", () => {
-      in_batches((state, now) => collector.time_out(edit state, tuning, now))
+      changes.in_batches((state, now) => collector.time_out(edit state, tuning, now))
     }),
   )
 }
@@ -49,7 +30,7 @@ fn expire(tuning: Tuning, edit watch: ClockWatch) {
     Log.line("the clock jumped forward by {jump}, so no request will expire for ten minutes")
   }
 
-  in_batches((state, now) => {
+  changes.in_batches((state, now) => {
     // The clock can jump at any point, so this judges the very time that the change goes by.
     retention = watch.retention(tuning, Reading { time: now, steady: Clock.monotonic() })
     collector.expire(edit state, Tuning { ..tuning, retention }, now)
@@ -60,7 +41,7 @@ fn expire(tuning: Tuning, edit watch: ClockWatch) {
 pub fn wind_down(tuning: Tuning, data: Path) -> Int {
   room = Allowance(data)
   if database.state().waiting.bytes <= room.at_first() {
-    in_batches((state, now) => collector.wind_down(edit state, tuning, now)) catch e {
+    changes.in_batches((state, now) => collector.wind_down(edit state, tuning, now)) catch e {
       Log.line("can't save the waiting requests in batches, so trying one at a time: {e}")
     }
   }
@@ -78,7 +59,9 @@ fn wind_down_singly(tuning: Tuning, bytes: Int) -> Bool {
   ids = database.state().waiting.oldest_that_fit(bytes)
   tasks.each_index(ids.size, max_tasks: changes_per_sync, i => {
     // One that fails is still counted as waiting.
-    change((state, now) => collector.wind_down_one(edit state, tuning, ids[i], now)) catch _ {}
+    changes.even_when_full((state, now) => {
+      collector.wind_down_one(edit state, tuning, ids[i], now)
+    }) catch _ {}
   })
 
   database.state().counts.waiting < waiting_at_start
@@ -92,19 +75,4 @@ fn repeat(job: Literal, work: fn() fails error.Error) {
       _ = tasks.sleep(pause_after_failure)
     }
   }
-}
-
-// Runs `step` until it returns false, each time as a change of its own.
-fn in_batches(step: fn(edit State, Moment) -> Bool) {
-  while change(step) {}
-}
-
-fn change<T: Copy + Owned>(step: fn(edit State, Moment) -> T) -> T {
-  database.change(rules.no_caller(), (state, tx) => {
-    // These steps are what frees memory and the disk, so the store mustn't refuse them for that.
-    claim saved_state.Tx.allow_when_full called
-
-    tx.allow_when_full()
-    step(edit state, tx.now)
-  })
 }

@@ -10,9 +10,11 @@ import server/listener
 import server/saved_state
 import server/saved_state_disk
 import ./archive
+import ./changes
 import ./clock_watch { Reading }
 import ./collector
 import ./housekeeping
+import ./startup
 import ./state { database }
 import ./talk
 import ./tuning { Tuning }
@@ -28,11 +30,14 @@ data Options is cli.Cli {
 // Only the functions that are proved to follow the rules can hold, keep or remove anything.
 claim never uses waiting.WaitingRoom.hold except [collector.receive]
 claim never uses waiting.WaitingRoom.release except [collector.decide]
-claim never uses waiting.WaitingRoom.clear except [housekeeping.write_off_lost_records]
+claim never uses waiting.WaitingRoom.clear except [startup.write_off_lost_records]
 claim never uses archive.Archive.keep except [collector.decide]
 claim never uses archive.Archive.expire except [collector.expire_kept]
 claim never uses archive.Archive.delete except [collector.delete]
 claim never uses collector.delete except [talk.delete]
+
+// Only new records are refused just because the store has stopped taking new data.
+claim never uses saved_state.Database.change except [talk.save, changes.even_when_full]
 
 fn main() {
   system.private_file_modes()  // so that this machine's other users can't read what it saves
@@ -50,8 +55,8 @@ fn run(options: Options) {
   store_options = saved_state.Options { max_change_bytes: system.no_limit }
   with saved_state.Store = saved_state_disk.open_in(database, data, store_options) {
     database.upkeep().run(() => {
-      housekeeping.write_off_lost_records()
-      housekeeping.survey_archive()
+      startup.write_off_lost_records()
+      startup.survey_archive()
       serve(options.listen, options.tuning)
       unsaved = housekeeping.wind_down(options.tuning, data)
       if unsaved > 0 {

@@ -6,6 +6,7 @@ import server/listener
 import server/rules
 import server/saved_state
 import server/store
+import ./changes
 import ./collector { Receipt }
 import ./protocol { Query, Question }
 import ./queries
@@ -111,13 +112,7 @@ fn receipt_line(receipt: Receipt) -> Text {
 
 // Returns the reply, once the deletion is on disk.
 fn delete(number: Size) -> Text {
-  was_stored = database.change(rules.no_caller(), (state, tx) => {
-    // A secret shouldn't stay readable for lack of room.
-    claim saved_state.Tx.allow_when_full called
-
-    tx.allow_when_full()
-    collector.delete(edit state, number)
-  }) catch e {
+  was_stored = changes.even_when_full((state, _) => collector.delete(edit state, number)) catch e {
     Log.line("can't delete request {number}: {e}")
     return failure_line(e)
   }
