@@ -282,6 +282,34 @@ fn decide(edit state: State, tuning: Tuning, id: RequestId, trigger: Trigger, no
   state.decisions.remember(id, fate, reason.priority, now + tuning.grace, linger_ends)
 }
 
+// Decides a batch of the oldest waiting requests, and returns whether there may be more. If the
+// trigger is `timed_out`, it stops at the first that's still within --hold.
+pub fn decide_oldest(edit state: State, tuning: Tuning, trigger: Trigger, now: Moment) -> Bool {
+  claim only_decides(state, old state, now + tuning.grace) and state.may_follow(old state, now)
+
+  waiting_at_start = state.counts.waiting
+  while waiting_at_start - state.counts.waiting < batch_size {
+    (id, since) = state.waiting.oldest() else return false
+    if trigger is :timed_out and now - since < tuning.hold { return false }
+    decide(edit state, tuning, id, trigger, now)
+  }
+
+  true
+}
+
+pub fn decide_if_waiting(
+  edit state: State,
+  tuning: Tuning,
+  id: RequestId,
+  trigger: Trigger,
+  now: Moment,
+) {
+  claim only_decides(state, old state, now + tuning.grace) and state.may_follow(old state, now)
+  claim state.waiting.summary(id) is none
+
+  if state.waiting.has(id) { decide(edit state, tuning, id, trigger, now) }
+}
+
 // Returns false if no stored request has this number.
 pub fn delete(edit state: State, number: Int) -> Bool {
   // **Deletion.** Any stored request can be deleted, and nothing else goes with it.
@@ -395,36 +423,6 @@ fn expire_kept(edit state: State, tuning: Tuning, now: Moment) -> Bool {
   true
 }
 
-pub fn time_out(edit state: State, tuning: Tuning, now: Moment) -> Bool {
-  decide_oldest(edit state, tuning, :timed_out, now)
-}
-
-// Decides the waiting requests, which a restart would lose.
-pub fn wind_down(edit state: State, tuning: Tuning, now: Moment) -> Bool {
-  decide_oldest(edit state, tuning, :shutdown, now)
-}
-
-// Decides just this waiting request.
-pub fn wind_down_one(edit state: State, tuning: Tuning, id: RequestId, now: Moment) {
-  claim only_decides(state, old state, now + tuning.grace) and state.may_follow(old state, now)
-  claim state.waiting.summary(id) is none
-
-  if state.waiting.has(id) { decide(edit state, tuning, id, :shutdown, now) }
-}
-
-fn decide_oldest(edit state: State, tuning: Tuning, trigger: Trigger, now: Moment) -> Bool {
-  claim only_decides(state, old state, now + tuning.grace) and state.may_follow(old state, now)
-
-  waiting_at_start = state.counts.waiting
-  while waiting_at_start - state.counts.waiting < batch_size {
-    (id, since) = state.waiting.oldest() else return false
-    if trigger is :timed_out and now - since < tuning.hold { return false }
-    decide(edit state, tuning, id, trigger, now)
-  }
-
-  true
-}
-
 // ## Terms for the claims
 
 // Whether a stored request has outlived --retention and its grace period. Until it's --grace old
@@ -464,18 +462,21 @@ spec fn only_decides(state: State, before: State, grace_ends: Moment) -> Bool {
     }
 }
 
-// Whether a request that was waiting in `room` has been decided, with a full grace period.
-spec fn has_decided(state: State, room: WaitingRoom, id: RequestId, grace_ends: Moment) -> Bool {
+// Whether a request that was in `waiting` has been decided, with a full grace period.
+spec fn has_decided(state: State, waiting: WaitingRoom, id: RequestId, grace_ends: Moment) -> Bool {
   decision = state.decisions.by_id.row(id) else return false
   if decision.grace_ends != grace_ends or state.waiting.summary(id) is not none { return false }
 
   // **Failures.** One that was known to have failed is kept, and stands for itself alone.
-  :kept(number) = decision.fate else return decision.fate is :dropped and not room.has_failed(id)
+  :kept(number) = decision.fate else return decision.fate is :dropped and not waiting.has_failed(id)
   kept = state.archive.request(number) else return false
-  if room.has_failed(id) and kept.sample != Sample { reason: :error, rate: 1 } { return false }
+  if waiting.has_failed(id) and kept.sample != Sample { reason: :error, rate: 1 } { return false }
 
   // **Whole.** The archive has each record that was held for it, in order.
-  kept.id == id and kept.summary == room.summary(id) and every position in 1..=room.count(id) {
-    state.archive.record(number, position) is some(record) and record == room.record(id, position)
-  }
+  kept.id == id
+    and kept.summary == waiting.summary(id)
+    and every position in 1..=waiting.count(id) {
+      state.archive.record(number, position) is some(record)
+        and record == waiting.record(id, position)
+    }
 }

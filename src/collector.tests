@@ -36,8 +36,8 @@ test "waiting requests are decided in batches, and kept ones expire in batches" 
     _ = receive(edit state, tuning, "r{i}", :log(:error, ""), at(0s))
   }
 
-  expect wind_down(edit state, tuning, at(0s)) and state.counts.waiting == 1
-  expect not wind_down(edit state, tuning, at(0s)) and state.counts.waiting == 0
+  expect decide_oldest(edit state, tuning, :shutdown, at(0s)) and state.counts.waiting == 1
+  expect not decide_oldest(edit state, tuning, :shutdown, at(0s)) and state.counts.waiting == 0
 
   while expire(edit state, tuning, at(1m)) {}
   expect expire_kept(edit state, tuning, at(1h)) and state.archive.total.samples == 1
@@ -59,9 +59,9 @@ test "the hold runs from a request's first record" {
   _ = receive(edit state, tuning, "a", note, at(1s))
   _ = receive(edit state, tuning, "z", note, at(9s))
 
-  _ = time_out(edit state, tuning, at(10s - 1us))
+  _ = decide_oldest(edit state, tuning, :timed_out, at(10s - 1us))
   expect state.counts.waiting == 3
-  _ = time_out(edit state, tuning, at(10s))
+  _ = decide_oldest(edit state, tuning, :timed_out, at(10s))
   expect state.counts.waiting == 1 and state.archive.get(1)?.id == "z"
 }
 
@@ -124,7 +124,7 @@ test "a request that has outlasted its hold has timed out, whatever gets to it f
   match each(Trigger.evicted, Trigger.ended(5), Trigger.shutdown) {
     :evicted => _ = receive(edit state, tuning, "next", note, at(10s))
     :ended(_) => _ = receive(edit state, tuning, "hung", end(:ok), at(10s))
-    else => _ = wind_down(edit state, tuning, at(10s))
+    else => _ = decide_oldest(edit state, tuning, :shutdown, at(10s))
   }
 
   expect state.archive.get(1)?.sample.reason == :timed_out
@@ -143,7 +143,7 @@ test "a decision whose grace period is over doesn't keep a new request out" {
 // Has a request kept before it ends.
 fn keep_open(edit state: State, tuning: Tuning, id: RequestId, now: Moment) {
   expect receive(edit state, tuning, id, :log(:error, ""), now) == :waiting
-  _ = wind_down(edit state, tuning, now)
+  _ = decide_oldest(edit state, tuning, :shutdown, now)
 }
 
 test "the linger runs from the decision, and includes its last moment" {

@@ -14,6 +14,7 @@ import ./changes
 import ./clock_watch { Reading }
 import ./collector
 import ./housekeeping
+import ./shutdown
 import ./startup
 import ./state { database }
 import ./talk
@@ -58,7 +59,7 @@ fn run(options: Options) {
       startup.write_off_lost_records()
       startup.survey_archive()
       serve(options.listen, options.tuning)
-      unsaved = housekeeping.wind_down(options.tuning, data)
+      unsaved = shutdown.store_waiting(options.tuning, data)
       if unsaved > 0 {
         fail error.new(507, "couldn't store {unsaved} waiting records")
       }

@@ -291,7 +291,7 @@ test "the collector agrees with the model" (seed: u32) {
         model.tuning = random_tuning(edit rng)
       }
       1 => {
-        _ = collector.wind_down(edit state, model.tuning, model.now)
+        _ = collector.decide_oldest(edit state, model.tuning, :shutdown, model.now)
         while not model.waiting.is_empty() { model.decide(0, :shutdown) }
         model.tuning = random_tuning(edit rng)
       }
@@ -300,7 +300,7 @@ test "the collector agrees with the model" (seed: u32) {
 
         // On a busy server, records get in ahead of housekeeping.
         if rng.below(3) > 0 {
-          _ = collector.time_out(edit state, model.tuning, model.now)
+          _ = collector.decide_oldest(edit state, model.tuning, :timed_out, model.now)
           model.time_out()
         }
       }
@@ -333,8 +333,8 @@ test "however its requests are decided or held up, the archive has just what was
   var sent = Map<RequestId, List<Record>>()
   for step in 0..100 {
     match rng.below(12) {
-      0 => _ = collector.wind_down(edit state, tuning, now)
-      1 => _ = collector.time_out(edit state, tuning, now)
+      0 => _ = collector.decide_oldest(edit state, tuning, :shutdown, now)
+      1 => _ = collector.decide_oldest(edit state, tuning, :timed_out, now)
       2 => _ = collector.expire(edit state, tuning, now)
       3 | 4 => now += rng.below(36) * 1s
       else => {
@@ -348,7 +348,7 @@ test "however its requests are decided or held up, the archive has just what was
     }
   }
 
-  _ = collector.wind_down(edit state, tuning, now)
+  _ = collector.decide_oldest(edit state, tuning, :shutdown, now)
   expect state.archive.total.requests == sent.size
   for (number, kept) in state.archive.list(0, 100) {
     expect state.archive.records_of(number, 0, 100).map(row => row.1) == sent[kept.id]
@@ -363,7 +363,7 @@ test "whatever the clock has said, each request expires in its own time" (seed: 
     match rng.below(12) {
       0 | 1 => now += rng.below(8) * 1s
       2 => now += (rng.below(9) - 4) * [5s, 9_000h][rng.below(2)]
-      3 => _ = collector.wind_down(edit state, tuning, now)
+      3 => _ = collector.decide_oldest(edit state, tuning, :shutdown, now)
       4 => _ = collector.delete(edit state, rng.below(step + 1))
       5 | 6 => check_expiry(edit state, tuning, now)
       else => {
