@@ -49,9 +49,6 @@ pub type Archive {
   last_number: Int = 0,
   holes: store.Table<Int, Int, store.OnDisk> = store.Table(),  // each from its key up to its value
 
-  // Expiry goes through the archive in batches. This is where the next starts, or 0 for a new pass.
-  pub readonly expiry_resumes_at: Int = 0,
-
   // archive/sweep.stet explains these. Only the sum of the two counts of records matters.
   swept_before: Int = 1,  // No records are left of the requests before this one.
   unswept: store.Table<Int, (), store.OnDisk> = store.Table(),

@@ -189,6 +189,20 @@ fn make_room(edit state: State, tuning: Tuning, now: Moment) -> Bool {
   true
 }
 
+// After a restart with a lower --max-requests, open requests mustn't keep the server over that.
+// This closes a batch of them, and returns whether there may be more.
+pub fn close_excess(edit state: State, tuning: Tuning, now: Moment) -> Bool {
+  claim state.may_follow(old state, now)
+  claim if (old state).tracked_requests() <= tuning.max_requests { identical(state, old state) }
+
+  for _ in 0..batch_size {
+    if state.tracked_requests() <= tuning.max_requests { return false }
+    if not state.decisions.give_way(now) { return false }
+  }
+
+  true
+}
+
 fn follow(edit state: State, fate: Fate, take record: Record) {
   match fate {
     :kept(number) => {
@@ -328,124 +342,7 @@ pub fn write_off_waiting(edit state: State) {
   state.waiting.clear()
 }
 
-// ## Housekeeping
-// Each public function here does some of what's due, and returns whether there may be more.
-
-// This only removes data, so it can work when the disk is full.
-pub fn expire(edit state: State, tuning: Tuning, now: Moment) -> Bool {
-  claim state.has_only_expired(old state, now)
-
-  // **One request.** An open request is only closed if it has expired from the archive, or the
-  // server is over its limit.
-  claim if (old state).tracked_requests() <= tuning.max_requests {
-    only_closes_expired(state, old state, now)
-  }
-
-  state.rarity.forget_quiet_endpoints(now)
-  has_more_decisions = state.decisions.forget_expired(now, batch_size)
-  has_more_excess = close_excess(edit state, tuning, now)
-  has_more_kept = expire_kept(edit state, tuning, now)
-  has_more_records = state.archive.sweep(batch_size)
-  has_more_decisions or has_more_excess or has_more_kept or has_more_records
-}
-
-// After a restart with a lower --max-requests, open requests mustn't keep the server over that.
-fn close_excess(edit state: State, tuning: Tuning, now: Moment) -> Bool {
-  claim state.may_follow(old state, now)
-  claim if (old state).tracked_requests() <= tuning.max_requests { identical(state, old state) }
-
-  for _ in 0..batch_size {
-    if state.tracked_requests() <= tuning.max_requests { return false }
-    if not state.decisions.give_way(now) { return false }
-  }
-
-  true
-}
-
-// Goes on through the archive from where it last stopped, and starts again once it's at the end.
-fn expire_kept(edit state: State, tuning: Tuning, now: Moment) -> Bool {
-  claim state.has_only_expired(old state, now)
-
-  // **Retention.** No request expires early.
-  claim state.archive.has_only_expired(old state.archive, tuning.retention, now)
-  claim only_closes_expired(state, old state, now)
-
-  // **Own time.** No other request holds one up. None that's overdue is left behind.
-  claim if (old state).is_valid() {
-    every number: Int {
-      if number >= old state.archive.expiry_resumes_at
-          and (not result or number < state.archive.expiry_resumes_at) {
-        not is_overdue(state, tuning, number, now)
-      }
-    }
-  }
-
-  var number = state.archive.expiry_resumes_at, work = 0
-  while work < batch_size {
-    invariant state.has_only_expired(old state, now)
-    invariant if (old state).is_valid() {
-      every passed in old state.archive.expiry_resumes_at..number {
-        not is_overdue(state, tuning, passed, now)
-      }
-    }
-
-    work += 1
-    number = state.archive.next_unexpired(number) else {
-      state.archive.resume_expiry_at(0)
-      return false
-    }
-
-    // The gap that a deleted request has left is passed at once.
-    if state.archive.get(number) is some(kept) {
-      age = now - kept.decided_at
-      if age < tuning.retention {
-        number = state.archive.next_setback(number)
-        continue
-      }
-
-      // It stays for its grace period. After that it's closed, so that no record is sent its way.
-      if state.decisions.by_id.get(kept.id) is some(decision) and decision.fate == :kept(number) {
-        if now <= decision.grace_ends {
-          // If this is its first grace period, the rest of its run are in theirs.
-          number = if age <= tuning.grace { state.archive.next_setback(number) } else { number + 1 }
-          continue
-        }
-
-        state.decisions.forget(kept.id)
-      }
-    }
-
-    work += state.archive.expire(number, batch_size)
-    number += 1
-  }
-
-  state.archive.resume_expiry_at(number)
-  true
-}
-
 // ## Terms for the claims
-
-// Whether a stored request has outlived --retention and its grace period. Until it's --grace old
-// too, it may wait for an earlier one.
-spec fn is_overdue(state: State, tuning: Tuning, number: Int, now: Moment) -> Bool {
-  kept = state.archive.request(number) else return false
-  if now - kept.decided_at < tuning.retention { return false }
-  if now - kept.decided_at <= tuning.grace and number > state.archive.first_number { return false }
-
-  decision = state.decisions.by_id.row(kept.id) else return true
-  decision.fate != :kept(number) or now > decision.grace_ends
-}
-
-// Whether each decision that stood in `before` is unchanged, unless its request has left the
-// archive.
-spec fn only_closes_expired(state: State, before: State, now: Moment) -> Bool {
-  every id: Text {
-    if before.decisions.by_id.row(id) is some(decision) and decision.stands(now) {
-      state.decisions.by_id.row(id) == decision
-        or (decision.fate is :kept(number) and state.archive.request(number) is none)
-    }
-  }
-}
 
 // Whether all that has happened since `before` is that some waiting requests have been decided.
 spec fn only_decides(state: State, before: State, grace_ends: Moment) -> Bool {

@@ -13,6 +13,7 @@ import ./archive
 import ./changes
 import ./clock_watch { Reading }
 import ./collector
+import ./expiry
 import ./housekeeping
 import ./shutdown
 import ./startup
@@ -33,7 +34,7 @@ claim never uses waiting.WaitingRoom.hold except [collector.receive]
 claim never uses waiting.WaitingRoom.release except [collector.decide]
 claim never uses waiting.WaitingRoom.clear except [startup.write_off_lost_records]
 claim never uses archive.Archive.keep except [collector.decide]
-claim never uses archive.Archive.expire except [collector.expire_kept]
+claim never uses archive.Archive.expire except [expiry.expire_from]
 claim never uses archive.Archive.delete except [collector.delete]
 claim never uses collector.delete except [talk.delete]
 

@@ -15,9 +15,10 @@ pub type State {
   pub sampler: Sampler = Sampler(),
   pub decisions: Decisions = Decisions(),
   pub archive: Archive = Archive(),
+  pub expiry_bookmark: Int = 0,  // the lowest number that expiry's pass has yet to look at
 }
 
-pub State is store.Tables
+pub State is store.Tables { expiry_bookmark as "archive.expiry_resumes_at" }
 
 pub const database = saved_state.Database<State>.new()
 
@@ -52,7 +53,7 @@ pub spec fn State.is_valid(self) -> Bool {
 
 pub proof fn new_state_is_valid() { claim State {}.is_valid() and State {}.waiting.has_no_ends() }
 
-// What every change has to preserve, unless it's an expiry or a deletion.
+// What every change has to preserve, unless it clears old data or deletes a request.
 pub spec fn State.may_follow(self, before: State, now: Moment) -> Bool {
   if before.waiting.has_no_ends() and not @waiting.has_no_ends() { return false }
   if before.is_valid() {
@@ -62,12 +63,21 @@ pub spec fn State.may_follow(self, before: State, now: Moment) -> Bool {
 
 // Whether all that has happened since `before` is that old data has gone. No request goes in its
 // grace period, since its decision stays for that long.
-pub spec fn State.has_only_expired(self, before: State, now: Moment) -> Bool {
-  identical(self, State { ..before, archive: @archive, decisions: @decisions, rarity: @rarity })
+pub spec fn State.has_only_cleared(self, before: State, now: Moment) -> Bool {
+  // The rule for every change isn't told the options, so it can only ask that no request goes
+  // before its own time of decision. `expiry.expire_from` has the claim about --retention.
+  least_age = 0s
+  identical(self, State {
+    ..before,
+    archive: @archive,
+    expiry_bookmark: @expiry_bookmark,
+    decisions: @decisions,
+    rarity: @rarity,
+  })
     and if before.is_valid() {
       @is_valid()
         and @decisions.uphold(before.decisions, now)
-        and @archive.has_only_expired(before.archive, 0s, now)
+        and @archive.has_only_expired(before.archive, least_age, now)
     }
 }
 
@@ -101,7 +111,7 @@ pub State is saved_state.Stored {
     // This never runs. It's proved of every change, including any that's added later.
     if not tx.skips_proof {
       proved require after.may_follow(before, tx.now)
-        or after.has_only_expired(before, tx.now)
+        or after.has_only_cleared(before, tx.now)
         or any number: Int { after.has_deleted(before, number) }
     }
   }

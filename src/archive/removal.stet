@@ -70,13 +70,6 @@ pub fn Archive.expire(edit self, number: Int, limit: Size) -> Size {
   removed
 }
 
-pub fn Archive.resume_expiry_at(edit self, number: Int) {
-  claim if (old self).totals_add_up() { @totals_add_up() }
-  claim if (old self).runs_are_in_order() { @runs_are_in_order() }
-
-  @expiry_resumes_at = number
-}
-
 fn Archive.remove_request(edit self, number: Int) -> Kept? {
   kept = try @requests.get(number)
   @add_to_totals(kept.endpoint(), kept.estimate().negated())

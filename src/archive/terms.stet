@@ -73,18 +73,18 @@ pub spec fn Archive.lacks_only(self, before: Archive, number: Int) -> Bool {
     and (@first_number, @last_number) == (before.first_number, before.last_number)
 }
 
-// Whether the requests that have gone since `before` were old enough, and the rest and their
-// records are untouched.
+// Whether the requests that have gone since `before` were at least this old, and the rest and
+// their records are untouched.
 pub spec fn Archive.has_only_expired(
   self,
   before: Archive,
-  retention: Duration,
+  least_age: Duration,
   now: Moment,
 ) -> Bool {
   @last_number == before.last_number
     and every number: Int {
       if @request(number) is none and before.request(number) is some(kept) {
-        now - kept.decided_at >= retention
+        now - kept.decided_at >= least_age
       } else {
         @request(number) == before.request(number)
       }
