@@ -1,11 +1,12 @@
-// Notices when the clock jumps forward, and holds up expiry in case it's wrong.
-import ./tuning { Span, Tuning }
+// Notices when the clock jumps forward, so that expiry can pause in case it's wrong.
 
 const largest_trusted_jump = 1h
 const pause = 10m
 
-// No request ever gets this old. `forever` is only 31 years, and a clock can be out by more.
-const endless: Span = Duration.from_ms(Int.max_value())
+pub type ClockStatus =
+  | trusted         // It hasn't jumped since the start.
+  | just_jumped     // The pause after its latest jump isn't over.
+  | jumped_earlier  // That pause is over.
 
 // The machine's clock, and the steady one that measures real time, at the same instant.
 pub data Reading { time: Moment, steady: MonotonicTime }
@@ -25,18 +26,11 @@ pub fn ClockWatch.observe(edit self, reading: Reading) -> Duration? {
   jump
 }
 
-// How old a request has to be to expire at this reading, which may be past a jump that hasn't been
-// observed yet.
-pub fn ClockWatch.retention(self, tuning: Tuning, reading: Reading) -> Span {
-  // **Retention.** Whatever the clock does, this never makes a request expire sooner.
-  claim result >= tuning.retention
-
-  if @jump_at(reading) is not none { return endless }
-  jumped_at = @jumped_at else return tuning.retention
-  if reading.steady - jumped_at < pause { return endless }
-
-  // The jump ended the grace periods, which may have been all that requests were staying for.
-  max(tuning.retention, tuning.grace)
+// The reading may be past a jump that hasn't been observed yet.
+pub fn ClockWatch.status(self, reading: Reading) -> ClockStatus {
+  if @jump_at(reading) is not none { return :just_jumped }
+  jumped_at = @jumped_at else return :trusted
+  if reading.steady - jumped_at < pause { :just_jumped } else { :jumped_earlier }
 }
 
 fn ClockWatch.jump_at(self, reading: Reading) -> Duration? {

@@ -13,11 +13,11 @@ test "the grace period runs from the decision, and includes its last moment" {
   tuning = Tuning { grace: 30s }
   expect receive(edit state, tuning, "r", end(:error), at(0s)) == :decided(:kept(1))
   expect receive(edit state, tuning, "r", note, at(20s)) == :decided(:kept(1))
-  _ = clear_batch(edit state, tuning, at(30s))
+  _ = clear_batch(edit state, tuning, :trusted, at(30s))
   expect receive(edit state, tuning, "r", note, at(30s)) == :decided(:kept(1))
 
   // The id now starts a new request, whether or not the old decision has been cleared away.
-  if each(true, false) { _ = clear_batch(edit state, tuning, at(30s + 1us)) }
+  if each(true, false) { _ = clear_batch(edit state, tuning, :trusted, at(30s + 1us)) }
   expect receive(edit state, tuning, "r", note, at(30s + 1us)) == :waiting
   expect receive(edit state, tuning, "r", end(:error), at(31s)) == :decided(:kept(2))
   expect state.archive.find("r", 0, 9).map(((_, kept)) => kept.summary.records) == [3, 2]
@@ -26,8 +26,8 @@ test "the grace period runs from the decision, and includes its last moment" {
 test "decisions are forgotten in batches" {
   var state = State {}
   for i in 0..=batch_size { _ = receive(edit state, Tuning {}, "r{i}", end(:ok), at(0s)) }
-  expect clear_batch(edit state, Tuning {}, at(1h))
-  expect not clear_batch(edit state, Tuning {}, at(1h))
+  expect clear_batch(edit state, Tuning {}, :trusted, at(1h))
+  expect not clear_batch(edit state, Tuning {}, :trusted, at(1h))
   expect state.decisions.by_id.size() == 0
 }
 
@@ -41,15 +41,16 @@ test "waiting requests are decided in batches, and kept ones expire in batches" 
   expect decide_oldest(edit state, tuning, :shutdown, at(0s)) and state.counts.waiting == 1
   expect not decide_oldest(edit state, tuning, :shutdown, at(0s)) and state.counts.waiting == 0
 
-  while clear_batch(edit state, tuning, at(1m)) {}
-  expect expiry.run_batch(edit state, tuning, at(1h)) and state.archive.total.samples == 1
-  expect not expiry.run_batch(edit state, tuning, at(1h)) and state.archive.total.samples == 0
+  while clear_batch(edit state, tuning, :trusted, at(1m)) {}
+  expect expiry.run_batch(edit state, tuning, :trusted, at(1h)) and state.archive.total.samples == 1
+  expect not expiry.run_batch(edit state, tuning, :trusted, at(1h))
+    and state.archive.total.samples == 0
 }
 
 test "endpoints that have gone quiet make room for new ones to be rare" {
   var state = State {}
   for i in 0..10_000 { _ = state.rarity.observe("/user/{i}", 5, at(0s)) }
-  _ = clear_batch(edit state, Tuning {}, at(2m))
+  _ = clear_batch(edit state, Tuning {}, :trusted, at(2m))
   _ = receive(edit state, Tuning {}, "r", end(:ok), at(2m))
   expect state.archive.get(1)?.sample.reason == :rare
 }
@@ -71,9 +72,9 @@ test "a request outlasts a retention that's shorter than its grace period" {
   var state = State {}
   tuning = Tuning { retention: 1s, grace: 30s }
   _ = receive(edit state, tuning, "r", end(:error), at(0s))
-  _ = clear_batch(edit state, tuning, at(30s))
+  _ = clear_batch(edit state, tuning, :trusted, at(30s))
   expect receive(edit state, tuning, "r", note, at(30s)) == :decided(:kept(1))
-  _ = clear_batch(edit state, tuning, at(31s))
+  _ = clear_batch(edit state, tuning, :trusted, at(31s))
   expect state.archive.get(1) is none and state.archive.record_count() == 0
 }
 
@@ -84,9 +85,9 @@ test "a long request expires at once, and its records go in batches" {
   _ = receive(edit state, tuning, "long", end(:error), at(0s))
   _ = receive(edit state, tuning, "next", end(:error), at(1s))
 
-  expect clear_batch(edit state, tuning, at(1h))
+  expect clear_batch(edit state, tuning, :trusted, at(1h))
   expect state.archive.get(1) is none and state.archive.record_count() == 2
-  expect not clear_batch(edit state, tuning, at(1h))
+  expect not clear_batch(edit state, tuning, :trusted, at(1h))
   expect state.archive.records_of(2, 0, 9).size == 1 and state.archive.record_count() == 1
 }
 
@@ -151,10 +152,13 @@ fn keep_open(edit state: State, tuning: Tuning, id: RequestId, now: Moment) {
 test "the linger runs from the decision, and includes its last moment" {
   var state = State {}
   keep_open(edit state, Tuning {}, "r", at(0s))
-  _ = clear_batch(edit state, Tuning {}, at(1h))
+  _ = clear_batch(edit state, Tuning {}, :trusted, at(1h))
   expect receive(edit state, Tuning {}, "r", note, at(1h)) == :decided(:kept(1))
 
-  if each(true, false) { _ = clear_batch(edit state, Tuning {}, at(1h + 1us)) }
+  if each(true, false) {
+    _ = clear_batch(edit state, Tuning {}, :trusted, at(1h + 1us))
+  }
+
   expect receive(edit state, Tuning {}, "r", note, at(1h + 1us)) == :waiting
 }
 
@@ -197,7 +201,7 @@ test "when a request expires, a later one with its id stays open" {
   tuning = Tuning { retention: 10m }
   _ = receive(edit state, tuning, "r", end(:error), at(0s))
   keep_open(edit state, tuning, "r", at(1m))
-  _ = clear_batch(edit state, tuning, at(10m))
+  _ = clear_batch(edit state, tuning, :trusted, at(10m))
   expect state.archive.get(1) is none
   expect receive(edit state, tuning, "r", note, at(10m)) == :decided(:kept(2))
 }
@@ -207,11 +211,11 @@ test "after a restart with a lower limit, the open requests that are over it are
   for i in 1..=5 { keep_open(edit state, Tuning {}, "r{i}", at(0s)) }
 
   tuning = Tuning { max_requests: 2 }
-  _ = clear_batch(edit state, tuning, at(30s))
+  _ = clear_batch(edit state, tuning, :trusted, at(30s))
   expect receive(edit state, tuning, "a", note, at(30s)) == :busy and state.tracked_requests() == 5
 
   if each(true, false) {
-    expect not clear_batch(edit state, tuning, at(1m)) and state.tracked_requests() == 2
+    expect not clear_batch(edit state, tuning, :trusted, at(1m)) and state.tracked_requests() == 2
   }
 
   expect receive(edit state, tuning, "a", note, at(1m)) == :waiting
@@ -228,8 +232,9 @@ test "far over a lowered limit, a record closes one request, and the rest are cl
   tuning = Tuning { max_requests: 2 }
   expect receive(edit state, tuning, "new", note, at(1m)) == :waiting
   expect state.tracked_requests() == 2 * batch_size
-  expect clear_batch(edit state, tuning, at(1m)) and state.tracked_requests() == batch_size
-  expect not clear_batch(edit state, tuning, at(1m)) and state.tracked_requests() == 2
+  expect clear_batch(edit state, tuning, :trusted, at(1m))
+    and state.tracked_requests() == batch_size
+  expect not clear_batch(edit state, tuning, :trusted, at(1m)) and state.tracked_requests() == 2
 }
 
 test "expiry goes on past deleted requests, even one that was kept while the clock was fast" {
@@ -240,7 +245,7 @@ test "expiry goes on past deleted requests, even one that was kept while the clo
   }
 
   for number in [2, 3] { expect delete(edit state, number) }
-  while clear_batch(edit state, tuning, at(1h)) {}
+  while clear_batch(edit state, tuning, :trusted, at(1h)) {}
   expect state.archive.list(0, 9).map(row => row.0) == [5] and state.archive.record_count() == 1
 }
 
@@ -251,7 +256,7 @@ test "a deleted request's late records follow its decision, and none of them is 
   expect delete(edit state, 1)
 
   for (time, record) in [(1s, note), (10m, end(:error)), (10m + 30s, note)] {
-    while clear_batch(edit state, tuning, at(time)) {}
+    while clear_batch(edit state, tuning, :trusted, at(time)) {}
     expect receive(edit state, tuning, "r", record, at(time)) == :decided(:deleted(1))
     expect state.archive.record_count() == 0 and state.archive.total.samples == 0
   }
@@ -281,8 +286,9 @@ test "expiry gets past more requests than one change can look at" {
   for _ in 0..2 * batch_size { _ = receive(edit state, tuning, "long", note, at(0s)) }
   _ = receive(edit state, tuning, "long", end(:error), at(0s))
 
-  expect clear_batch(edit state, tuning, at(1h)) and state.archive.total.samples == batch_size + 2
-  while clear_batch(edit state, tuning, at(1h)) {}
+  expect clear_batch(edit state, tuning, :trusted, at(1h))
+    and state.archive.total.samples == batch_size + 2
+  while clear_batch(edit state, tuning, :trusted, at(1h)) {}
   expect state.archive.find("long", 0, 9) == [] and state.archive.record_count() == batch_size + 1
 }
 
@@ -293,8 +299,23 @@ test "a request in a fresh grace period doesn't hold up a later one" {
   _ = receive(edit state, tuning, "next", end(:error), at(1s))
   _ = receive(edit state, tuning, "open", end(:ok), at(50m))  // The clock is fast.
 
-  _ = clear_batch(edit state, tuning, at(11m))
+  _ = clear_batch(edit state, tuning, :trusted, at(11m))
   expect state.archive.list(0, 9).map(row => row.0) == [1]
-  _ = clear_batch(edit state, tuning, at(51m))
+  _ = clear_batch(edit state, tuning, :trusted, at(51m))
   expect state.archive.record_count() == 0
+}
+
+test "after a jump nothing expires, and once the pause is over a request has to be --grace old too" {
+  var state = State {}
+  (retention, grace) = each((1h, 1s), (1s, 1h))
+  tuning = Tuning { retention, grace }
+  _ = receive(edit state, tuning, "r", end(:error), at(0s))
+
+  // The jump ends its grace period, and is then put right.
+  _ = clear_batch(edit state, tuning, :just_jumped, at(900_000h))
+  _ = clear_batch(edit state, tuning, :jumped_earlier, at(1h - 1us))
+  expect state.archive.get(1) is not none and state.decisions.by_id.size() == 0
+
+  _ = clear_batch(edit state, tuning, :jumped_earlier, at(1h))
+  expect state.archive.get(1) is none
 }

@@ -2,7 +2,7 @@
 import error
 import tasks
 import ./changes { batch_size }
-import ./clock_watch { ClockWatch, Reading }
+import ./clock_watch { ClockStatus, ClockWatch, Reading }
 import ./collector
 import ./expiry
 import ./state { State }
@@ -33,13 +33,13 @@ fn clear_old_data(tuning: Tuning, edit watch: ClockWatch) {
 
   changes.in_batches((state, now) => {
     // The clock can jump at any point, so this judges the very time that the change goes by.
-    retention = watch.retention(tuning, Reading { time: now, steady: Clock.monotonic() })
-    clear_batch(edit state, Tuning { ..tuning, retention }, now)
+    clock = watch.status(Reading { time: now, steady: Clock.monotonic() })
+    clear_batch(edit state, tuning, clock, now)
   })
 }
 
 // Clears a batch of each kind of old data, and returns whether there may be more.
-pub fn clear_batch(edit state: State, tuning: Tuning, now: Moment) -> Bool {
+pub fn clear_batch(edit state: State, tuning: Tuning, clock: ClockStatus, now: Moment) -> Bool {
   claim state.has_only_cleared(old state, now)
 
   // **One request.** An open request is only closed if it has expired from the archive, or the
@@ -51,7 +51,7 @@ pub fn clear_batch(edit state: State, tuning: Tuning, now: Moment) -> Bool {
   state.rarity.forget_quiet_endpoints(now)
   has_more_decisions = state.decisions.forget_expired(now, batch_size)
   has_more_excess = collector.close_excess(edit state, tuning, now)
-  has_more_requests = expiry.run_batch(edit state, tuning, now)
+  has_more_requests = expiry.run_batch(edit state, tuning, clock, now)
   has_more_records = state.archive.sweep(batch_size)
   has_more_decisions or has_more_excess or has_more_requests or has_more_records
 }

@@ -306,7 +306,7 @@ test "the collector agrees with the model" (seed: u32) {
         }
       }
       13..=20 => {
-        while housekeeping.clear_batch(edit state, model.tuning, model.now) {}
+        while housekeeping.clear_batch(edit state, model.tuning, :trusted, model.now) {}
         model.expire()
       }
       21..=24 => {
@@ -336,7 +336,7 @@ test "however its requests are decided or held up, the archive has just what was
     match rng.below(12) {
       0 => _ = collector.decide_oldest(edit state, tuning, :shutdown, now)
       1 => _ = collector.decide_oldest(edit state, tuning, :timed_out, now)
-      2 => _ = housekeeping.clear_batch(edit state, tuning, now)
+      2 => _ = housekeeping.clear_batch(edit state, tuning, :trusted, now)
       3 | 4 => now += rng.below(36) * 1s
       else => {
         id: RequestId = "r{rng.below(20)}"
@@ -380,7 +380,7 @@ test "whatever the clock has said, each request expires in its own time" (seed: 
 
 fn check_expiry(edit state: State, tuning: Tuning, now: Moment) {
   before = copy state
-  while housekeeping.clear_batch(edit state, tuning, now) {}
+  while housekeeping.clear_batch(edit state, tuning, :trusted, now) {}
 
   for (number, kept) in before.archive.list(0, 999) {
     is_in_grace = before.decisions.by_id.get(kept.id) is some(decision)
