@@ -1,12 +1,17 @@
-import ./expiry
 import ./housekeeping { clear_batch }
 import ./records { Outcome, Status }
 
-const note = Record.log(:info, "note")
+pub const note = Record.log(:info, "note")
 
-fn end(status: Status) -> Record { :end(Outcome { endpoint: "/a", status, ms: 5 }) }
+pub fn end(status: Status) -> Record { :end(Outcome { endpoint: "/a", status, ms: 5 }) }
 
-fn at(since_start: Duration) -> Moment { Moment.from_seconds(1_800_000_000) + since_start }
+pub fn at(since_start: Duration) -> Moment { Moment.from_seconds(1_800_000_000) + since_start }
+
+// Has a request kept before it ends.
+pub fn keep_open(edit state: State, tuning: Tuning, id: RequestId, now: Moment) {
+  expect receive(edit state, tuning, id, :log(:error, ""), now) == :waiting
+  _ = decide_oldest(edit state, tuning, :shutdown, now)
+}
 
 test "the grace period runs from the decision, and includes its last moment" {
   var state = State {}
@@ -23,38 +28,6 @@ test "the grace period runs from the decision, and includes its last moment" {
   expect state.archive.find("r", 0, 9).map(((_, kept)) => kept.summary.records) == [3, 2]
 }
 
-test "decisions are forgotten in batches" {
-  var state = State {}
-  for i in 0..=batch_size { _ = receive(edit state, Tuning {}, "r{i}", end(:ok), at(0s)) }
-  expect clear_batch(edit state, Tuning {}, :trusted, at(1h))
-  expect not clear_batch(edit state, Tuning {}, :trusted, at(1h))
-  expect state.decisions.by_id.size() == 0
-}
-
-test "waiting requests are decided in batches, and kept ones expire in batches" {
-  var state = State {}
-  tuning = Tuning { retention: 1h }
-  for i in 0..=batch_size {
-    _ = receive(edit state, tuning, "r{i}", :log(:error, ""), at(0s))
-  }
-
-  expect decide_oldest(edit state, tuning, :shutdown, at(0s)) and state.counts.waiting == 1
-  expect not decide_oldest(edit state, tuning, :shutdown, at(0s)) and state.counts.waiting == 0
-
-  while clear_batch(edit state, tuning, :trusted, at(1m)) {}
-  expect expiry.run_batch(edit state, tuning, :trusted, at(1h)) and state.archive.total.samples == 1
-  expect not expiry.run_batch(edit state, tuning, :trusted, at(1h))
-    and state.archive.total.samples == 0
-}
-
-test "endpoints that have gone quiet make room for new ones to be rare" {
-  var state = State {}
-  for i in 0..10_000 { _ = state.rarity.observe("/user/{i}", 5, at(0s)) }
-  _ = clear_batch(edit state, Tuning {}, :trusted, at(2m))
-  _ = receive(edit state, Tuning {}, "r", end(:ok), at(2m))
-  expect state.archive.get(1)?.sample.reason == :rare
-}
-
 test "the hold runs from a request's first record" {
   var state = State {}
   tuning = Tuning { hold: 10s }
@@ -66,29 +39,6 @@ test "the hold runs from a request's first record" {
   expect state.counts.waiting == 3
   _ = decide_oldest(edit state, tuning, :timed_out, at(10s))
   expect state.counts.waiting == 1 and state.archive.get(1)?.id == "z"
-}
-
-test "a request outlasts a retention that's shorter than its grace period" {
-  var state = State {}
-  tuning = Tuning { retention: 1s, grace: 30s }
-  _ = receive(edit state, tuning, "r", end(:error), at(0s))
-  _ = clear_batch(edit state, tuning, :trusted, at(30s))
-  expect receive(edit state, tuning, "r", note, at(30s)) == :decided(:kept(1))
-  _ = clear_batch(edit state, tuning, :trusted, at(31s))
-  expect state.archive.get(1) is none and state.archive.record_count() == 0
-}
-
-test "a long request expires at once, and its records go in batches" {
-  var state = State {}
-  tuning = Tuning { retention: 1h }
-  for _ in 0..batch_size { _ = receive(edit state, tuning, "long", note, at(0s)) }
-  _ = receive(edit state, tuning, "long", end(:error), at(0s))
-  _ = receive(edit state, tuning, "next", end(:error), at(1s))
-
-  expect clear_batch(edit state, tuning, :trusted, at(1h))
-  expect state.archive.get(1) is none and state.archive.record_count() == 2
-  expect not clear_batch(edit state, tuning, :trusted, at(1h))
-  expect state.archive.records_of(2, 0, 9).size == 1 and state.archive.record_count() == 1
 }
 
 test "setting the clock back doesn't revive a decision whose id is in use again" {
@@ -143,12 +93,6 @@ test "a decision whose grace period is over doesn't keep a new request out" {
   expect state.tracked_requests() == 1
 }
 
-// Has a request kept before it ends.
-fn keep_open(edit state: State, tuning: Tuning, id: RequestId, now: Moment) {
-  expect receive(edit state, tuning, id, :log(:error, ""), now) == :waiting
-  _ = decide_oldest(edit state, tuning, :shutdown, now)
-}
-
 test "the linger runs from the decision, and includes its last moment" {
   var state = State {}
   keep_open(edit state, Tuning {}, "r", at(0s))
@@ -196,16 +140,6 @@ test "open requests give way in the order that they were decided, whatever their
   expect receive(edit state, full, "extra", note, at(1m)) == :busy
 }
 
-test "when a request expires, a later one with its id stays open" {
-  var state = State {}
-  tuning = Tuning { retention: 10m }
-  _ = receive(edit state, tuning, "r", end(:error), at(0s))
-  keep_open(edit state, tuning, "r", at(1m))
-  _ = clear_batch(edit state, tuning, :trusted, at(10m))
-  expect state.archive.get(1) is none
-  expect receive(edit state, tuning, "r", note, at(10m)) == :decided(:kept(2))
-}
-
 test "after a restart with a lower limit, the open requests that are over it are closed" {
   var state = State {}
   for i in 1..=5 { keep_open(edit state, Tuning {}, "r{i}", at(0s)) }
@@ -237,18 +171,6 @@ test "far over a lowered limit, a record closes one request, and the rest are cl
   expect not clear_batch(edit state, tuning, :trusted, at(1m)) and state.tracked_requests() == 2
 }
 
-test "expiry goes on past deleted requests, even one that was kept while the clock was fast" {
-  var state = State {}
-  tuning = Tuning { retention: 1h }
-  for i, time in [0s, 9_000h, 0s, 0s, 1m] {
-    _ = receive(edit state, tuning, "r{i}", end(:error), at(time))
-  }
-
-  for number in [2, 3] { expect delete(edit state, number) }
-  while clear_batch(edit state, tuning, :trusted, at(1h)) {}
-  expect state.archive.list(0, 9).map(row => row.0) == [5] and state.archive.record_count() == 1
-}
-
 test "a deleted request's late records follow its decision, and none of them is stored" {
   var state = State {}
   tuning = Tuning { grace: 30s }
@@ -272,50 +194,4 @@ test "deleting a request leaves a later one with its id alone" {
   expect delete(edit state, 1)
   expect receive(edit state, Tuning {}, "r", note, at(1m)) == :decided(:kept(2))
   expect state.archive.records_of(2, 0, 9).size == 2
-}
-
-test "expiry gets past more requests than one change can look at" {
-  var state = State {}
-  tuning = Tuning { retention: 1h }
-
-  // Each is kept earlier than the one before it, so each starts a run.
-  for i in 0..=batch_size {
-    _ = receive(edit state, tuning, "r{i}", end(:error), at(9_000h - i * 1h))
-  }
-
-  for _ in 0..2 * batch_size { _ = receive(edit state, tuning, "long", note, at(0s)) }
-  _ = receive(edit state, tuning, "long", end(:error), at(0s))
-
-  expect clear_batch(edit state, tuning, :trusted, at(1h))
-    and state.archive.total.samples == batch_size + 2
-  while clear_batch(edit state, tuning, :trusted, at(1h)) {}
-  expect state.archive.find("long", 0, 9) == [] and state.archive.record_count() == batch_size + 1
-}
-
-test "a request in a fresh grace period doesn't hold up a later one" {
-  var state = State {}
-  tuning = Tuning { retention: 10m }
-  keep_open(edit state, tuning, "open", at(0s))
-  _ = receive(edit state, tuning, "next", end(:error), at(1s))
-  _ = receive(edit state, tuning, "open", end(:ok), at(50m))  // The clock is fast.
-
-  _ = clear_batch(edit state, tuning, :trusted, at(11m))
-  expect state.archive.list(0, 9).map(row => row.0) == [1]
-  _ = clear_batch(edit state, tuning, :trusted, at(51m))
-  expect state.archive.record_count() == 0
-}
-
-test "after a jump nothing expires, and once the pause is over a request has to be --grace old too" {
-  var state = State {}
-  (retention, grace) = each((1h, 1s), (1s, 1h))
-  tuning = Tuning { retention, grace }
-  _ = receive(edit state, tuning, "r", end(:error), at(0s))
-
-  // The jump ends its grace period, and is then put right.
-  _ = clear_batch(edit state, tuning, :just_jumped, at(900_000h))
-  _ = clear_batch(edit state, tuning, :jumped_earlier, at(1h - 1us))
-  expect state.archive.get(1) is not none and state.decisions.by_id.size() == 0
-
-  _ = clear_batch(edit state, tuning, :jumped_earlier, at(1h))
-  expect state.archive.get(1) is none
 }
