@@ -13,8 +13,9 @@ const commands: List<Text> = [
   "BREAKDOWN", "DELETE",
 ]
 
-// A listing comes in pages, and `after` is the first word of the previous page's last line.
-pub type Query =
+// A lookup reads one page or less, straight from the tables. `after` is the first word of the
+// previous page's last line.
+pub type Lookup =
   | stats
   | totals
   | endpoints(after: Text)
@@ -22,7 +23,7 @@ pub type Query =
   | find(RequestId, after: Size)
   | get(number: Size, after: Size)
 
-// Unlike a query, a question may have to read the whole archive.
+// A question has filters, and may have to scan the whole archive.
 pub data Question { filter: Filter, wanted: Wanted }
 
 pub type Wanted =
@@ -33,7 +34,7 @@ pub type Wanted =
 
 pub type Line =
   | record(RequestId, Record)
-  | query(Query)
+  | lookup(Lookup)
   | question(Question)
   | delete(number: Size)
   | invalid   // a command with the wrong arguments
@@ -65,16 +66,16 @@ fn parse_command(line: Str) -> Line? {
       :record(try RequestId.of(id), :end(outcome))
     }
     ["DELETE", number] => :delete(try parse_size(number))
-    ["STATS"] => :query(:stats)
-    ["TOTALS"] => :query(:totals)
-    ["ENDPOINTS"] => :query(:endpoints(""))
-    ["ENDPOINTS", after] => :query(:endpoints(try Endpoint.of(after)))
-    ["LIST"] => :query(:list(0))
-    ["LIST", after] => :query(:list(try parse_size(after)))
-    ["FIND", id] => :query(:find(try RequestId.of(id), 0))
-    ["FIND", id, after] => :query(:find(try RequestId.of(id), try parse_size(after)))
-    ["GET", number] => :query(:get(try parse_size(number), 0))
-    ["GET", number, after] => :query(:get(try parse_size(number), try parse_size(after)))
+    ["STATS"] => :lookup(:stats)
+    ["TOTALS"] => :lookup(:totals)
+    ["ENDPOINTS"] => :lookup(:endpoints(""))
+    ["ENDPOINTS", after] => :lookup(:endpoints(try Endpoint.of(after)))
+    ["LIST"] => :lookup(:list(0))
+    ["LIST", after] => :lookup(:list(try parse_size(after)))
+    ["FIND", id] => :lookup(:find(try RequestId.of(id), 0))
+    ["FIND", id, after] => :lookup(:find(try RequestId.of(id), try parse_size(after)))
+    ["GET", number] => :lookup(:get(try parse_size(number), 0))
+    ["GET", number, after] => :lookup(:get(try parse_size(number), try parse_size(after)))
     ["SEARCH", ..] => {
       (filter, after) = try parse_filter(words[1..], word => parse_size(word))
       :question(Question { filter, wanted: :search(after) })

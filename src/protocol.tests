@@ -1,12 +1,12 @@
 expect parse("LOG r1 warn  disk is 90% full ") == :record("r1", :log(:warn, " disk is 90% full "))
 expect parse("LOG r1 debug") == :record("r1", :log(:debug, ""))
-expect parse("STATS") == :query(:stats)
+expect parse("STATS") == :lookup(:stats)
 
 expect parse("END r1 /cart error 12")
   == :record("r1", :end(Outcome { endpoint: "/cart", status: :error, ms: 12 }))
 
-expect parse("FIND r1 7") == :query(:find("r1", 7))
-expect parse("GET 7 100") == :query(:get(7, 100))
+expect parse("FIND r1 7") == :lookup(:find("r1", 7))
+expect parse("GET 7 100") == :lookup(:get(7, 100))
 expect parse("DELETE 7") == :delete(7)
 
 test "a command with the wrong arguments is invalid" {

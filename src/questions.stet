@@ -8,7 +8,7 @@ import ./tallies { Tally }
 // Returns the `limit` matches that have the highest numbers below `after`.
 pub fn search(scan: Scan, after: Size?, limit: Size) -> List<(Int, Kept)> {
   var page = List<(Int, Kept)>()
-  scan.descend(after, (number, kept) => {
+  scan.visit_highest_first(after, (number, kept) => {
     page.push((number, kept))
     page.size < limit
   })
@@ -18,7 +18,7 @@ pub fn search(scan: Scan, after: Size?, limit: Size) -> List<(Int, Kept)> {
 
 pub fn estimate(scan: Scan) -> Tally {
   var tally = Tally {}
-  scan.ascend_runs(kept => {
+  scan.visit_at_one_moment(kept => {
     tally.add(kept)
     true
   })
@@ -29,7 +29,7 @@ pub fn estimate(scan: Scan) -> Tally {
 // Returns the first `limit` endpoints that come after `after`.
 pub fn by_endpoint(scan: Scan, after: Endpoint?, limit: Size) -> List<Group<Text>> {
   var page = Page<Text>(limit)
-  scan.ascend_runs(kept => {
+  scan.visit_at_one_moment(kept => {
     endpoint = kept.endpoint()
     if endpoint > (after else "") { _ = page.add(endpoint, kept) }
     true
@@ -49,6 +49,6 @@ pub fn by_period(
 
   // Once a request is beyond the page, so is the rest of its run.
   var page = Page<Moment>(limit)
-  scan.ascend_runs(kept => page.add(kept.decided_at.round_down(length), kept))
+  scan.visit_at_one_moment(kept => page.add(kept.decided_at.round_down(length), kept))
   page.groups
 }

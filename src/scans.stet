@@ -23,7 +23,7 @@ pub fn Scan.skip_to(edit self, time: Moment) {
 
 // Visits the matches with numbers below `below`, highest first, until `visit` returns false. Each
 // is judged as it's reached, so no snapshot is held, and any number of these may be under way.
-pub fn Scan.descend(self, below: Size?, visit: fn(Int, Kept) -> Bool) {
+pub fn Scan.visit_highest_first(self, below: Size?, visit: fn(Int, Kept) -> Bool) {
   var left: Int = below else Int.max_value()
   while @take_last_run(edit left) is some(run) {
     var end = run.end
@@ -38,9 +38,9 @@ pub fn Scan.descend(self, below: Size?, visit: fn(Int, Kept) -> Bool) {
   }
 }
 
-// Visits the matches as they were at one moment. They come a run at a time, and earliest first
-// within each. If `visit` returns false, the rest of that run is skipped.
-pub fn Scan.ascend_runs(self, visit: fn(Kept) -> Bool) {
+// Visits the matches as they were at one moment. The last run comes first, but each is read from
+// its earliest request on. If `visit` returns false, the rest of that run is skipped.
+pub fn Scan.visit_at_one_moment(self, visit: fn(Kept) -> Bool) {
   take_turn(queue_for(@requests_to_read()), () => {
     scan = Scan { ..self, snapshot: current_archive() }
     var left = Int.max_value()

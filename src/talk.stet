@@ -1,6 +1,5 @@
 // Handles one connection. Each line gets one reply, in order.
 import backoff
-import error
 import net
 import server/listener
 import server/rules
@@ -8,8 +7,8 @@ import server/saved_state
 import server/store
 import ./changes
 import ./collector { Receipt }
-import ./protocol { Query, Question }
-import ./queries
+import ./protocol { Lookup, Question }
+import ./replies
 import ./records { Record, RequestId }
 import ./state { database }
 import ./tuning { Tuning }
@@ -47,9 +46,9 @@ pub fn handle_connection(edit connection: listener.Connection, tuning: Tuning) {
 
     match line {
       :record(_, _) => {}
-      :query(query) => {
-        connection.reserve_memory(queries.memory_to_answer(query))
-        connection.send(answer(query))
+      :lookup(lookup) => {
+        connection.reserve_memory(replies.memory_for(lookup))
+        connection.send(look_up(lookup))
       }
       :question(question) => {
         connection.flush()  // Earlier replies shouldn't wait for this one.
@@ -95,37 +94,24 @@ fn save(tuning: Tuning, batch: [(RequestId, Record)]) -> Text {
     receipts_so_far
   }) catch e {
     Log.line("can't save records: {e}")
-    return failure_line(e).repeat(batch.size)
+    return replies.to_failed_change(e).repeat(batch.size)
   }
 
-  receipts.map(receipt_line).join("")
-}
-
-fn receipt_line(receipt: Receipt) -> Text {
-  match receipt {
-    :waiting => "OK waiting\n"
-    :decided(:kept(number) | :deleted(number)) => "OK kept {number}\n"
-    :decided(:dropped) => "OK dropped\n"
-    :busy => "ERR busy\n"
-  }
+  receipts.map(replies.to_record).join("")
 }
 
 // Returns the reply, once the deletion is on disk.
 fn delete(number: Size) -> Text {
   was_stored = changes.even_when_full((state, _) => collector.delete(edit state, number)) catch e {
     Log.line("can't delete request {number}: {e}")
-    return failure_line(e)
+    return replies.to_failed_change(e)
   }
 
   if was_stored { "OK deleted\n" } else { "ERR missing\n" }
 }
 
-fn failure_line(failure: error.Error) -> Text {
-  if failure.had_no_effect() { "ERR down\n" } else { "ERR unsure\n" }
-}
-
-fn answer(query: Query) -> Text {
-  store.read_state(database.state(), state => queries.answer(state, query)) catch e {
+fn look_up(lookup: Lookup) -> Text {
+  store.read_state(database.state(), state => replies.to_lookup(state, lookup)) catch e {
     Log.line("can't read the archive: {e}")
     "ERR down\n"
   }
@@ -137,7 +123,7 @@ fn answer_question(question: Question) -> Text {
 
   // The store ends old snapshots when it rewrites its files, so a long question may start again.
   now = Clock.now()
-  backoff.retry(() => queries.answer_question(question, now)) catch e {
+  backoff.retry(() => replies.to_question(question, now)) catch e {
     Log.line("can't answer a question: {e}")
     "ERR down\n"
   }

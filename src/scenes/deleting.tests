@@ -30,8 +30,8 @@ test "a deleted request leaves the estimates, but not the counts" {
     totals = "OK requests=3 failures=1 records=3 samples=3"
     expect send("reader", "TOTALS") == totals
     expect send("reader", "ESTIMATE") == "{totals} p50=20 p95=40 p99=40"
-    for query in ["ENDPOINTS", "BREAKDOWN endpoint"] {
-      expect listing(query).map(line => first_word(line)) == ["/cart", "/pay"]
+    for lookup in ["ENDPOINTS", "BREAKDOWN endpoint"] {
+      expect listing(lookup).map(line => first_word(line)) == ["/cart", "/pay"]
     }
 
     expect counts() == "received=5 kept=5 dropped=0 waiting=0 lost=0"

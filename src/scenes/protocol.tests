@@ -8,7 +8,7 @@ with scenarios
 
 // ## Lines and connections
 
-test "replies come in order, and a query sees the records before it" {
+test "replies come in order, and a lookup sees the records before it" {
   with_server("", () => {
     expect send("a", "LOG r info x\r\nEND r /a ok 1\nTOTALS\nLOG r loud x\nLOG s info x").lines()
       == [

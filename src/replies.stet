@@ -1,8 +1,10 @@
-// Writes the replies to readers' queries.
+// Writes the replies to records, lookups and questions.
+import error
 import ./archive { Kept }
+import ./collector { Receipt }
 import ./estimates { Estimate }
 import ./groups { Group }
-import ./protocol { Query, Question }
+import ./protocol { Lookup, Question }
 import ./questions
 import ./records { Record }
 import ./scans { Scan }
@@ -11,13 +13,26 @@ import ./tallies { Tally }
 
 const page_size = 100
 
-// A page of records can be large. It's held as rows, as lines and as the reply.
-pub fn memory_to_answer(query: Query) -> Int {
-  if query is :get(_, _) { 3 * page_size * protocol.max_line_size } else { 0 }
+pub fn to_record(receipt: Receipt) -> Text {
+  match receipt {
+    :waiting => "OK waiting\n"
+    :decided(:kept(number) | :deleted(number)) => "OK kept {number}\n"
+    :decided(:dropped) => "OK dropped\n"
+    :busy => "ERR busy\n"
+  }
 }
 
-pub fn answer(state: State, query: Query) -> Text {
-  match query {
+pub fn to_failed_change(failure: error.Error) -> Text {
+  if failure.had_no_effect() { "ERR down\n" } else { "ERR unsure\n" }
+}
+
+// A page of records can be large. It's held as rows, as lines and as the reply.
+pub fn memory_for(lookup: Lookup) -> Int {
+  if lookup is :get(_, _) { 3 * page_size * protocol.max_line_size } else { 0 }
+}
+
+pub fn to_lookup(state: State, lookup: Lookup) -> Text {
+  match lookup {
     :stats => stats(state)
     :totals => "OK {estimate_fields(state.archive.total)}\n"
     :endpoints(after) => {
@@ -38,7 +53,7 @@ pub fn answer(state: State, query: Query) -> Text {
   }
 }
 
-pub fn answer_question(question: Question, now: Moment) -> Text {
+pub fn to_question(question: Question, now: Moment) -> Text {
   scan = Scan(question.filter, now)
   match question.wanted {
     :search(after) => request_listing(questions.search(scan, after, page_size))
