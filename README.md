@@ -120,11 +120,12 @@ that were kept at 1/200 give `requests=1000`, which could be out by half, and th
 slowest of the five. A minute or an endpoint with light traffic may have no samples at all.
 
 ## What's proved and what's only tested
-Stet's compiler proves the rules below for every input, except where a line says otherwise.
-**The proofs cover what happens to the stored tables once a command has been read. Reading commands and options, handing them on and writing replies
-are only tested, and so is what survives a crash, a power loss or a full or failing disk.** The proofs
-are about changes that finish, since one that panics saves nothing. They assume that Stet's store
-works as it says, and that the data began as an empty folder and was only written by this program.
+Stet's compiler proves the rules below for every input, except where a line says otherwise. **The
+proofs cover what happens to the stored tables once a command has been read. Reading commands and
+options, handing them on and writing replies are only tested, and so is what survives a crash, a
+power loss or a full or failing disk.** The proofs are about changes that finish, since one that
+panics saves nothing. They assume that Stet's store works as it says, and that the data began as an
+empty folder and was only written by this program.
 
 **Counts and limits**
 - The count of records received equals those of kept, dropped and waiting records.
